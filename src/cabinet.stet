@@ -1,0 +1,83 @@
+// How a cabinet turns coins into credits.
+import ./mixes { Count, Positive, total }
+
+// Awards `credits` each time that it has counted `threshold` more units.
+pub data Counter { threshold: Positive, credits: Count }
+
+pub data Settings {
+  coin_units: List<Count>,  // one for each coin or token
+  units_per_credit: Positive,
+  bonuses: List<Counter>,
+}
+
+fn Counter.credits_for(self, units: Count) -> Int { units / @threshold * @credits }
+
+// The credits that coins worth this many units buy in all.
+pub fn Settings.credits_for(self, units: Count) -> Int {
+  claim result == earned(self, units)
+
+  var credits = units / @units_per_credit
+  for at, bonus in @bonuses {
+    invariant credits == units / @units_per_credit + @bonuses[..at].sum(b => awarded(b, units))
+
+    credits += bonus.credits_for(units)
+  }
+
+  credits
+}
+
+fn Counter.play(self, coin_units: [Count], coins: [Size]) -> Int {
+  claim result == awarded(self, total(coin_units, coins))
+
+  var awards = 0, leftover = 0
+  for at, coin in coins {
+    invariant 0 <= leftover < @threshold and awards >= 0
+    invariant awards * @threshold + leftover == total(coin_units, coins[..at])
+
+    leftover += coin_units[coin]
+    awards += leftover / @threshold
+    leftover %= @threshold
+  }
+
+  awards * @credits
+}
+
+// Drops the coins into an empty cabinet one at a time, and returns the credits that it awards.
+pub fn Settings.play(self, coins: [Size]) -> Int {
+  // No leftover is lost: coins buy one at a time just what their units would buy all at once.
+  claim result == bought(self, coins)
+
+  var credits = Counter { threshold: @units_per_credit, credits: 1 }.play(@coin_units, coins)
+  spec units = total(@coin_units, coins)
+  for at, bonus in @bonuses {
+    invariant credits == units / @units_per_credit + @bonuses[..at].sum(b => awarded(b, units))
+
+    credits += bonus.play(@coin_units, coins)
+  }
+
+  credits
+}
+
+spec fn awarded(counter: Counter, units: Int) -> Int { units / counter.threshold * counter.credits }
+
+pub spec fn earned(settings: Settings, units: Int) -> Int {
+  units / settings.units_per_credit + settings.bonuses.sum(bonus => awarded(bonus, units))
+}
+
+pub spec fn bought(settings: Settings, coins: [Size]) -> Int {
+  earned(settings, total(settings.coin_units, coins))
+}
+
+pub proof fn order_never_matters(settings: Settings, coins: [Size], reordered: [Size]) {
+  require is_permutation(coins, reordered)
+  claim bought(settings, coins) == bought(settings, reordered)
+
+  permutation_sum(coins, reordered, coin => settings.coin_units.get(coin) else 0)
+}
+
+pub proof fn more_units_never_earn_less(settings: Settings, fewer: Int, more: Int) {
+  require 0 <= fewer <= more
+  claim earned(settings, fewer) <= earned(settings, more)
+
+  sum_le(settings.bonuses, bonus => awarded(bonus, fewer), bonus => awarded(bonus, more))
+}
