@@ -111,6 +111,16 @@ pub fn Table.mix(self, cost: Size) -> List<Size> {
 
 pub spec fn Table.gain_at(self, cost: Int) -> Count? { entry_at(@entries, cost)?.gain }
 
+// Every gain in the table is that of some mix.
+pub spec fn Table.some_mix(self, cost: Int) -> [Size] {
+  claim if @gain_at(cost) is some(gain) {
+    total(@costs, result) == cost and total(@gains, result) == gain and result.size <= cost
+  }
+
+  entry = entry_at(@entries, cost) else return []
+  if cost <= 0 { [] } else { @some_mix(cost - @costs[entry.last]) + [entry.last] }
+}
+
 // No sequence within the limit escapes the table.
 pub proof fn table_bounds_every_mix(table: Table, picks: [Size]) {
   require total(table.costs, picks) <= table.limit
