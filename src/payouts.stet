@@ -1,0 +1,92 @@
+// What a cabinet pays out for each amount, over every sequence of coins up to the limit.
+import ./cabinet { Settings, bought, earned }
+import ./mixes { Positive, Table, total }
+
+pub data Spread { least: Int, most: Int }
+
+pub type Payouts {
+  pub readonly values: List<Positive>,
+  pub readonly settings: Settings,
+  pub readonly limit: Size,
+  fewest_units: Table,
+  most_units: Table,
+}
+  claim @fewest_units.goal == :least and @most_units.goal == :most
+  claim @fewest_units.costs == @values and @most_units.costs == @values
+  claim @fewest_units.gains == @settings.coin_units and @most_units.gains == @settings.coin_units
+  claim @fewest_units.limit == @limit and @most_units.limit == @limit
+
+pub fn Payouts.new(values: [Positive], settings: Settings, limit: Size) -> Payouts {
+  claim result.values == values and result.settings == settings and result.limit == limit
+
+  Payouts {
+    values,
+    settings,
+    limit,
+    fewest_units: Table(values, settings.coin_units, :least, limit),
+    most_units: Table(values, settings.coin_units, :most, limit),
+  }
+}
+
+// The fewest and the most credits that this much money buys, or none if no coins add up to it.
+pub fn Payouts.spread(self, money: Size) -> Spread? {
+  require money <= @limit
+  claim (result is not none) == @is_payable(money)
+  claim if result is some(spread) {
+    spread.least == @least(money) and spread.most == @most(money)
+  }
+
+  Spread {
+    least: @settings.credits_for(try @fewest_units.gain(money)),
+    most: @settings.credits_for(try @most_units.gain(money)),
+  }
+}
+
+pub fn Payouts.worst_coins(self, money: Size) -> List<Size> {
+  claim total(@values, result) == money and bought(@settings, result) == @least(money)
+
+  @fewest_units.mix(money)
+}
+
+pub fn Payouts.best_coins(self, money: Size) -> List<Size> {
+  claim total(@values, result) == money and bought(@settings, result) == @most(money)
+
+  @most_units.mix(money)
+}
+
+pub spec fn Payouts.is_payable(self, money: Int) -> Bool {
+  @fewest_units.gain_at(money) is not none and @most_units.gain_at(money) is not none
+}
+
+pub spec fn Payouts.least(self, money: Int) -> Int {
+  earned(@settings, @fewest_units.gain_at(money) else 0)
+}
+
+pub spec fn Payouts.most(self, money: Int) -> Int {
+  earned(@settings, @most_units.gain_at(money) else 0)
+}
+
+pub proof fn spread_covers_every_sequence(payouts: Payouts, coins: [Size]) {
+  spec money = total(payouts.values, coins)
+  claim if money <= payouts.limit {
+    money >= 0
+      and payouts.is_payable(money)
+      and payouts.least(money) <= bought(payouts.settings, coins) <= payouts.most(money)
+  }
+
+  if money <= payouts.limit {
+    units = total(payouts.settings.coin_units, coins)
+    mixes.table_bounds_every_mix(payouts.fewest_units, coins)
+    mixes.table_bounds_every_mix(payouts.most_units, coins)
+    cabinet.more_units_never_earn_less(
+      payouts.settings,
+      payouts.fewest_units.gain_at(money) else 0,
+      units,
+    )
+    cabinet.more_units_never_earn_less(
+      payouts.settings,
+      units,
+      payouts.most_units.gain_at(money) else 0,
+    )
+  }
+}
