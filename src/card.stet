@@ -23,18 +23,24 @@ pub fn price_card(payouts: Payouts, offers: [Offer]) -> List<Offer> {
     invariant card.is_empty() or is_honest(payouts, card)
 
     line = nearest_line(payouts, card, offer) else continue
-    card = card + [line]
+    card = with_line(card, line)
   }
 
   card
 }
 
+// Weakened offers can arrive out of order, or leave an earlier line with nothing to add.
+fn with_line(card: [Offer], line: Offer) -> List<Offer> {
+  kept = card.filter(other => other.price < line.price or other.credits > line.credits)
+  (kept + [line]).sorted_by(offer => offer.price)
+}
+
 // Tries the offer itself, then fewer credits for its price, and then its credits at a higher price.
 // Returns none if what's left of it is no better than the lines that the card has already.
 fn nearest_line(payouts: Payouts, card: [Offer], offer: Offer) -> Offer? {
-  claim if result is some(line) { is_honest(payouts, card + [line]) }
+  claim if result is some(line) { is_honest(payouts, with_line(card, line)) }
 
-  if can_promise(payouts, card + [offer]) { return offer }
+  if can_promise(payouts, with_line(card, offer)) { return offer }
 
   promised = credits_due(card, payouts.limit)
   for proposal in [
@@ -42,16 +48,20 @@ fn nearest_line(payouts: Payouts, card: [Offer], offer: Offer) -> Offer? {
     at_higher_price(payouts, card, offer),
   ] {
     line = proposal else continue
-    if line.credits > promised[line.price] and can_promise(payouts, card + [line]) { return line }
+    if line.credits > promised[line.price] and can_promise(payouts, with_line(card, line)) {
+      return line
+    }
   }
 
   none
 }
 
 fn with_fewer_credits(payouts: Payouts, card: [Offer], offer: Offer) -> Offer? {
-  credits = offer.credits.partition_point(
-    fewer => can_promise(payouts, card + [Offer { ..offer, credits: fewer + 1 }])
-  )
+  credits = offer.credits.partition_point(fewer => can_promise(payouts, with_line(card, Offer {
+    ..offer,
+    credits: fewer + 1,
+  })))
+
   if credits == 0 { none } else { Offer { ..offer, credits } }
 }
 
@@ -61,7 +71,7 @@ fn at_higher_price(payouts: Payouts, card: [Offer], offer: Offer) -> Offer? {
     if payouts.spread(price) is not none { lines.push(Offer { ..offer, price }) }
   }
 
-  lines.get(lines.partition_point(line => not can_promise(payouts, card + [line])))
+  lines.get(lines.partition_point(line => not can_promise(payouts, with_line(card, line))))
 }
 
 fn can_promise(payouts: Payouts, card: [Offer]) -> Bool {

@@ -37,3 +37,14 @@ test "a price has to hold for a player who pays it several times with one coin" 
 test "a cabinet that swallows a coin can promise nothing" {
   expect card_for(Settings { ..two_quarters, coin_units: [0, 8] }, [(2, 1)]) == []
 }
+
+test "a raised price gives way to a better line, and the card stays in order" {
+  bonus_only = Settings {
+    ..two_quarters,
+    units_per_credit: 4,
+    bonuses: [Counter { threshold: 4, credits: 2 }],
+  }
+
+  expect card_for(bonus_only, [(2, 1), (4, 3)]) == [(4, 3)]
+  expect card_for(two_quarters, [(1, 2), (2, 5)]) == [(2, 1), (4, 2)]
+}
