@@ -25,3 +25,48 @@ pub fn Ranges.allow(self, settings: Settings) -> Bool {
     and @coin_units.size.all_below(at => @coin_units[at].has(settings.coin_units[at]))
     and @bonuses.size.all_below(at => @bonuses[at].allow(settings.bonuses[at]))
 }
+
+// No allowed settings give more credits than these, for any coins.
+pub fn Ranges.most_generous(self) -> Settings {
+  Settings {
+    coin_units: @coin_units.map(range => range.high),
+    units_per_credit: @units_per_credit.low,
+    bonuses: @bonuses.map(bonus => Counter {
+      threshold: bonus.threshold.low,
+      credits: bonus.credits.high,
+    }),
+  }
+}
+
+// No allowed settings give fewer credits than these, for any coins.
+pub fn Ranges.least_generous(self) -> Settings {
+  Settings {
+    coin_units: @coin_units.map(range => range.low),
+    units_per_credit: @units_per_credit.high,
+    bonuses: @bonuses.map(bonus => Counter {
+      threshold: bonus.threshold.high,
+      credits: bonus.credits.low,
+    }),
+  }
+}
+
+// Names one setting.
+pub type Dial = coin_units(Size) | units_per_credit | bonus_threshold(Size) | bonus_credits(Size)
+
+pub fn Ranges.get(self, dial: Dial) -> Range {
+  match dial {
+    :coin_units(at) => @coin_units[at]
+    :units_per_credit => @units_per_credit
+    :bonus_threshold(at) => @bonuses[at].threshold
+    :bonus_credits(at) => @bonuses[at].credits
+  }
+}
+
+pub fn Ranges.set(edit self, dial: Dial, range: Range) {
+  match dial {
+    :coin_units(at) => @coin_units[at] = range
+    :units_per_credit => @units_per_credit = range
+    :bonus_threshold(at) => @bonuses[at].threshold = range
+    :bonus_credits(at) => @bonuses[at].credits = range
+  }
+}

@@ -1,0 +1,129 @@
+// Finds the closest settings by branch and bound. Within a region of the ranges, all settings are
+// at least as short as the most generous ones, and give at least as much extra as the least
+// generous. So the search halves regions, and drops any whose two corners show that it can't beat
+// the best.
+import ./cabinet { Settings }
+import ./distance { Distance, Ruler }
+import ./ranges { BonusRanges, Dial, Range, Ranges }
+import ./sheet { Sheet }
+
+// Of equally close settings, those with the smaller values come first.
+data Rank { distance: Distance, values: List<Int> }
+
+Rank is Ordered
+
+data Region {
+  ranges: Ranges,
+  short: Distance,
+  extra: Distance,
+  bound: Rank,  // No settings in the region rank before this.
+}
+
+type Search { ruler: Ruler, dials: List<Dial>, best: Settings?, best_rank: Rank }
+
+pub fn closest_settings(sheet: Sheet) -> Settings {
+  claim sheet.ranges.allow(result)
+
+  var search = Search {
+    ruler: Ruler(sheet),
+    dials: dials_in_tie_order(sheet),
+    best: none,
+    best_rank: Rank { distance: Distance { at_prices: Int.max_value() }, values: [] },
+  }
+
+  search.run(sheet.ranges)
+  settings = search.best else panic("no range is empty")
+  if not sheet.ranges.allow(settings) { panic("the search stays inside the ranges") }
+  settings
+}
+
+// Bonuses come first, from the last, so that one is only switched on if it helps.
+fn dials_in_tie_order(sheet: Sheet) -> List<Dial> {
+  bonus_count = sheet.ranges.bonuses.size
+  var dials = List<Dial>()
+  for at in reverse 0..bonus_count { dials.push(:bonus_credits(at)) }
+  dials.push(:units_per_credit)
+  for at in 0..bonus_count { dials.push(:bonus_threshold(at)) }
+  coins = List.filled_by(sheet.coins.size, at => at).sorted_by(at => sheet.coins[at].value)
+  for at in coins { dials.push(:coin_units(at)) }
+  dials
+}
+
+fn Search.run(edit self, ranges: Ranges) {
+  var pending: List<Region> = [@region(ranges, short: none, extra: none) else return]
+  while pending.pop() is some(region) {
+    if region.bound >= @best_rank { continue }
+    if @dial_to_split(region.ranges) is some(dial) {
+      pending.append(@halves(region, dial))
+    } else {
+      @best = region.ranges.least_generous()
+      @best_rank = region.bound
+    }
+  }
+}
+
+// Measures the sides that aren't given. Returns none if the region is farther than the best.
+fn Search.region(edit self, take ranges: Ranges, short: Distance?, extra: Distance?) -> Region? {
+  ceiling = @best_rank.distance
+  least_short =
+    short else try @ruler.measure(ranges.most_generous(), :short, extra else Distance {}, ceiling)
+  least_extra = extra else try @ruler.measure(ranges.least_generous(), :extra, least_short, ceiling)
+  bound = Rank {
+    distance: least_short.plus(least_extra),
+    values: @dials.map(dial => Int(ranges.get(dial).low)),
+  }
+
+  Region { ranges, short: least_short, extra: least_extra, bound }
+}
+
+// The halves that may hold better settings, with the more promising one last.
+fn Search.halves(edit self, region: Region, dial: Dial) -> List<Region> {
+  Range { low, high } = region.ranges.get(dial)
+  middle = low + (high - low) / 2
+  var lean = region.ranges, generous = region.ranges
+  lean.set(dial, Range { low, high: middle })
+  generous.set(dial, Range { low: middle + 1, high })
+  if dial is :units_per_credit | :bonus_threshold(_) { swap(edit lean, edit generous) }
+
+  // Each half shares one corner with the whole.
+  var halves = List<Region>()
+  if @region(lean, short: none, extra: region.extra) is some(half) { halves.push(half) }
+  if @region(generous, short: region.short, extra: none) is some(half) { halves.push(half) }
+  halves.sort_with((a, b) => a.bound > b.bound)
+  halves
+}
+
+// Returns none if every setting is fixed. The choice only affects speed. The larger coins wait
+// until the rest is fixed, since they can then usually just keep in proportion to the smallest.
+fn Search.dial_to_split(self, ranges: Ranges) -> Dial? {
+  first_larger_coin = @dials.size - ranges.coin_units.size + 1
+  var chosen: Dial? = none, greatest = -1.0
+  for at, dial in @dials {
+    if ranges.get(dial).low == ranges.get(dial).high { continue }
+    if at >= first_larger_coin { return chosen else dial }
+    effect = effect_on_rate(ranges, dial)
+    if effect > greatest {
+      chosen = dial
+      greatest = effect
+    }
+  }
+
+  chosen
+}
+
+// The share of the most generous credits per coin that's lost at the other end of this dial.
+fn effect_on_rate(ranges: Ranges, dial: Dial) -> F64 {
+  base_rate = 1.0 / F64(ranges.units_per_credit.low)
+  var whole_rate = base_rate
+  for bonus in ranges.bonuses { whole_rate += top_rate(bonus) }
+  share = match dial {
+    :coin_units(_) => 1.0
+    :units_per_credit => base_rate / whole_rate
+    :bonus_threshold(at) | :bonus_credits(at) => top_rate(ranges.bonuses[at]) / whole_rate
+  }
+
+  Range { low, high } = ranges.get(dial)
+  share * F64(high - low) / F64(high)
+}
+
+fn top_rate(bonus: BonusRanges) -> F64 { F64(bonus.credits.high) / F64(bonus.threshold.low) }

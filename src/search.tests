@@ -1,0 +1,44 @@
+import ./cabinet { Counter }
+import ./model { Machine, World }
+import ./parse { read_sheet }
+
+test "finds what trying every setting on every sequence finds" (world: World) {
+  settings = closest_settings(read_sheet(world.text()))
+  found = Machine {
+    units: settings.coin_units.map(units => Int(units)),
+    credit: settings.units_per_credit,
+    bonuses: settings.bonuses.map(bonus => (Int(bonus.credits), Int(bonus.threshold))),
+  }
+
+  expect found == world.closest().0
+}
+
+fn search(prices: Str, bonus_count: Size) -> Settings {
+  coins = [10, 20, 50, 100].map(value => "coin c{value} {value} units 1..99\n").join("")
+  bonuses = "bonus 0..9 every 1..99\n".repeat(bonus_count)
+  closest_settings(read_sheet("{coins}{bonuses}credit every 1..99\nlimit 1000\n{prices}"))
+}
+
+test "a bonus that isn't needed is off" {
+  expect search("price 2 for 10", 1) == Settings {
+    coin_units: [2, 4, 10, 20],
+    units_per_credit: 1,
+    bonuses: [Counter { threshold: 1, credits: 0 }],
+  }
+}
+
+test "leftover units can make a price break by themselves" {
+  expect search("price 1 for 30\nprice 2 for 50\nprice 5 for 100", 1) == Settings {
+    coin_units: [2, 4, 10, 20],
+    units_per_credit: 5,
+    bonuses: [Counter { threshold: 20, credits: 1 }],
+  }
+}
+
+test "two bonuses make two breaks" {
+  expect search("price 1 for 50\nprice 3 for 100\nprice 7 for 200", 2) == Settings {
+    coin_units: [1, 2, 5, 10],
+    units_per_credit: 5,
+    bonuses: [Counter { threshold: 10, credits: 1 }, Counter { threshold: 20, credits: 1 }],
+  }
+}
