@@ -1,0 +1,125 @@
+// Words the verdict, the settings, the price card and any differences.
+import unicode { Align }
+import ./audit { Difference }
+import ./cabinet { Settings }
+import ./card
+import ./payouts { Payouts }
+import ./prices { Offer }
+import ./sheet { Sheet }
+
+pub type Report { sheet: Sheet, payouts: Payouts, card: List<Offer>, differences: List<Difference> }
+  claim @payouts.values == @sheet.coin_values() and @payouts.limit == @sheet.limit
+  claim @card.is_empty() or card.is_honest(@payouts, @card)
+  claim if @differences.is_empty() { audit.is_exact(@payouts, @sheet.offers) }
+  claim every difference in @differences { audit.is_real(difference, @payouts, @sheet.offers) }
+
+// Judges the settings afresh, however they were found.
+pub fn Report.new(sheet: Sheet, settings: Settings) -> Report {
+  payouts = Payouts(sheet.coin_values(), settings, sheet.limit)
+  Report {
+    sheet,
+    card: card.price_card(payouts, sheet.offers),
+    differences: audit.differences(payouts, sheet.offers),
+    payouts,
+  }
+}
+
+pub fn Report.is_exact(self) -> Bool { @differences.is_empty() }
+
+pub fn Report.text(self) -> Text {
+  var sections: List<Text> = [@verdict(), @settings_section(), @card_section()]
+  for difference in @differences { sections.push(@difference_section(difference)) }
+  sections.join("\n")
+}
+
+fn Report.verdict(self) -> Text {
+  limit = @money(@sheet.limit)
+  if @is_exact() {
+    "EXACT: every coin sequence up to {limit} buys just what the prices ask.\n"
+  } else {
+    "NOT EXACT: no settings in these ranges match the prices up to {limit}. These are the closest.\n"
+  }
+}
+
+fn Report.settings_section(self) -> Text {
+  settings = @payouts.settings
+  var rows = List<List<Text>>()
+  for at, coin in @sheet.coins {
+    rows.push(["{coin.name} ({@money(coin.value)})", units(settings.coin_units[at])])
+  }
+
+  rows.push(["credit", "every {units(settings.units_per_credit)}"])
+  for at, bonus in settings.bonuses {
+    off = if bonus.credits == 0 { " (off)" } else { "" }
+    rows.push(["bonus {at + 1}", "{credits(bonus.credits)} every {units(bonus.threshold)}{off}"])
+  }
+
+  "Settings\n" + indented_table(rows, [])
+}
+
+fn Report.card_section(self) -> Text {
+  if @card.is_empty() {
+    return "Price card\n  None of these prices can be promised for every mix of coins.\n"
+  }
+
+  var rows = List<List<Text>>()
+  for line in @card { rows.push([@money(line.price), credits(line.credits)]) }
+  var text = "Price card\n" + indented_table(rows, [:right])
+  for coin in @sheet.coins {
+    if coin.is_token {
+      text += "  One token ({coin.name}) counts as {@money(coin.value)}.\n"
+    }
+  }
+
+  text + "  Good for any coins, in any order, up to {@money(@sheet.limit)}.\n"
+}
+
+fn Report.difference_section(self, difference: Difference) -> Text {
+  match difference {
+    :short(coins, due) => "Too few credits: {@comparison(coins, due)}"
+    :extra(coins, due) => "Too many credits: {@comparison(coins, due)}"
+    :unequal(worse, better) =>
+      "Equal money, unequal credits: {@purchase(worse)} this way,\n{@sequence(worse)}"
+        + "but {@purchase(better)} this way.\n{@sequence(better)}"
+  }
+}
+
+fn Report.comparison(self, coins: [Size], due: Int) -> Text {
+  "{@purchase(coins)} this way, where the prices ask for {due}.\n{@sequence(coins)}"
+}
+
+fn Report.purchase(self, coins: [Size]) -> Text {
+  "{@paid(coins)} buys {credits(@payouts.settings.play(coins))}"
+}
+
+// Has a row of running totals after each run of one coin.
+fn Report.sequence(self, coins: [Size]) -> Text {
+  settings = @payouts.settings
+  var rows: List<List<Text>> = [["insert", "paid", "units", "credits"]], count = 0
+  for run in coins.chunks_by(coin => coin) {
+    count += run.size
+    so_far = coins[..count]
+    rows.push([
+      "{run.size} x {@sheet.coins[run[0]].name}",
+      @paid(so_far),
+      "{so_far.sum(coin => Int(settings.coin_units[coin]))}",
+      "{settings.play(so_far)}",
+    ])
+  }
+
+  indented_table(rows, [:left, :right, :right, :right])
+}
+
+fn Report.paid(self, coins: [Size]) -> Text {
+  @money(coins.sum(coin => Int(@sheet.coins[coin].value)))
+}
+
+fn Report.money(self, steps: Int) -> Text { @sheet.currency.format(steps) }
+
+fn units(count: Int) -> Text { count.with_noun("unit") }
+
+fn credits(count: Int) -> Text { count.with_noun("credit") }
+
+fn indented_table(rows: [List<Text>], alignments: [Align]) -> Text {
+  unicode.format_table(rows, alignments).lines().map(line => "  {line}\n").join("")
+}
