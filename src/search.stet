@@ -4,6 +4,7 @@
 // the best.
 import ./cabinet { Settings }
 import ./distance { Distance, Ruler }
+import ./mixes { Table }
 import ./ranges { BonusRanges, Dial, Range, Ranges }
 import ./sheet { Sheet }
 
@@ -19,19 +20,28 @@ data Region {
   bound: Rank,  // No settings in the region rank before this.
 }
 
-type Search { ruler: Ruler, dials: List<Dial>, best: Settings?, best_rank: Rank }
+fn is_more_promising(a: Region, b: Region) -> Bool { a.bound < b.bound }
 
-pub fn closest_settings(sheet: Sheet) -> Settings {
+type Search {
+  ruler: Ruler,
+  dials: List<Dial>,
+  has_change: List<Bool>,
+  best: Settings?,
+  best_rank: Rank,
+}
+
+pub fn closest_settings(sheet: Sheet, max_queued: Size = 100_000) -> Settings {
   claim sheet.ranges.allow(result)
 
   var search = Search {
     ruler: Ruler(sheet),
     dials: dials_in_tie_order(sheet),
+    has_change: coins_with_change(sheet),
     best: none,
     best_rank: Rank { distance: Distance { at_prices: Int.max_value() }, values: [] },
   }
 
-  search.run(sheet.ranges)
+  search.run(sheet.ranges, max_queued)
   settings = search.best else panic("no range is empty")
   if not sheet.ranges.allow(settings) { panic("the search stays inside the ranges") }
   settings
@@ -49,12 +59,21 @@ fn dials_in_tie_order(sheet: Sheet) -> List<Dial> {
   dials
 }
 
-fn Search.run(edit self, ranges: Ranges) {
-  var pending: List<Region> = [@region(ranges, short: none, extra: none) else return]
-  while pending.pop() is some(region) {
+// The most promising region goes first. But until there's an answer to prune by, and whenever the
+// queue is full, the search goes depth first, which is just as complete and needs little memory.
+fn Search.run(edit self, ranges: Ranges, max_queued: Size) {
+  var stack: List<Region> = [@region(ranges, short: none, extra: none) else return]
+  var queue = Heap<Region>()
+  while (stack.pop() else queue.pop(is_more_promising)) is some(region) {
     if region.bound >= @best_rank { continue }
     if @dial_to_split(region.ranges) is some(dial) {
-      pending.append(@halves(region, dial))
+      for half in take @halves(region, dial) {
+        if @best is none or queue.size >= max_queued {
+          stack.push(half)
+        } else {
+          queue.push(half, is_more_promising)
+        }
+      }
     } else {
       @best = region.ranges.least_generous()
       @best_rank = region.bound
@@ -93,15 +112,24 @@ fn Search.halves(edit self, region: Region, dial: Dial) -> List<Region> {
   halves
 }
 
-// Returns none if every setting is fixed. The choice only affects speed. The larger coins wait
-// until the rest is fixed, since they can then usually just keep in proportion to the smallest.
+// For each coin, whether the coins before it in order of value can make change for it.
+fn coins_with_change(sheet: Sheet) -> List<Bool> {
+  values = sheet.coin_values()
+  most_coins = Table(values, List.filled(values.size, 1), :most, sheet.limit)
+  List.filled_by(
+    values.size,
+    at => most_coins.gain(values[at]) != 1 or values[..at].has(values[at]),
+  )
+}
+
+// Returns none if every setting is fixed. The choice only affects speed. A coin that has change
+// waits until the rest is fixed, since it can then usually just count as its change does.
 fn Search.dial_to_split(self, ranges: Ranges) -> Dial? {
-  first_larger_coin = @dials.size - ranges.coin_units.size + 1
   var chosen: Dial? = none, greatest = -1.0
-  for at, dial in @dials {
+  for dial in @dials {
     if ranges.get(dial).low == ranges.get(dial).high { continue }
-    if at >= first_larger_coin { return chosen else dial }
-    effect = effect_on_rate(ranges, dial)
+    can_wait = dial is :coin_units(coin) and @has_change[coin]
+    effect = if can_wait { 0.0 } else { effect_on_rate(ranges, dial) }
     if effect > greatest {
       chosen = dial
       greatest = effect

@@ -3,7 +3,7 @@ import ./model { Machine, World }
 import ./parse { read_sheet }
 
 test "finds what trying every setting on every sequence finds" (world: World) {
-  settings = closest_settings(read_sheet(world.text()))
+  settings = closest_settings(read_sheet(world.text()), max_queued: each(0, 2, 1000))
   found = Machine {
     units: settings.coin_units.map(units => Int(units)),
     credit: settings.units_per_credit,

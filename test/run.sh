@@ -41,6 +41,20 @@ echo 'price 20 for 5.00' >> board
 expect_exit 1 "$PROGRAM" - < board
 expect_text out 'NOT EXACT'
 
+# Neither coin makes change for the other. This takes very long if the search fixes one coin first.
+cat > no_change <<'END'
+coin 20c 0.20 units 1..255
+coin 25c 0.25 units 1..255
+price 1 for 0.10
+price 51 for 5.00
+credit every 1..255
+bonus 0..1 every 1..255
+bonus 0..1 every 1..255
+limit 10.00
+END
+expect_exit 0 "$PROGRAM" no_change
+expect_text out '1 credit every 100 units'
+
 # The largest limit is a million steps.
 cat > largest <<'END'
 coin cent 0.01 units 1..99
