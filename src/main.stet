@@ -9,15 +9,17 @@ import ./search
 // Exits with 0 if the settings are exact, and with 1 if they're only close.
 data Options {
   sheet: cli.FileOrDash,  // the coins, prices, ranges and limit, or - for standard input
+  time_limit: Duration?,  // stop searching after this long, as in 30s, and print the best so far
 }
 
 Options is cli.Cli { sheet as "SHEET" }
 
 table Exit    | code: u8 {
   exact       | 0
-  not_exact   | 1
+  closest     | 1
   bad_input   | 2
   output_lost | 3
+  out_of_time | 4
 }
 
 fn stop(exit: Exit, message: Str) -> u8 {
@@ -36,10 +38,19 @@ fn main() -> u8 {
     return stop(:bad_input, place + mistake.message)
   }
 
-  report = Report(sheet, search.closest_settings(sheet))
+  started = Clock.monotonic()
+  found = search.closest_settings(
+    sheet,
+    () => options.time_limit is some(limit) and Clock.monotonic() - started >= limit,
+  )
+  report = Report(sheet, found)
   io.with_stdout(add => add(report.text())) catch e {
     return stop(:output_lost, "the output is incomplete: {e}")
   }
 
-  if report.is_exact() { Exit.exact.code } else { Exit.not_exact.code }
+  match report.verdict() {
+    :exact => Exit.exact.code
+    :closest => Exit.closest.code
+    :out_of_time => Exit.out_of_time.code
+  }
 }

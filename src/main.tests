@@ -24,7 +24,7 @@ const us_report = """
   """
 
 const uk_report = """
-  NOT EXACT: no settings in these ranges match the prices up to £10.00. These are the closest.
+  NOT EXACT: no settings in these ranges match the prices. These are the closest.
 
   Settings
     10p (£0.10)  1 unit
@@ -78,6 +78,15 @@ test "a cabinet that gives too much, and one that gives nothing" with scenarios 
     expect generous.contains("0 credits every 5 units (off)")
     expect run_command("-", input: "{sheet} 0").stdout
       .contains("None of these prices can be promised")
+  })
+}
+
+test "a search that runs out of time doesn't say that nothing matches" with scenarios {
+  with_tool(() => {
+    run = run_command("us --time-limit 0s")
+    expect run.exit_code == 4
+    expect run.stdout.starts_with("NOT EXACT: the search ran out of time.")
+    expect run_command("us --time-limit 1m") == CommandResult { stdout: us_report }
   })
 }
 

@@ -1,43 +1,60 @@
 // Words the verdict, the settings, the price card and any differences.
 import unicode { Align }
 import ./audit { Difference }
-import ./cabinet { Settings }
 import ./card
 import ./payouts { Payouts }
 import ./prices { Offer }
+import ./search { Found }
 import ./sheet { Sheet }
 
-pub type Report { sheet: Sheet, payouts: Payouts, card: List<Offer>, differences: List<Difference> }
+pub type Verdict = exact | closest | out_of_time
+
+pub type Report {
+  sheet: Sheet,
+  payouts: Payouts,
+  card: List<Offer>,
+  differences: List<Difference>,
+  is_search_complete: Bool,
+}
   claim @payouts.values == @sheet.coin_values() and @payouts.limit == @sheet.limit
   claim @card.is_empty() or card.is_honest(@payouts, @card)
   claim if @differences.is_empty() { audit.is_exact(@payouts, @sheet.offers) }
   claim every difference in @differences { audit.is_real(difference, @payouts, @sheet.offers) }
 
 // Judges the settings afresh, however they were found.
-pub fn Report.new(sheet: Sheet, settings: Settings) -> Report {
-  payouts = Payouts(sheet.coin_values(), settings, sheet.limit)
+pub fn Report.new(sheet: Sheet, found: Found) -> Report {
+  payouts = Payouts(sheet.coin_values(), found.settings, sheet.limit)
   Report {
     sheet,
     card: card.price_card(payouts, sheet.offers),
     differences: audit.differences(payouts, sheet.offers),
     payouts,
+    is_search_complete: found.is_complete,
   }
 }
 
-pub fn Report.is_exact(self) -> Bool { @differences.is_empty() }
+pub fn Report.verdict(self) -> Verdict {
+  if @differences.is_empty() {
+    :exact
+  } else if @is_search_complete {
+    :closest
+  } else {
+    :out_of_time
+  }
+}
 
 pub fn Report.text(self) -> Text {
-  var sections: List<Text> = [@verdict(), @settings_section(), @card_section()]
+  var sections: List<Text> = [@headline(), @settings_section(), @card_section()]
   for difference in @differences { sections.push(@difference_section(difference)) }
   sections.join("\n")
 }
 
-fn Report.verdict(self) -> Text {
+fn Report.headline(self) -> Text {
   limit = @money(@sheet.limit)
-  if @is_exact() {
-    "EXACT: every coin sequence up to {limit} buys just what the prices ask.\n"
-  } else {
-    "NOT EXACT: no settings in these ranges match the prices up to {limit}. These are the closest.\n"
+  match @verdict() {
+    :exact => "EXACT: every coin sequence up to {limit} buys just what the prices ask.\n"
+    :closest => "NOT EXACT: no settings in these ranges match the prices. These are the closest.\n"
+    :out_of_time => "NOT EXACT: the search ran out of time. Closer or exact settings may exist.\n"
   }
 }
 

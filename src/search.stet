@@ -30,8 +30,16 @@ type Search {
   best_rank: Rank,
 }
 
-pub fn closest_settings(sheet: Sheet, max_queued: Size = 100_000) -> Settings {
-  claim sheet.ranges.allow(result)
+// If the search wasn't complete, there may be closer settings.
+pub data Found { settings: Settings, is_complete: Bool }
+
+// `should_stop` is asked often, from when there are some settings to return.
+pub fn closest_settings(
+  sheet: Sheet,
+  should_stop: fn() -> Bool,
+  max_queued: Size = 100_000,
+) -> Found {
+  claim sheet.ranges.allow(result.settings)
 
   var search = Search {
     ruler: Ruler(sheet),
@@ -41,10 +49,10 @@ pub fn closest_settings(sheet: Sheet, max_queued: Size = 100_000) -> Settings {
     best_rank: Rank { distance: Distance { at_prices: Int.max_value() }, values: [] },
   }
 
-  search.run(sheet.ranges, max_queued)
+  is_complete = search.run(sheet.ranges, should_stop, max_queued)
   settings = search.best else panic("no range is empty")
   if not sheet.ranges.allow(settings) { panic("the search stays inside the ranges") }
-  settings
+  Found { settings, is_complete }
 }
 
 // Bonuses come first, from the last, so that one is only switched on if it helps.
@@ -61,11 +69,13 @@ fn dials_in_tie_order(sheet: Sheet) -> List<Dial> {
 
 // The most promising region goes first. But until there's an answer to prune by, and whenever the
 // queue is full, the search goes depth first, which is just as complete and needs little memory.
-fn Search.run(edit self, ranges: Ranges, max_queued: Size) {
-  var stack: List<Region> = [@region(ranges, short: none, extra: none) else return]
+// Returns false if it was stopped.
+fn Search.run(edit self, ranges: Ranges, should_stop: fn() -> Bool, max_queued: Size) -> Bool {
+  var stack: List<Region> = [@region(ranges, short: none, extra: none) else return true]
   var queue = Heap<Region>()
   while (stack.pop() else queue.pop(is_more_promising)) is some(region) {
     if region.bound >= @best_rank { continue }
+    if @best is not none and should_stop() { return false }
     if @dial_to_split(region.ranges) is some(dial) {
       for half in take @halves(region, dial) {
         if @best is none or queue.size >= max_queued {
@@ -79,6 +89,8 @@ fn Search.run(edit self, ranges: Ranges, max_queued: Size) {
       @best_rank = region.bound
     }
   }
+
+  true
 }
 
 // Measures the sides that aren't given. Returns none if the region is farther than the best.

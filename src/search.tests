@@ -3,7 +3,7 @@ import ./model { Machine, World }
 import ./parse { read_sheet }
 
 test "finds what trying every setting on every sequence finds" (world: World) {
-  settings = closest_settings(read_sheet(world.text()), max_queued: each(0, 2, 1000))
+  settings = closest_settings(read_sheet(world.text()), () => false, each(0, 2, 1000)).settings
   found = Machine {
     units: settings.coin_units.map(units => Int(units)),
     credit: settings.units_per_credit,
@@ -16,7 +16,10 @@ test "finds what trying every setting on every sequence finds" (world: World) {
 fn search(prices: Str, bonus_count: Size) -> Settings {
   coins = [10, 20, 50, 100].map(value => "coin c{value} {value} units 1..99\n").join("")
   bonuses = "bonus 0..9 every 1..99\n".repeat(bonus_count)
-  closest_settings(read_sheet("{coins}{bonuses}credit every 1..99\nlimit 1000\n{prices}"))
+  closest_settings(
+    read_sheet("{coins}{bonuses}credit every 1..99\nlimit 1000\n{prices}"),
+    () => false,
+  ).settings
 }
 
 test "a bonus that isn't needed is off" {
@@ -41,4 +44,19 @@ test "two bonuses make two breaks" {
     units_per_credit: 5,
     bonuses: [Counter { threshold: 10, credits: 1 }, Counter { threshold: 20, credits: 1 }],
   }
+}
+
+test "a search that's stopped only says it's complete if it has the closest" (
+  world: World,
+  patience: u8,
+) {
+  sheet = read_sheet(world.text())
+  var asked = 0
+  found = closest_settings(sheet, () => {
+    asked += 1
+    asked > patience
+  })
+
+  expect found.is_complete == (asked <= patience)
+  if found.is_complete { expect found == closest_settings(sheet, () => false) }
 }
