@@ -129,6 +129,11 @@ pub fn World.closest(self) -> (Machine, Bool) {
 
     at_prices = prices.sum(((price, _)) => gaps[price..].filter_map(gap => gap)[0])
     var rank: List<Int> = [at_prices, gaps.filter_map(gap => gap).sum(), short]
+    is_proportional = machine.units[0] > 0
+      and values.size.all_below(
+        coin => machine.units[coin] * values[0] == machine.units[0] * values[coin]
+      )
+    rank.push(if is_proportional { 0 } else { 1 })
     rank += machine.bonuses.reversed().map(bonus => bonus.0) + [machine.credit]
     rank += machine.bonuses.map(bonus => bonus.1)
     rank += if values.is_sorted() { machine.units } else { machine.units.reversed() }

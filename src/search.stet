@@ -4,12 +4,13 @@
 // the best.
 import ./cabinet { Settings }
 import ./distance { Distance, Ruler }
-import ./mixes { Table }
+import ./mixes { Positive, Table }
 import ./ranges { BonusRanges, Dial, Range, Ranges }
 import ./sheet { Sheet }
 
-// Of equally close settings, those with the smaller values come first.
-data Rank { distance: Distance, values: List<Int> }
+// Of equally close settings, those whose units are in proportion to money come first, since they
+// stay fair past the limit. Then the smaller values do.
+data Rank { distance: Distance, is_skewed: Bool, values: List<Int> }
 
 Rank is Ordered
 
@@ -26,6 +27,7 @@ type Search {
   ruler: Ruler,
   dials: List<Dial>,
   has_change: List<Bool>,
+  proportions: List<Positive>,
   best: Settings?,
   best_rank: Rank,
 }
@@ -45,8 +47,13 @@ pub fn closest_settings(
     ruler: Ruler(sheet),
     dials: dials_in_tie_order(sheet),
     has_change: coins_with_change(sheet),
+    proportions: in_lowest_terms(sheet.coin_values()),
     best: none,
-    best_rank: Rank { distance: Distance { at_prices: Int.max_value() }, values: [] },
+    best_rank: Rank {
+      distance: Distance { at_prices: Int.max_value() },
+      is_skewed: true,
+      values: [],
+    },
   }
 
   is_complete = search.run(sheet.ranges, should_stop, max_queued)
@@ -101,10 +108,27 @@ fn Search.region(edit self, take ranges: Ranges, short: Distance?, extra: Distan
   least_extra = extra else try @ruler.measure(ranges.least_generous(), :extra, least_short, ceiling)
   bound = Rank {
     distance: least_short.plus(least_extra),
+    is_skewed: not can_keep_proportions(ranges.coin_units, @proportions),
     values: @dials.map(dial => Int(ranges.get(dial).low)),
   }
 
   Region { ranges, short: least_short, extra: least_extra, bound }
+}
+
+fn in_lowest_terms(values: [Positive]) -> List<Positive> {
+  var divisor = 0
+  for value in values { divisor = divisor.gcd(value) }
+  values.map(value => value / divisor)
+}
+
+fn can_keep_proportions(coin_units: [Range], proportions: [Positive]) -> Bool {
+  var least_scale = 1, greatest_scale = Int.max_value()
+  for coin, range in coin_units {
+    least_scale = max(least_scale, range.low.ceil_div(proportions[coin]))
+    greatest_scale = min(greatest_scale, range.high / proportions[coin])
+  }
+
+  least_scale <= greatest_scale
 }
 
 // The halves that may hold better settings, with the more promising one last.

@@ -60,3 +60,11 @@ test "a search that's stopped only says it's complete if it has the closest" (
   expect found.is_complete == (asked <= patience)
   if found.is_complete { expect found == closest_settings(sheet, () => false) }
 }
+
+test "a coin at the limit keeps its leftover value, though fewer units would pass as exact" {
+  sheet = read_sheet(
+    "coin quarter 0.25 units 1..99\ncoin five 5 units 1..99\n"
+      + "price 1 for 0.75\ncredit every 1..99\nlimit 5"
+  )
+  expect closest_settings(sheet, () => false).settings.coin_units == [1, 20]
+}
