@@ -34,6 +34,10 @@ pub fn Report.new(sheet: Sheet, found: Found) -> Report {
 }
 
 pub fn Report.verdict(self) -> Verdict {
+  claim if result is :exact { audit.is_exact(@payouts, @sheet.offers) }
+  claim result is :exact
+    or (@differences.first() is some(first) and audit.is_real(first, @payouts, @sheet.offers))
+
   if @differences.is_empty() {
     :exact
   } else if @is_search_complete {
