@@ -12,5 +12,15 @@
 3. Settings are called exact only if equal money buys equal credits, the ones that the prices ask for, whichever coins I use, up to the limit.
 4. The price card never promises more than the cabinet gives me, however I combine its lines and whichever coins I use, up to the limit.
 5. Every setting is one that my cabinet's ranges allow.
-6. If my ranges allow exact settings, I get exact settings. Otherwise I get the closest.
+6. If my ranges allow exact settings, I get exact settings, and otherwise the closest. If my own time limit stops that, I'm told.
 7. A sequence that's shown as a difference really gives that difference on the cabinet.
+
+## Other rules
+- A sheet is refused if a coin or a price can't be paid within the limit, since it would go untested.
+- A sheet is refused if a price break gives fewer credits than lower prices do for that money, if two prices are for the same money, or if two coins have the same name.
+- Money has at most 4 decimal places, and is printed with the most that any coin or price is written with.
+- The limit is rounded down to a whole step, which is the largest amount that divides every coin and price. It can be at most 1,000,000 steps, to keep memory in hand. A sheet whose sums might overflow 64 bits is refused.
+- A price that no coins add up to, such as 0.30 with only quarters, is judged at the next amount that they do.
+- The card takes the prices cheapest first. One that can't be honored gets fewer credits, or else a higher price, and is left off if it then adds nothing. The card never offers a better deal than was asked for.
+- "Smaller numbers" are compared in this order: bonus credits from the last bonus to the first, units per credit, bonus thresholds, and coin units from the smallest coin.
+- Each kind of difference (too few, unequal, too many) is shown once, at the smallest amount that has it.
