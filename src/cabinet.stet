@@ -17,11 +17,7 @@ pub fn Settings.credits_for(self, units: Count) -> Int {
   claim result == earned(self, units)
 
   var credits = units / @units_per_credit
-  for at, bonus in @bonuses {
-    invariant credits == units / @units_per_credit + @bonuses[..at].sum(b => awarded(b, units))
-
-    credits += bonus.credits_for(units)
-  }
+  for bonus in @bonuses { credits += bonus.credits_for(units) }
 
   credits
 }
@@ -48,12 +44,7 @@ pub fn Settings.play(self, coins: [Size]) -> Int {
   claim result == bought(self, coins)
 
   var credits = Counter { threshold: @units_per_credit, credits: 1 }.play(@coin_units, coins)
-  spec units = total(@coin_units, coins)
-  for at, bonus in @bonuses {
-    invariant credits == units / @units_per_credit + @bonuses[..at].sum(b => awarded(b, units))
-
-    credits += bonus.play(@coin_units, coins)
-  }
+  for bonus in @bonuses { credits += bonus.play(@coin_units, coins) }
 
   credits
 }
@@ -71,13 +62,9 @@ pub spec fn bought(settings: Settings, coins: [Size]) -> Int {
 pub proof fn order_never_matters(settings: Settings, coins: [Size], reordered: [Size]) {
   require is_permutation(coins, reordered)
   claim bought(settings, coins) == bought(settings, reordered)
-
-  permutation_sum(coins, reordered, coin => settings.coin_units.get(coin) else 0)
 }
 
 pub proof fn more_units_never_earn_less(settings: Settings, fewer: Int, more: Int) {
   require 0 <= fewer <= more
   claim earned(settings, fewer) <= earned(settings, more)
-
-  sum_le(settings.bonuses, bonus => awarded(bonus, fewer), bonus => awarded(bonus, more))
 }

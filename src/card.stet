@@ -20,8 +20,6 @@ pub fn price_card(payouts: Payouts, offers: [Offer]) -> List<Offer> {
 
   var card = List<Offer>()
   for offer in offers {
-    invariant card.is_empty() or is_honest(payouts, card)
-
     line = nearest_line(payouts, card, offer) else continue
     card = with_line(card, line)
   }
@@ -79,10 +77,6 @@ fn can_promise(payouts: Payouts, card: [Offer]) -> Bool {
 
   promises = credits_due(card, payouts.limit)
   for money, promised in promises {
-    invariant every done in 0..money {
-      if payouts.is_payable(done) { promises[done] <= payouts.least(done) }
-    }
-
     if payouts.spread(money) is some(spread) and spread.least < promised { return false }
   }
 

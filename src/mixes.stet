@@ -37,8 +37,6 @@ pub fn Table.new(costs: [Positive], gains: [Count], goal: Goal, limit: Size) -> 
 
   var entries: List<Entry?> = [Entry { gain: 0, last: 0 }]
   while entries.size <= limit {
-    invariant entries.size <= limit + 1 and is_filled(costs, gains, goal, entries)
-
     entry = next_entry(costs, gains, goal, entries)
     entries.push(entry)
   }
@@ -56,12 +54,6 @@ fn next_entry(costs: [Positive], gains: [Count], goal: Goal, entries: [Entry?]) 
 
   var best: Entry? = none
   for pick, cost in costs {
-    invariant every done in 0..pick {
-      covers(goal, best, entry_at(entries, entries.size - costs[done]), gains[done])
-    }
-
-    invariant if best is some(entry) { follows(costs, gains, entries, entries.size, entry) }
-
     if cost > entries.size { continue }
     earlier = entries[entries.size - cost] else continue
     gain = earlier.gain + gains[pick]

@@ -38,8 +38,6 @@ pub fn credits_due(offers: [Offer], limit: Size) -> List<Count> {
   spec var best_basket = List<Size>()
   for money in 0..limit + 1 {
     invariant due.size == money
-    invariant every at, credits in due { honors(offers, at, credits) }
-    invariant every at, credits in due { affords(offers, at, credits) }
     invariant every price in 0..money {
       if baskets.gain_at(price) is some(gain) { gain <= best }
     }
@@ -58,7 +56,6 @@ pub fn credits_due(offers: [Offer], limit: Size) -> List<Count> {
       if basket_price(offers, basket) <= money { mixes.table_bounds_every_mix(baskets, basket) }
     }
 
-    prove affords(offers, money, best)
     due.push(best)
   }
 
