@@ -1,6 +1,7 @@
 import cli
 import io
 import system
+import ./audit
 import ./parse
 import ./report { Report }
 import ./search
@@ -27,6 +28,23 @@ fn stop(exit: Exit, message: Str) -> u8 {
 }
 
 fn main() -> u8 {
+  // A report is about the sheet that was read, and the settings that were found for it.
+  claim before Report.new(judged, answer) {
+    any parse.read_sheet(_) returned given { given == judged }
+      and any search.closest_settings(searched, _, _) returned settings {
+        searched == judged and settings == answer
+      }
+  }
+
+  // Once a sheet has been read, its whole report is printed, and the exit code is the verdict.
+  claim after parse.read_sheet(_) returned _ { Report.new called }
+  claim every Report.new(_, _) returned made {
+    result == Exit.output_lost.code
+      or (io.printed() == made.text().bytes
+        and (result == Exit.exact.code) == audit.is_exact(made.payouts, made.sheet.offers)
+        and if result == Exit.closest.code { made.is_search_complete })
+  }
+
   options = cli.read<Options>("coinage") catch e { return cli.report(e) }
   bytes = io.reader_or_stdin(options.sheet.path()).read_all() catch e {
     return stop(:bad_input, "{e}")

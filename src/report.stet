@@ -10,12 +10,13 @@ import ./sheet { Sheet }
 pub type Verdict = exact | closest | out_of_time
 
 pub type Report {
-  sheet: Sheet,
-  payouts: Payouts,
+  pub readonly sheet: Sheet,
+  pub readonly payouts: Payouts,
   card: List<Offer>,
   differences: List<Difference>,
-  is_search_complete: Bool,
+  pub readonly is_search_complete: Bool,
 }
+  claim @sheet.ranges.allow(@payouts.settings)
   claim @payouts.values == @sheet.coin_values() and @payouts.limit == @sheet.limit
   claim @card.is_empty() or card.is_honest(@payouts, @card)
   claim if @differences.is_empty() { audit.is_exact(@payouts, @sheet.offers) }
@@ -23,6 +24,10 @@ pub type Report {
 
 // Judges the settings afresh, however they were found.
 pub fn Report.new(sheet: Sheet, found: Found) -> Report {
+  proved require sheet.ranges.allow(found.settings)
+  claim result.sheet == sheet and result.payouts.settings == found.settings
+  claim result.is_search_complete == found.is_complete
+
   payouts = Payouts(sheet.coin_values(), found.settings, sheet.limit)
   Report {
     sheet,
@@ -34,7 +39,9 @@ pub fn Report.new(sheet: Sheet, found: Found) -> Report {
 }
 
 pub fn Report.verdict(self) -> Verdict {
-  claim if result is :exact { audit.is_exact(@payouts, @sheet.offers) }
+  claim (result is :exact) == audit.is_exact(@payouts, @sheet.offers)
+  claim if result is :closest { @is_search_complete }
+  claim if result is :out_of_time { not @is_search_complete }
   claim result is :exact
     or (@differences.first() is some(first) and audit.is_real(first, @payouts, @sheet.offers))
 

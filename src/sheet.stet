@@ -15,7 +15,12 @@ pub data Sheet {
   ranges: Ranges,
 } where ranges.coin_units.size == coins.size
 
-pub fn Sheet.coin_values(self) -> List<Positive> { @coins.map(coin => coin.value) }
+pub fn Sheet.coin_values(self) -> List<Positive> {
+  claim result.size == @coins.size
+  claim every at, coin in @coins { result[at] == coin.value }
+
+  @coins.map(coin => coin.value)
+}
 
 // The amounts above zero and up to the limit that some coins add up to, smallest first.
 pub fn Sheet.payable_amounts(self) -> List<Size> {
