@@ -37,10 +37,41 @@ pub spec fn is_real(difference: Difference, payouts: Payouts, offers: [Offer]) -
   }
 }
 
+spec fn Difference.kind(self) -> Int {
+  match self {
+    :short(_, _) => 0
+    :unequal(_, _) => 1
+    :extra(_, _) => 2
+  }
+}
+
+spec fn Difference.money(self, payouts: Payouts) -> Int {
+  match self {
+    :short(coins, _) | :unequal(coins, _) | :extra(coins, _) => total(payouts.values, coins)
+  }
+}
+
+// Whatever difference some coins can show, one of its kind is listed, for no more money.
+pub spec fn lists_smallest(listed: [Difference], payouts: Payouts, offers: [Offer]) -> Bool {
+  every other: Difference {
+    if is_real(other, payouts, offers) {
+      any shown in listed {
+        shown.kind() == other.kind() and shown.money(payouts) <= other.money(payouts)
+      }
+    }
+  }
+}
+
+pub spec fn has_no_kind_twice(listed: [Difference]) -> Bool {
+  every at in 1..listed.size { listed[at - 1].kind() < listed[at].kind() }
+}
+
 // Returns each kind of difference that there is, at the smallest amount that shows it.
 pub fn differences(payouts: Payouts, offers: [Offer]) -> List<Difference> {
   claim if result.is_empty() { is_exact(payouts, offers) }
   claim every difference in result { is_real(difference, payouts, offers) }
+  claim lists_smallest(result, payouts, offers)
+  claim has_no_kind_twice(result)
 
   dues = credits_due(offers, payouts.limit)
   var short: Difference? = none, unequal: Difference? = none, extra: Difference? = none
@@ -48,9 +79,14 @@ pub fn differences(payouts: Payouts, offers: [Offer]) -> List<Difference> {
     invariant if short is some(found) { is_real(found, payouts, offers) }
     invariant if unequal is some(found) { is_real(found, payouts, offers) }
     invariant if extra is some(found) { is_real(found, payouts, offers) }
-    invariant if short is none and extra is none {
-      every done in 0..money {
-        if payouts.is_payable(done) { payouts.most(done) <= dues[done] <= payouts.least(done) }
+    invariant if short is some(found) { found is :short(_, _) and found.money(payouts) < money }
+    invariant if unequal is some(found) { found is :unequal(_, _) and found.money(payouts) < money }
+    invariant if extra is some(found) { found is :extra(_, _) and found.money(payouts) < money }
+    invariant every done in 0..money {
+      if payouts.is_payable(done) {
+        (payouts.least(done) >= dues[done] or is_by(short, payouts, done))
+          and (payouts.least(done) >= payouts.most(done) or is_by(unequal, payouts, done))
+          and (payouts.most(done) <= dues[done] or is_by(extra, payouts, done))
       }
     }
 
@@ -70,7 +106,30 @@ pub fn differences(payouts: Payouts, offers: [Offer]) -> List<Difference> {
     spread_covers_every_sequence(payouts, coins)
   }
 
+  prove every other: Difference {
+    if is_real(other, payouts, offers) {
+      match other {
+        :short(_, _) => is_by(short, payouts, other.money(payouts))
+        :unequal(_, _) => is_by(unequal, payouts, other.money(payouts))
+        :extra(_, _) => is_by(extra, payouts, other.money(payouts))
+      }
+    }
+  } by {
+    match other {
+      :short(coins, _) | :extra(coins, _) => spread_covers_every_sequence(payouts, coins)
+      :unequal(worse, better) => {
+        spread_covers_every_sequence(payouts, worse)
+        spread_covers_every_sequence(payouts, better)
+      }
+    }
+  }
+
   [short, unequal, extra].filter_map(found => found)
+}
+
+// A difference has been found at this amount or a smaller one.
+spec fn is_by(found: Difference?, payouts: Payouts, money: Int) -> Bool {
+  found is some(difference) and difference.money(payouts) <= money
 }
 
 // The harm that "exact" rules out, put without the prices.

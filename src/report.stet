@@ -21,6 +21,8 @@ pub type Report {
   claim @card.is_empty() or card.is_honest(@payouts, @card)
   claim if @differences.is_empty() { audit.is_exact(@payouts, @sheet.offers) }
   claim every difference in @differences { audit.is_real(difference, @payouts, @sheet.offers) }
+  claim audit.lists_smallest(@differences, @payouts, @sheet.offers)
+  claim audit.has_no_kind_twice(@differences)
 
 // Judges the settings afresh, however they were found.
 pub fn Report.new(sheet: Sheet, found: Found) -> Report {
