@@ -1,6 +1,7 @@
 // These tests run the real main on a simulated machine.
 import server/scenarios { CommandResult, run_command, start_command }
-import ./model { World }
+import ./model
+import ./tiny { Tiny }
 
 const us: [u8] = embed "../examples/us.sheet"
 const uk: [u8] = embed "../examples/uk.sheet"
@@ -111,22 +112,25 @@ fn printed_card(report: Str) -> List<(Int, Int)> {
   })
 }
 
-test "the printed verdict and card agree with the model" (world: World) with scenarios {
-  (machine, is_exact) = world.closest()
+test "the printed verdict and card agree with the model" (tiny: Tiny) with scenarios {
+  sheet = tiny.sheet()
+  machine = sheet.closest()
+  is_exact = sheet.is_exact(machine)
   with_tool(() => {
-    run = run_command("-", input: world.text())
+    run = run_command("-", input: sheet.text())
     expect run.exit_code == if is_exact { 0 } else { 1 }
     expect run.stdout.starts_with(if is_exact { "EXACT" } else { "NOT EXACT" })
     card = printed_card(run.stdout)
-    if is_exact { expect card == world.prices() }
+    if is_exact { expect card == sheet.prices }
 
+    promised = model.dues(card, sheet.limit)
+    due = model.dues(sheet.prices, sheet.limit)
     var is_short = false, is_extra = false, is_unequal = false
-    for money in 1..=model.limit {
-      bought = world.sequences(money).map(coins => machine.credits(coins))
+    for money, bought in sheet.outcomes(machine) {
       for credits in bought {
-        expect credits >= model.due(card, money)
-        if credits < model.due(world.prices(), money) { is_short = true }
-        if credits > model.due(world.prices(), money) { is_extra = true }
+        expect credits >= promised[money]
+        if credits < due[money] { is_short = true }
+        if credits > due[money] { is_extra = true }
         if credits != bought[0] { is_unequal = true }
       }
     }

@@ -1,97 +1,95 @@
-// A slow, plain model that tries every setting and every sequence of coins, a unit at a time. It
-// calls none of the program's code.
-type Small = Int where 0 <= it <= 2
-type Value = Int where 1 <= it <= 4
+// A slow, plain model that tries every setting on every mix of coins, a unit at a time. It calls
+// none of the program's code.
+pub data ModelCoin { name: Text, value: Int, is_token: Bool = false }
 
-pub data Choices { above_least: Small, width: Small }
-pub data ModelCoin { value: Value, units: Choices }
-pub data ModelBonus { credits: Choices, threshold: Choices }
+// Money is counted in steps. A step of 5 with 2 places is 0.05.
+pub data MoneyStyle { step: Int = 1, places: Size = 0, symbol: Text = "" }
 
-pub data World {
-  first: ModelCoin,
-  second: ModelCoin?,
-  price: Value,
-  more_credits: Small,
-  price_break: (Value, Small)?,  // how much more it costs, and its bargain in credits
-  credit: Choices,
-  bonus: ModelBonus?,
-  second_bonus: Choices?,  // the threshold of a bonus of 0..1 credits
+pub data ModelSheet {
+  coins: List<ModelCoin>,
+  prices: List<(Int, Int)>,  // (price, credits), cheapest first
+  // (low, high) for each coin, for the credit, and then for each bonus's credits and threshold
+  ranges: List<(Int, Int)>,
+  limit: Int,
+  style: MoneyStyle = MoneyStyle {},
 }
 
 // Bonuses are (credits, threshold).
 pub data Machine { units: List<Int>, credit: Int, bonuses: List<(Int, Int)> }
 
-pub const limit = 8
-
-fn Choices.list(self, least: Int) -> List<Int> {
-  List.filled_by(@width + 1, at => least + @above_least + at)
+pub fn ModelSheet.number(self, steps: Int) -> Text {
+  MoneyStyle { step, places, .. } = @style
+  if places == 0 { return "{steps * step}" }
+  whole = Int(10).pow(places)
+  "{steps * step / whole}.{(steps * step % whole).zero_pad(places)}"
 }
 
-pub fn World.values(self) -> List<Int> { @coins().map(coin => Int(coin.value)) }
+pub fn ModelSheet.text(self) -> Text {
+  ranges = @ranges.map(((low, high)) => "{low}..{high}")
+  count = @coins.size
+  var text = "limit {@number(@limit)}\ncredit every {ranges[count]}\n"
+  for at, coin in @coins {
+    kind = if coin.is_token { "token" } else { "coin" }
+    text += "{kind} {coin.name} {@number(coin.value)} units {ranges[at]}\n"
+  }
 
-fn World.coins(self) -> List<ModelCoin> {
-  if @second is some(second) { [@first, second] } else { [@first] }
-}
-
-// Pairs of (price, credits). Any coin can pay 6 within the limit.
-pub fn World.prices(self) -> List<(Int, Int)> {
-  base: List<(Int, Int)> = [(@price, 1 + @more_credits)]
-  (more, bargain) = @price_break else return base
-  price = min(@price + more, 6)
-  base + [(price, due(base, price) + bargain)]
-}
-
-// The choices for each coin, for the credit, and then for each bonus's credits and threshold.
-fn World.choices(self) -> List<List<Int>> {
-  var choices = @coins().map(coin => coin.units.list(coin.value - 1)) + [@credit.list(1)]
-  if @bonus is some(bonus) { choices += [bonus.credits.list(0), bonus.threshold.list(2)] }
-  if @second_bonus is some(threshold) { choices += [[0, 1], threshold.list(4)] }
-  choices
-}
-
-pub fn World.text(self) -> Text {
-  ranges = @choices().map(list => "{list[0]}..{list[list.size - 1]}")
-  count = @coins().size
-  var text = "limit {limit}\ncredit every {ranges[count]}\n"
-  for at, value in @values() { text += "coin c{at} {value} units {ranges[at]}\n" }
-  for (price, credits) in @prices() { text += "price {credits} for {price}\n" }
+  for (price, credits) in @prices { text += "price {credits} for {@number(price)}\n" }
   for pair in ranges[count + 1..].chunks(2) { text += "bonus {pair[0]} every {pair[1]}\n" }
+  if @style.symbol != "" { text += "currency {@style.symbol}\n" }
   text
 }
 
-pub fn World.machines(self) -> List<Machine> {
-  var rows: List<List<Int>> = [[]]
-  for list in @choices() {
-    rows = rows.flat_map(row => list.map(choice => row + [choice]))
-  }
-
-  count = @coins().size
-  rows.map(row => Machine {
+// `row` has a value for each of the ranges.
+pub fn ModelSheet.machine(self, row: [Int]) -> Machine {
+  count = @coins.size
+  Machine {
     units: row[..count],
     credit: row[count],
     bonuses: row[count + 1..].chunks(2).map(pair => (pair[0], pair[1])),
-  })
+  }
 }
 
-pub fn due(prices: [(Int, Int)], money: Int) -> Int {
-  var most = 0
-  for (price, credits) in prices {
-    if price <= money { most = max(most, credits + due(prices, money - price)) }
+pub fn ModelSheet.machines(self) -> List<Machine> {
+  var rows: List<List<Int>> = [[]]
+  for (low, high) in @ranges {
+    rows = rows.flat_map(row => List.filled_by(high - low + 1, above => row + [low + above]))
   }
 
-  most
+  rows.map(row => @machine(row))
 }
 
-pub fn World.sequences(self, money: Int) -> List<List<Int>> {
-  if money == 0 { return [[]] }
-  var found = List<List<Int>>()
-  for coin, value in @values() {
-    if value <= money {
-      found += @sequences(money - value).map(start => start + [coin])
+// What the best combination of the prices gives, for each amount up to the limit.
+pub fn dues(prices: [(Int, Int)], limit: Int) -> List<Int> {
+  var due = List<Int>()
+  for money in 0..=limit {
+    var most = 0
+    for (price, credits) in prices {
+      if price <= money { most = max(most, credits + due[money - price]) }
+    }
+
+    due.push(most)
+  }
+
+  due
+}
+
+// The credits that have been awarded after each unit, from none up to `units`.
+fn Machine.credits_by_unit(self, units: Int) -> List<Int> {
+  var credits = List.filled(units + 1, 0)
+  for (award, threshold) in @bonuses + [(1, @credit)] {
+    var counted = 0, awarded = 0
+    for unit in 1..=units {
+      counted += 1
+      if counted == threshold {
+        counted = 0
+        awarded += award
+      }
+
+      credits[unit] += awarded
     }
   }
 
-  found
+  credits
 }
 
 pub fn Machine.credits(self, coins: [Int]) -> Int {
@@ -112,34 +110,61 @@ pub fn Machine.credits(self, coins: [Int]) -> Int {
   credits
 }
 
-// The closest machine by README.md's rule, and whether it's exact.
-pub fn World.closest(self) -> (Machine, Bool) {
-  prices = @prices()
-  values = @values()
-  sequences = List.filled_by(limit + 1, money => @sequences(money))
-  dues = List.filled_by(limit + 1, money => due(prices, money))
-  ranked = @machines().map(machine => {
-    var gaps: List<Int?> = [], short = 0
-    for money, paid in sequences {
-      credits = paid.map(coins => machine.credits(coins)) + [dues[money]]
-      (some(least), some(most)) = (credits.min(), credits.max()) else panic("it isn't empty")
-      gaps.push(if paid.is_empty() { none } else { most - least })
-      short += dues[money] - least
+// For each amount up to the limit, every number of credits that it can buy, fewest first. There are
+// none if no coins add up to it.
+pub fn ModelSheet.outcomes(self, machine: Machine) -> List<List<Int>> {
+  var totals: List<List<Int>> = [[0]]
+  for money in 1..=@limit {
+    var found = List<Int>()
+    for at, coin in @coins {
+      if coin.value > money { continue }
+      for units in totals[money - coin.value] { found.push(units + machine.units[at]) }
     }
 
-    at_prices = prices.sum(((price, _)) => gaps[price..].filter_map(gap => gap)[0])
-    var rank: List<Int> = [at_prices, gaps.filter_map(gap => gap).sum(), short]
-    is_proportional = machine.units[0] > 0
-      and values.size.all_below(
-        coin => machine.units[coin] * values[0] == machine.units[0] * values[coin]
-      )
-    rank.push(if is_proportional { 0 } else { 1 })
-    rank += machine.bonuses.reversed().map(bonus => bonus.0) + [machine.credit]
-    rank += machine.bonuses.map(bonus => bonus.1)
-    rank += if values.is_sorted() { machine.units } else { machine.units.reversed() }
-    (rank, machine)
-  })
+    totals.push(distinct(found))
+  }
 
-  best = ranked.min_by(entry => entry.0) else panic("no range is empty")
-  (best.1, best.0[1] == 0)
+  credits = machine.credits_by_unit(totals.filter_map(units => units.max()).max() else 0)
+  totals.map(all => distinct(all.map(units => credits[units])))
+}
+
+pub fn distinct(take numbers: List<Int>) -> List<Int> {
+  numbers.sort()
+  numbers.dedup()
+  numbers
+}
+
+// The closer machine by README.md's rule has the lower rank.
+pub fn ModelSheet.rank(self, machine: Machine) -> List<Int> {
+  due = dues(@prices, @limit)
+  var gaps: List<Int?> = [], short = 0
+  for money, bought in @outcomes(machine) {
+    least = min(bought.first() else due[money], due[money])
+    most = max(bought.last() else due[money], due[money])
+    gaps.push(if bought.is_empty() { none } else { most - least })
+    short += due[money] - least
+  }
+
+  at_prices = @prices.sum(((price, _)) => gaps[price..].filter_map(gap => gap)[0])
+  var rank: List<Int> = [at_prices, gaps.filter_map(gap => gap).sum(), short]
+  is_proportional = machine.units[0] > 0
+    and @coins.size.all_below(
+      at => machine.units[at] * @coins[0].value == machine.units[0] * @coins[at].value
+    )
+  rank.push(if is_proportional { 0 } else { 1 })
+  rank += machine.bonuses.reversed().map(bonus => bonus.0) + [machine.credit]
+  rank += machine.bonuses.map(bonus => bonus.1)
+  smallest_first = List.filled_by(@coins.size, at => at).sorted_by(at => @coins[at].value)
+  rank + smallest_first.map(at => machine.units[at])
+}
+
+pub fn ModelSheet.is_exact(self, machine: Machine) -> Bool {
+  due = dues(@prices, @limit)
+  outcomes = @outcomes(machine)
+  outcomes.size.all_below(money => outcomes[money].all(credits => credits == due[money]))
+}
+
+pub fn ModelSheet.closest(self) -> Machine {
+  ranked = @machines().map(machine => (@rank(machine), machine))
+  (ranked.min_by(entry => entry.0) else panic("no range is empty")).1
 }

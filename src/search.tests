@@ -1,16 +1,18 @@
 import ./cabinet { Counter }
-import ./model { Machine, World }
+import ./model { Machine }
 import ./parse { read_sheet }
+import ./tiny { Tiny }
 
-test "finds what trying every setting on every sequence finds" (world: World) {
-  settings = closest_settings(read_sheet(world.text()), () => false, each(0, 2, 1000)).settings
+test "finds what trying every setting on every sequence finds" (tiny: Tiny) {
+  settings =
+    closest_settings(read_sheet(tiny.sheet().text()), () => false, each(0, 2, 1000)).settings
   found = Machine {
     units: settings.coin_units.map(units => Int(units)),
     credit: settings.units_per_credit,
     bonuses: settings.bonuses.map(bonus => (Int(bonus.credits), Int(bonus.threshold))),
   }
 
-  expect found == world.closest().0
+  expect found == tiny.sheet().closest()
 }
 
 fn search(prices: Str, bonus_count: Size) -> Settings {
@@ -47,10 +49,10 @@ test "two bonuses make two breaks" {
 }
 
 test "a search that's stopped only says it's complete if it has the closest" (
-  world: World,
+  tiny: Tiny,
   patience: u8,
 ) {
-  sheet = read_sheet(world.text())
+  sheet = read_sheet(tiny.sheet().text())
   var asked = 0
   found = closest_settings(sheet, () => {
     asked += 1
