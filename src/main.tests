@@ -1,6 +1,7 @@
 // These tests run the real main on a simulated machine.
 import server/scenarios { CommandResult, run_command, start_command }
-import ./model
+import ./model { ModelCoin, ModelSheet }
+import ./printed { check_report }
 import ./tiny { Tiny }
 
 const us: [u8] = embed "../examples/us.sheet"
@@ -104,41 +105,30 @@ test "input that can't be used" with scenarios {
   })
 }
 
-// The (price, credits) lines of a report whose money is in whole numbers.
-fn printed_card(report: Str) -> List<(Int, Int)> {
-  report.split_text("\n\n").list()[2].lines().filter_map(line => {
-    [price, credits, _] = line.words().list() else return none
-    (try price.to_int(), try credits.to_int())
-  })
+const no_match = "NOT EXACT: no settings in these ranges match the prices. These are the closest."
+
+fn expect_closest(sheet: ModelSheet) {
+  run = run_command("-", input: sheet.text())
+  machine = check_report(sheet, run.stdout).machine
+  expect machine == sheet.closest()
+  expect run.exit_code == if sheet.is_exact(machine) { 0 } else { 1 }
+  expect run.stdout.starts_with(if sheet.is_exact(machine) { "EXACT" } else { no_match })
 }
 
-test "the printed verdict and card agree with the model" (tiny: Tiny) with scenarios {
-  sheet = tiny.sheet()
-  machine = sheet.closest()
-  is_exact = sheet.is_exact(machine)
-  with_tool(() => {
-    run = run_command("-", input: sheet.text())
-    expect run.exit_code == if is_exact { 0 } else { 1 }
-    expect run.stdout.starts_with(if is_exact { "EXACT" } else { "NOT EXACT" })
-    card = printed_card(run.stdout)
-    if is_exact { expect card == sheet.prices }
+test "a tiny sheet's printed settings are the closest, and do what's printed" (tiny: Tiny)
+    with scenarios {
+  with_tool(() => expect_closest(tiny.sheet()))
+}
 
-    promised = model.dues(card, sheet.limit)
-    due = model.dues(sheet.prices, sheet.limit)
-    var is_short = false, is_extra = false, is_unequal = false
-    for money, bought in sheet.outcomes(machine) {
-      for credits in bought {
-        expect credits >= promised[money]
-        if credits < due[money] { is_short = true }
-        if credits > due[money] { is_extra = true }
-        if credits != bought[0] { is_unequal = true }
-      }
-    }
+test "counts of a thousand or more can be read back" with scenarios {
+  sheet = ModelSheet {
+    coins: [ModelCoin { name: "one", value: 1 }, ModelCoin { name: "two", value: 2 }],
+    prices: [(1, 1000), (2, 4000)],
+    ranges: [(1000, 1000), (5000, 5000), (1, 1), (1000, 1000), (2000, 2000)],
+    limit: 4,
+  }
 
-    expect run.stdout.contains("Too few credits") == is_short
-    expect run.stdout.contains("Too many credits") == is_extra
-    expect run.stdout.contains("unequal credits") == is_unequal
-  })
+  with_tool(() => expect_closest(sheet))
 }
 
 test "a reader that goes away ends the tool with 141" with scenarios {

@@ -1,0 +1,168 @@
+// Reads a printed report as a manufacturer would, and tries what it says on the model's cabinet.
+import ./model { Machine, ModelSheet, dues }
+
+pub data Printed { machine: Machine, card: List<(Int, Int)> }
+
+// Fails the test unless all that the report says is true of the settings that it prints. The
+// headline's word on other settings is left to the caller.
+pub fn check_report(sheet: ModelSheet, report: Str) -> Printed {
+  sections = report.split_text("\n\n").map(section => section.lines().map(line => "{line}"))
+  machine = read_settings(sheet, sections[1])
+  card = read_card(sheet, sections[2])
+  if sheet.is_exact(machine) {
+    expect sections[0]
+      == ["EXACT: every coin sequence up to {limit(sheet)} buys just what the prices ask."]
+    expect card == sheet.prices
+  } else {
+    expect report.starts_with("NOT EXACT: ")
+  }
+
+  outcomes = sheet.outcomes(machine)
+  promised = dues(card, sheet.limit)
+  for money, bought in outcomes { expect bought.all(credits => credits >= promised[money]) }
+  check_differences(sheet, machine, outcomes, sections[3..])
+  Printed { machine, card }
+}
+
+fn read_settings(sheet: ModelSheet, lines: [Text]) -> Machine {
+  expect lines[0] == "Settings"
+  var row = List<Int>()
+  for at, line in lines[1..] {
+    [label, setting] = cells(line) else panic("a setting has two columns")
+    numbers = setting.words().filter_map(word => read_count(word))
+    if sheet.coins.get(at) is some(coin) {
+      expect label == "{coin.name} ({money(sheet, coin.value)})"
+      expect setting == units(numbers[0])
+    } else if at == sheet.coins.size {
+      expect label == "credit" and setting == "every {units(numbers[0])}"
+    } else {
+      off = if numbers[0] == 0 { " (off)" } else { "" }
+      expect label == "bonus {at - sheet.coins.size}"
+      expect setting == "{credits(numbers[0])} every {units(numbers[1])}{off}"
+    }
+
+    row += numbers
+  }
+
+  expect row.size == sheet.ranges.size
+  for at, (low, high) in sheet.ranges { expect low <= row[at] <= high }
+  sheet.machine(row)
+}
+
+fn read_card(sheet: ModelSheet, lines: [Text]) -> List<(Int, Int)> {
+  expect lines[0] == "Price card"
+  if lines[1..] == ["  None of these prices can be promised for every mix of coins."] { return [] }
+
+  tokens = sheet.coins.filter(coin => coin.is_token)
+  footer = tokens.map(coin => "  One token ({coin.name}) counts as {money(sheet, coin.value)}.")
+    + ["  Good for any coins, in any order, up to {limit(sheet)}."]
+  expect lines.size > 1 + footer.size and lines.last_items(footer.size) == footer
+
+  var card = List<(Int, Int)>()
+  for line in lines[1..lines.size - footer.size] {
+    [price, offered] = cells(line) else panic("a card's line has two columns")
+    steps = amounts(sheet).first_where(steps => money(sheet, steps) == price)
+    count = read_count(offered.cut(' ').0) else panic("credits are a number")
+    expect offered == credits(count)
+    card.push((steps else panic("a price is within the limit"), count))
+  }
+
+  card
+}
+
+// Each kind of difference that there is has one section, at the smallest amount that has it.
+fn check_differences(
+  sheet: ModelSheet,
+  machine: Machine,
+  outcomes: [List<Int>],
+  sections: [List<Text>],
+) {
+  due = dues(sheet.prices, sheet.limit)
+  short = amounts(sheet).first_where(at => outcomes[at].any(bought => bought < due[at]))
+  unequal = amounts(sheet).first_where(at => outcomes[at].size > 1)
+  extra = amounts(sheet).first_where(at => outcomes[at].any(bought => bought > due[at]))
+  expect sections.size == [short, unequal, extra].count(amount => amount is not none)
+
+  if short is some(paid) {
+    bought = replay(sheet, machine, sections[0][1..], paid)
+    expect bought < due[paid]
+    expect sections[0][0]
+      == "Too few credits: {buys(sheet, paid, bought)}, where the prices ask for {due[paid]}."
+  }
+
+  if unequal is some(paid) {
+    lines = sections[if short is none { 0 } else { 1 }]
+    but = lines.find_where(line => line.starts_with("but ")) else panic("there are two ways")
+    worse = replay(sheet, machine, lines[1..but], paid)
+    better = replay(sheet, machine, lines[but + 1..], paid)
+    expect worse < better
+    expect lines[0] == "Equal money, unequal credits: {buys(sheet, paid, worse)},"
+    expect lines[but] == "but {buys(sheet, paid, better)}."
+  }
+
+  if extra is some(paid) {
+    lines = sections[sections.size - 1]
+    bought = replay(sheet, machine, lines[1..], paid)
+    expect bought > due[paid]
+    expect lines[0]
+      == "Too many credits: {buys(sheet, paid, bought)}, where the prices ask for {due[paid]}."
+  }
+}
+
+// Drops in a table's coins, which have to come to `amount`, and checks each row's running totals.
+// Returns the credits that they buy.
+fn replay(sheet: ModelSheet, machine: Machine, table: [Text], amount: Int) -> Int {
+  expect cells(table[0]) == ["insert", "paid", "units", "credits"]
+  var coins = List<Int>(), paid = 0, counted = 0
+  for line in table[1..] {
+    row = cells(line)
+    [count, "x", name] = row[0].words().list() else panic("a row starts with its coins")
+    coin = sheet.coins.find_where(coin => coin.name == name) else panic("the sheet has that coin")
+    for _ in 0..(count.to_int() else panic("a count is a number")) {
+      coins.push(coin)
+      paid += sheet.coins[coin].value
+      counted += machine.units[coin]
+    }
+
+    expect row[1..] == [money(sheet, paid), "{counted}", "{machine.credits(coins)}"]
+  }
+
+  expect paid == amount
+  machine.credits(coins)
+}
+
+fn read_count(word: Str) -> Int? { word.replace(",", "").to_int() }
+
+// Columns are at least two spaces apart.
+fn cells(line: Str) -> List<Text> {
+  line.split_text("  ").map(cell => "{cell.trim()}").filter(cell => cell != "")
+}
+
+fn amounts(sheet: ModelSheet) -> List<Int> { List.filled_by(sheet.limit, below => below + 1) }
+
+// The limit is rounded down to a multiple of the largest amount that divides every coin and price.
+fn limit(sheet: ModelSheet) -> Text {
+  var step = 0
+  for coin in sheet.coins { step = step.gcd(coin.value) }
+  for (price, _) in sheet.prices { step = step.gcd(price) }
+  money(sheet, sheet.limit - sheet.limit % step)
+}
+
+// A symbol that's a word, such as KWD, has a space after it.
+fn money(sheet: ModelSheet, steps: Int) -> Text {
+  symbol = sheet.style.symbol
+  space = if symbol.char_count() > 1 { " " } else { "" }
+  "{symbol}{space}{sheet.number(steps)}"
+}
+
+fn buys(sheet: ModelSheet, paid: Int, bought: Int) -> Text {
+  "{money(sheet, paid)} buys {credits(bought)} this way"
+}
+
+fn units(count: Int) -> Text {
+  if count == 1 { "1 unit" } else { "{count.with_commas()} units" }
+}
+
+fn credits(count: Int) -> Text {
+  if count == 1 { "1 credit" } else { "{count.with_commas()} credits" }
+}
