@@ -1,5 +1,6 @@
 // These tests run the real main on a simulated machine.
 import server/scenarios { CommandResult, run_command, start_command }
+import ./everyday { everyday }
 import ./model { ModelCoin, ModelSheet }
 import ./printed { check_report }
 import ./tiny { Tiny }
@@ -118,6 +119,11 @@ fn expect_closest(sheet: ModelSheet) {
 test "a tiny sheet's printed settings are the closest, and do what's printed" (tiny: Tiny)
     with scenarios {
   with_tool(() => expect_closest(tiny.sheet()))
+}
+
+test "an everyday sheet's printed settings are the closest, and do what's printed" (seed: u32)
+    with scenarios {
+  with_tool(() => expect_closest(everyday(seed)))
 }
 
 test "counts of a thousand or more can be read back" with scenarios {
