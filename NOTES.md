@@ -21,6 +21,6 @@
 - Money has at most 4 decimal places, and is printed with the most that any coin or price is written with.
 - The limit is rounded down to a whole step, which is the largest amount that divides every coin and price. It can be at most 1,000,000 steps, to keep memory in hand. A sheet whose sums might overflow 64 bits is refused.
 - A price that no coins add up to, such as 0.30 with only quarters, is judged at the next amount that they do.
-- The card takes the prices cheapest first. One that can't be honored gets fewer credits, or else a higher price, and is left off if it then adds nothing. The card never offers a better deal than was asked for.
+- The card takes the prices cheapest first. One that can't be honored gets fewer credits, or else a higher price, and is left off if the finished card's other lines give as much for that money. The card never offers a better deal than was asked for.
 - "Smaller numbers" are compared in this order: bonus credits from the last bonus to the first, units per credit, bonus thresholds, and coin units from the smallest coin.
 - Each kind of difference (too few, unequal, too many) is shown once, at the smallest amount that has it.

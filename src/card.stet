@@ -18,47 +18,45 @@ pub spec fn is_honest(payouts: Payouts, card: [Offer]) -> Bool {
 pub fn price_card(payouts: Payouts, offers: [Offer]) -> List<Offer> {
   claim result.is_empty() or is_honest(payouts, result)
 
-  var card = List<Offer>()
+  var lines = List<Offer>()
   for offer in offers {
-    line = nearest_line(payouts, card, offer) else continue
-    card = with_line(card, line)
+    if nearest_line(payouts, lines, offer) is some(line) { lines.push(line) }
+  }
+
+  tidied(lines, offers)
+}
+
+// Weakened offers can arrive out of order, and later lines can leave one with nothing to add. An
+// offer that's kept as it was asked for stays, even if it's no bargain.
+fn tidied(lines: [Offer], offers: [Offer]) -> List<Offer> {
+  var card = List<Offer>()
+  for line in lines.sorted_by(line => (line.price, -line.credits)) {
+    if card.has(line) { continue }
+    if offers.has(line) or adds_to(card, line) { card.push(line) }
   }
 
   card
 }
 
-// Weakened offers can arrive out of order, or leave an earlier line with nothing to add.
-fn with_line(card: [Offer], line: Offer) -> List<Offer> {
-  kept = card.filter(other => other.price < line.price or other.credits > line.credits)
-  (kept + [line]).sorted_by(offer => offer.price)
+fn adds_to(card: [Offer], line: Offer) -> Bool {
+  line.credits > credits_due(card, line.price)[line.price]
 }
 
 // Tries the offer itself, then fewer credits for its price, and then its credits at a higher price.
 // Returns none if what's left of it is no better than the lines that the card has already.
 fn nearest_line(payouts: Payouts, card: [Offer], offer: Offer) -> Offer? {
-  claim if result is some(line) { is_honest(payouts, with_line(card, line)) }
+  claim if result is some(line) { is_honest(payouts, card + [line]) }
 
-  if can_promise(payouts, with_line(card, offer)) { return offer }
-
-  promised = credits_due(card, payouts.limit)
-  for proposal in [
-    with_fewer_credits(payouts, card, offer),
-    at_higher_price(payouts, card, offer),
-  ] {
-    line = proposal else continue
-    if line.credits > promised[line.price] and can_promise(payouts, with_line(card, line)) {
-      return line
-    }
-  }
-
+  if can_promise(payouts, card + [offer]) { return offer }
+  if with_fewer_credits(payouts, card, offer) is some(line) and adds_to(card, line) { return line }
+  if at_higher_price(payouts, card, offer) is some(line) and adds_to(card, line) { return line }
   none
 }
 
 fn with_fewer_credits(payouts: Payouts, card: [Offer], offer: Offer) -> Offer? {
-  credits = offer.credits.partition_point(fewer => can_promise(payouts, with_line(card, Offer {
-    ..offer,
-    credits: fewer + 1,
-  })))
+  credits = offer.credits.partition_point(
+    fewer => can_promise(payouts, card + [Offer { ..offer, credits: fewer + 1 }])
+  )
 
   if credits == 0 { none } else { Offer { ..offer, credits } }
 }
@@ -69,7 +67,7 @@ fn at_higher_price(payouts: Payouts, card: [Offer], offer: Offer) -> Offer? {
     if payouts.spread(price) is not none { lines.push(Offer { ..offer, price }) }
   }
 
-  lines.get(lines.partition_point(line => not can_promise(payouts, with_line(card, line))))
+  lines.get(lines.partition_point(line => not can_promise(payouts, card + [line])))
 }
 
 fn can_promise(payouts: Payouts, card: [Offer]) -> Bool {

@@ -1,4 +1,9 @@
 import ./cabinet { Counter, Settings }
+import ./everyday { everyday }
+import ./mixes { Count, Positive }
+import ./model { Machine, ModelSheet }
+import ./printed { check_card }
+import ./tiny { Tiny }
 
 // The coins are a quarter and a two-dollar coin. Each pair is (quarters, credits).
 fn card_for(settings: Settings, asked: [(Int, Int)]) -> List<(Int, Int)> {
@@ -46,5 +51,47 @@ test "a raised price gives way to a better line, and the card stays in order" {
   }
 
   expect card_for(bonus_only, [(2, 1), (4, 3)]) == [(4, 3)]
-  expect card_for(two_quarters, [(1, 2), (2, 5)]) == [(2, 1), (4, 2)]
 }
+
+test "a raised price is left off when a cheaper line, paid twice, gives as much or more" {
+  expect card_for(two_quarters, [(1, 2), (2, 5)]) == [(2, 1)]
+
+  // Every four quarters buy two credits. The first price is raised to 3 for eight quarters.
+  in_pairs = Settings {
+    ..two_quarters,
+    units_per_credit: 4,
+    bonuses: [Counter { threshold: 4, credits: 1 }],
+  }
+
+  expect card_for(in_pairs, [(1, 3)]) == [(8, 3)]
+  expect card_for(in_pairs, [(1, 3), (4, 12)]) == [(4, 2)]
+}
+
+test "a price that's raised to one that was asked for is listed once" {
+  expect card_for(two_quarters, [(1, 1), (2, 1)]) == [(2, 1)]
+}
+
+// Far-off settings weaken more lines than the closest do, so this tries some from all over the
+// ranges.
+fn check_every_card(sheet: ModelSheet, max_cards: Size) {
+  offers = sheet.prices.map(((price, credits)) => Offer { price, credits })
+  machines = sheet.machines()
+  for machine in machines.chunks(machines.size.ceil_div(max_cards)).map(chunk => chunk[0]) {
+    payouts =
+      Payouts(sheet.coins.map(coin => Positive(coin.value)), settings_of(machine), sheet.limit)
+    card = price_card(payouts, offers).map(line => (Int(line.price), Int(line.credits)))
+    check_card(sheet, sheet.outcomes(machine), card)
+  }
+}
+
+fn settings_of(machine: Machine) -> Settings {
+  Settings {
+    coin_units: machine.units.map(units => Count(units)),
+    units_per_credit: machine.credit,
+    bonuses: machine.bonuses.map(((credits, threshold)) => Counter { threshold, credits }),
+  }
+}
+
+test "a tiny sheet's cards keep the rules" (tiny: Tiny) { check_every_card(tiny.sheet(), 50) }
+
+test "an everyday sheet's cards keep the rules" (seed: u32) { check_every_card(everyday(seed), 20) }

@@ -168,3 +168,9 @@ pub fn ModelSheet.closest(self) -> Machine {
   ranked = @machines().map(machine => (@rank(machine), machine))
   (ranked.min_by(entry => entry.0) else panic("no range is empty")).1
 }
+
+// Whatever coins pay for any combination of the card's lines, they buy at least its credits.
+pub fn is_honored(card: [(Int, Int)], outcomes: [List<Int>]) -> Bool {
+  promised = dues(card, outcomes.size - 1)
+  outcomes.size.all_below(money => outcomes[money].all(credits => credits >= promised[money]))
+}

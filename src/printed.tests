@@ -1,5 +1,5 @@
 // Reads a printed report as a manufacturer would, and tries what it says on the model's cabinet.
-import ./model { Machine, ModelSheet, dues }
+import ./model { Machine, ModelSheet, dues, is_honored }
 
 pub data Printed { machine: Machine, card: List<(Int, Int)> }
 
@@ -18,8 +18,7 @@ pub fn check_report(sheet: ModelSheet, report: Str) -> Printed {
   }
 
   outcomes = sheet.outcomes(machine)
-  promised = dues(card, sheet.limit)
-  for money, bought in outcomes { expect bought.all(credits => credits >= promised[money]) }
+  check_card(sheet, outcomes, card)
   check_differences(sheet, machine, outcomes, sections[3..])
   Printed { machine, card }
 }
@@ -68,6 +67,42 @@ fn read_card(sheet: ModelSheet, lines: [Text]) -> List<(Int, Int)> {
   }
 
   card
+}
+
+// Tries NOTES.md's rules for a card, by scanning every weaker form of each price.
+pub fn check_card(sheet: ModelSheet, outcomes: [List<Int>], card: [(Int, Int)]) {
+  expect is_honored(card, outcomes)
+  promised = dues(card, sheet.limit)
+  due = dues(sheet.prices, sheet.limit)
+  for at in amounts(sheet) { expect promised[at] <= due[at] }
+
+  for at, (price, offered) in card {
+    expect at == 0 or card[at - 1].0 < price
+    if sheet.prices.has((price, offered)) { continue }
+
+    // Any other line is one price with fewer credits or raised, and adds to the lines above it.
+    expect sheet.prices.any(asked => asked.0 == price and asked.1 > offered)
+      or (sheet.prices.any(asked => asked.0 < price and asked.1 == offered)
+        and outcomes[price] != [])
+    expect offered > dues(card[..at], price)[price]
+  }
+
+  // The card can't be improved with any credits up to those asked, at a price that was asked.
+  for (price, asked) in sheet.prices {
+    for more in promised[price] + 1..=asked {
+      expect not is_honored(card + [(price, more)], outcomes)
+    }
+  }
+
+  // A price that has no credits at all on the card is raised no further than it has to be.
+  for (price, asked) in sheet.prices {
+    if promised[price] > 0 { continue }
+    for raised in price + 1..=sheet.limit {
+      if outcomes[raised] != [] and promised[raised] < asked {
+        expect not is_honored(card + [(raised, asked)], outcomes)
+      }
+    }
+  }
 }
 
 // Each kind of difference that there is has one section, at the smallest amount that has it.
