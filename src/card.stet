@@ -2,7 +2,7 @@
 import ./cabinet { bought }
 import ./mixes { total }
 import ./payouts { Payouts, spread_covers_every_sequence }
-import ./prices { Offer, credits_due, honors }
+import ./prices { Basket, Offer, affords, credits_due, honors, matches_each }
 
 // Whatever coins a player drops, up to the limit, they get at least the credits of any combination
 // of the card's lines that their money covers.
@@ -14,21 +14,34 @@ pub spec fn is_honest(payouts: Payouts, card: [Offer]) -> Bool {
   }
 }
 
+pub spec fn is_asked_or_weaker(line: Offer, offers: [Offer]) -> Bool {
+  any offer in offers { line.price >= offer.price and line.credits <= offer.credits }
+}
+
 // Keeps each offer that the cabinet honors along with the earlier ones, and otherwise weakens it.
 pub fn price_card(payouts: Payouts, offers: [Offer]) -> List<Offer> {
   claim result.is_empty() or is_honest(payouts, result)
+  claim every line in result { is_asked_or_weaker(line, offers) }
 
   var lines = List<Offer>()
   for offer in offers {
+    invariant lines.is_empty() or is_honest(payouts, lines)
+    invariant every line in lines { is_asked_or_weaker(line, offers) }
+
     if nearest_line(payouts, lines, offer) is some(line) { lines.push(line) }
   }
 
-  tidied(lines, offers)
+  card = tidied(lines, offers)
+  proof prices.affords_each_offer(lines)
+  proof promising_less_is_honest(payouts, card, lines)
+  card
 }
 
 // Weakened offers can arrive out of order, and later lines can leave one with nothing to add. An
 // offer that's kept as it was asked for stays, even if it's no bargain.
 fn tidied(lines: [Offer], offers: [Offer]) -> List<Offer> {
+  claim every line in result { lines.has(line) }
+
   var card = List<Offer>()
   for line in lines.sorted_by(line => (line.price, -line.credits)) {
     if card.has(line) { continue }
@@ -46,6 +59,7 @@ fn adds_to(card: [Offer], line: Offer) -> Bool {
 // Returns none if what's left of it is no better than the lines that the card has already.
 fn nearest_line(payouts: Payouts, card: [Offer], offer: Offer) -> Offer? {
   claim if result is some(line) { is_honest(payouts, card + [line]) }
+  claim if result is some(line) { line.price >= offer.price and line.credits <= offer.credits }
 
   if can_promise(payouts, card + [offer]) { return offer }
   if with_fewer_credits(payouts, card, offer) is some(line) and adds_to(card, line) { return line }
@@ -88,4 +102,22 @@ fn can_promise(payouts: Payouts, card: [Offer]) -> Bool {
   }
 
   true
+}
+
+// The harm to the operator: no combination of the card's lines is a better deal than was asked for.
+pub proof fn never_a_better_deal(card: [Offer], offers: [Offer]) {
+  require every line in card { is_asked_or_weaker(line, offers) }
+  claim every basket: Basket {
+    affords(offers, prices.basket_price(card, basket), prices.basket_credits(card, basket))
+  }
+
+  prices.affords_each_offer(offers)
+  prices.matches_every_basket(offers, card)
+}
+
+proof fn promising_less_is_honest(payouts: Payouts, less: [Offer], more: [Offer]) {
+  require matches_each(more, less)
+  claim if is_honest(payouts, more) { is_honest(payouts, less) }
+
+  prices.matches_every_basket(more, less)
 }

@@ -4,25 +4,99 @@ import ./mixes { Count, Positive, Table, total }
 pub data Offer { price: Positive, credits: Count }
 
 // A basket is any number of each offer, named by its position.
-pub spec fn basket_price(offers: [Offer], basket: [Size]) -> Int {
-  total(offers.map(offer => offer.price), basket)
+pub spec data Basket { picks: List<Size> }
+
+pub spec fn basket_price(offers: [Offer], basket: Basket) -> Int {
+  total(offers.map(offer => offer.price), basket.picks)
 }
 
-pub spec fn basket_credits(offers: [Offer], basket: [Size]) -> Int {
-  total(offers.map(offer => offer.credits), basket)
+pub spec fn basket_credits(offers: [Offer], basket: Basket) -> Int {
+  total(offers.map(offer => offer.credits), basket.picks)
 }
 
 // No basket that the money covers has more than this many credits.
 pub spec fn honors(offers: [Offer], money: Int, credits: Int) -> Bool {
-  every basket: List<Size> {
+  every basket: Basket {
     if basket_price(offers, basket) <= money { basket_credits(offers, basket) <= credits }
   }
 }
 
-// Some basket that the money covers has just this many credits.
+// Some basket that the money covers has at least this many credits.
 pub spec fn affords(offers: [Offer], money: Int, credits: Int) -> Bool {
-  any basket: List<Size> {
-    basket_price(offers, basket) <= money and basket_credits(offers, basket) == credits
+  any basket: Basket {
+    basket_price(offers, basket) <= money and basket_credits(offers, basket) >= credits
+  }
+}
+
+// The offers give at least as much as each of the lines, for its price.
+pub spec fn matches_each(offers: [Offer], lines: [Offer]) -> Bool {
+  every line in lines { affords(offers, line.price, line.credits) }
+}
+
+pub proof fn affords_each_offer(offers: [Offer]) {
+  claim matches_each(offers, offers)
+
+  prove every at, offer in offers { affords(offers, offer.price, offer.credits) } by {
+    affords_basket(offers, Basket { picks: [at] })
+  }
+}
+
+proof fn affords_basket(offers: [Offer], basket: Basket) {
+  claim affords(offers, basket_price(offers, basket), basket_credits(offers, basket))
+}
+
+proof fn purchases_add_up(
+  offers: [Offer],
+  money: Int,
+  credits: Int,
+  more_money: Int,
+  more_credits: Int,
+) {
+  require affords(offers, money, credits) and affords(offers, more_money, more_credits)
+  claim affords(offers, money + more_money, credits + more_credits)
+
+  prove every a: Basket {
+    every b: Basket {
+      affords(
+        offers,
+        basket_price(offers, a) + basket_price(offers, b),
+        basket_credits(offers, a) + basket_credits(offers, b),
+      )
+    }
+  } by {
+    both = Basket { picks: a.picks + b.picks }
+    prove basket_price(offers, both) == basket_price(offers, a) + basket_price(offers, b)
+    prove basket_credits(offers, both) == basket_credits(offers, a) + basket_credits(offers, b)
+  }
+}
+
+proof fn matches_basket(offers: [Offer], lines: [Offer], basket: Basket) {
+  require matches_each(offers, lines)
+  claim affords(offers, basket_price(lines, basket), basket_credits(lines, basket))
+  decreases basket.picks.size
+
+  if basket.picks.last() is some(last) {
+    rest = Basket { picks: basket.picks[..basket.picks.size - 1] }
+    matches_basket(offers, lines, rest)
+    if lines.get(last) is some(line) {
+      purchases_add_up(
+        offers,
+        basket_price(lines, rest),
+        basket_credits(lines, rest),
+        line.price,
+        line.credits,
+      )
+    }
+  }
+}
+
+// Offers that match each line match every combination of the lines too.
+pub proof fn matches_every_basket(offers: [Offer], lines: [Offer]) {
+  require matches_each(offers, lines)
+  claim every basket: Basket {
+    affords(offers, basket_price(lines, basket), basket_credits(lines, basket))
+  } by {
+    matches_basket(offers, lines, basket)
   }
 }
 
@@ -35,25 +109,27 @@ pub fn credits_due(offers: [Offer], limit: Size) -> List<Count> {
   baskets =
     Table(offers.map(offer => offer.price), offers.map(offer => offer.credits), :most, limit)
   var due = List<Count>(), best: Count = 0
-  spec var best_basket = List<Size>()
+  spec var best_basket = Basket { picks: [] }
   for money in 0..limit + 1 {
     invariant due.size == money
     invariant every price in 0..money {
       if baskets.gain_at(price) is some(gain) { gain <= best }
     }
 
-    invariant basket_price(offers, best_basket) <= money and best_basket.size <= money
+    invariant basket_price(offers, best_basket) <= money
     invariant basket_credits(offers, best_basket) == best
 
     if baskets.gain(money) is some(credits) and credits > best {
       best = credits
-      spec best_basket = baskets.some_mix(money)
+      spec best_basket = Basket { picks: baskets.some_mix(money) }
     }
 
-    prove every basket: List<Size> {
+    prove every basket: Basket {
       if basket_price(offers, basket) <= money { basket_credits(offers, basket) <= best }
     } by {
-      if basket_price(offers, basket) <= money { mixes.table_bounds_every_mix(baskets, basket) }
+      if basket_price(offers, basket) <= money {
+        mixes.table_bounds_every_mix(baskets, basket.picks)
+      }
     }
 
     due.push(best)

@@ -19,6 +19,7 @@ pub type Report {
   claim @sheet.ranges.allow(@payouts.settings)
   claim @payouts.values == @sheet.coin_values() and @payouts.limit == @sheet.limit
   claim @card.is_empty() or card.is_honest(@payouts, @card)
+  claim every line in @card { card.is_asked_or_weaker(line, @sheet.offers) }
   claim if @differences.is_empty() { audit.is_exact(@payouts, @sheet.offers) }
   claim every difference in @differences { audit.is_real(difference, @payouts, @sheet.offers) }
   claim audit.lists_smallest(@differences, @payouts, @sheet.offers)
