@@ -1,7 +1,9 @@
 // Writes a price card that the cabinet is sure to honor.
+part proofs/card
+
 import ./cabinet { bought }
 import ./mixes { total }
-import ./payouts { Payouts, spread_covers_every_sequence }
+import ./payouts { Payouts, some_coins_buy_least, spread_covers_every_sequence }
 import ./prices { Basket, Offer, affords, credits_due, honors, matches_each }
 
 // Whatever coins a player drops, up to the limit, they get at least the credits of any combination
@@ -18,22 +20,55 @@ pub spec fn is_asked_or_weaker(line: Offer, offers: [Offer]) -> Bool {
   any offer in offers { line.price >= offer.price and line.credits <= offer.credits }
 }
 
+// The card has the offer, unless the cabinet couldn't honor it along with the card's lines. It also
+// gives as many of the offer's credits, at its price, as the cabinet could honor along with them.
+pub spec fn keeps_what_it_can(payouts: Payouts, card: [Offer], offer: Offer) -> Bool {
+  (card.has(offer) or not is_honest(payouts, card + [offer])) and every line: Offer {
+    if line.price == offer.price
+        and line.credits <= offer.credits
+        and is_honest(payouts, card + [line]) {
+      affords(card, line.price, line.credits)
+    }
+  }
+}
+
 // Keeps each offer that the cabinet honors along with the earlier ones, and otherwise weakens it.
 pub fn price_card(payouts: Payouts, offers: [Offer]) -> List<Offer> {
   claim result.is_empty() or is_honest(payouts, result)
   claim every line in result { is_asked_or_weaker(line, offers) }
+  claim every offer in offers { keeps_what_it_can(payouts, result, offer) }
+  claim if is_honest(payouts, offers) {
+    every offer in offers { result.has(offer) }
+  }
 
   var lines = List<Offer>()
-  for offer in offers {
+  for at, offer in offers {
+    invariant every done in offers[..at] { keeps_what_it_can(payouts, lines, done) }
     invariant lines.is_empty() or is_honest(payouts, lines)
     invariant every line in lines { is_asked_or_weaker(line, offers) }
 
-    if nearest_line(payouts, lines, offer) is some(line) { lines.push(line) }
+    line = nearest_line(payouts, lines, offer) else continue
+    proof prices.affords_each_offer(lines + [line])
+    prove every done in offers[..at] { keeps_what_it_can(payouts, lines + [line], done) } by {
+      still_keeps(payouts, lines, lines + [line], done)
+    }
+
+    lines.push(line)
   }
 
   card = tidied(lines, offers)
   proof prices.affords_each_offer(lines)
   proof promising_less_is_honest(payouts, card, lines)
+  prove every offer in offers { keeps_what_it_can(payouts, card, offer) } by {
+    still_keeps(payouts, lines, card, offer)
+  }
+
+  prove every offer in offers {
+    if is_honest(payouts, offers) { card.has(offer) }
+  } by {
+    keeps_an_honored_list(payouts, card, offers, offer)
+  }
+
   card
 }
 
@@ -41,17 +76,37 @@ pub fn price_card(payouts: Payouts, offers: [Offer]) -> List<Offer> {
 // offer that's kept as it was asked for stays, even if it's no bargain.
 fn tidied(lines: [Offer], offers: [Offer]) -> List<Offer> {
   claim every line in result { lines.has(line) }
+  claim every line in lines {
+    if offers.has(line) { result.has(line) }
+  }
 
+  claim matches_each(result, lines)
+
+  in_order = lines.sorted_by(line => (line.price, -line.credits))
   var card = List<Offer>()
-  for line in lines.sorted_by(line => (line.price, -line.credits)) {
+  for at, line in in_order {
+    invariant every kept in card { lines.has(kept) }
+    invariant every done in in_order[..at] {
+      if offers.has(done) { card.has(done) }
+    }
+
+    invariant matches_each(card, in_order[..at])
+
+    proof prices.affords_each_offer(card)
     if card.has(line) { continue }
-    if offers.has(line) or adds_to(card, line) { card.push(line) }
+    if offers.has(line) or adds_to(card, line) {
+      proof prices.affords_each_offer(card + [line])
+      proof prices.matches_every_basket(card + [line], card)
+      card.push(line)
+    }
   }
 
   card
 }
 
 fn adds_to(card: [Offer], line: Offer) -> Bool {
+  claim result == not affords(card, line.price, line.credits)
+
   line.credits > credits_due(card, line.price)[line.price]
 }
 
@@ -60,19 +115,56 @@ fn adds_to(card: [Offer], line: Offer) -> Bool {
 fn nearest_line(payouts: Payouts, card: [Offer], offer: Offer) -> Offer? {
   claim if result is some(line) { is_honest(payouts, card + [line]) }
   claim if result is some(line) { line.price >= offer.price and line.credits <= offer.credits }
+  claim keeps_what_it_can(payouts, if result is some(line) { card + [line] } else { card }, offer)
 
-  if can_promise(payouts, card + [offer]) { return offer }
-  if with_fewer_credits(payouts, card, offer) is some(line) and adds_to(card, line) { return line }
-  if at_higher_price(payouts, card, offer) is some(line) and adds_to(card, line) { return line }
+  if can_promise(payouts, card + [offer]) {
+    proof keeps_after_adding(payouts, card, offer, offer)
+    return offer
+  }
+
+  fewer = with_fewer_credits(payouts, card, offer)
+  if fewer is some(line) and adds_to(card, line) {
+    proof keeps_after_adding(payouts, card, line, offer)
+    return line
+  }
+
+  proof prices.affords_basket(card, Basket { picks: [] })
+  prove keeps_what_it_can(payouts, card, offer)
+  if at_higher_price(payouts, card, offer) is some(line) and adds_to(card, line) {
+    proof prices.affords_each_offer(card + [line])
+    proof still_keeps(payouts, card, card + [line], offer)
+    return line
+  }
+
   none
 }
 
 fn with_fewer_credits(payouts: Payouts, card: [Offer], offer: Offer) -> Offer? {
-  credits = offer.credits.partition_point(
-    fewer => can_promise(payouts, card + [Offer { ..offer, credits: fewer + 1 }])
-  )
+  claim if result is some(line) {
+    line.price == offer.price
+      and line.credits <= offer.credits
+      and is_honest(payouts, card + [line])
+  }
 
-  if credits == 0 { none } else { Offer { ..offer, credits } }
+  claim none_better(payouts, card, offer, result?.credits else 0)
+
+  // A binary search: the most that can be promised is from `low` to `high`.
+  var low = 0, high = offer.credits
+  while low < high {
+    invariant 0 <= low <= high <= offer.credits
+    invariant low == 0 or is_honest(payouts, card + [Offer { ..offer, credits: low }])
+    invariant none_better(payouts, card, offer, high)
+
+    middle = Offer { ..offer, credits: high - (high - low) / 2 }
+    if can_promise(payouts, card + [middle]) {
+      low = middle.credits
+    } else {
+      proof nor_with_more_credits(payouts, card, middle)
+      high = middle.credits - 1
+    }
+  }
+
+  if low == 0 { none } else { Offer { ..offer, credits: low } }
 }
 
 fn at_higher_price(payouts: Payouts, card: [Offer], offer: Offer) -> Offer? {
@@ -85,11 +177,14 @@ fn at_higher_price(payouts: Payouts, card: [Offer], offer: Offer) -> Offer? {
 }
 
 fn can_promise(payouts: Payouts, card: [Offer]) -> Bool {
-  claim if result { is_honest(payouts, card) }
+  claim result == is_honest(payouts, card)
 
   promises = credits_due(card, payouts.limit)
   for money, promised in promises {
-    if payouts.spread(money) is some(spread) and spread.least < promised { return false }
+    if payouts.spread(money) is some(spread) and spread.least < promised {
+      proof some_coins_buy_least(payouts, money)
+      return false
+    }
   }
 
   prove every coins: List<Size> {
@@ -113,11 +208,4 @@ pub proof fn never_a_better_deal(card: [Offer], offers: [Offer]) {
 
   prices.affords_each_offer(offers)
   prices.matches_every_basket(offers, card)
-}
-
-proof fn promising_less_is_honest(payouts: Payouts, less: [Offer], more: [Offer]) {
-  require matches_each(more, less)
-  claim if is_honest(payouts, more) { is_honest(payouts, less) }
-
-  prices.matches_every_basket(more, less)
 }

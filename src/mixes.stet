@@ -4,9 +4,7 @@ pub type Positive = Int where it >= 1
 pub type Count = Int where it >= 0
 
 // What the picks add up to, where `values` has a number for each kind of item.
-pub spec fn total(values: [Int], picks: [Size]) -> Int {
-  picks.sum(pick => values.get(pick) else 0)
-}
+pub spec fn total(values: [Int], picks: [Int]) -> Int { picks.sum(pick => values.get(pick) else 0) }
 
 pub type Goal = least | most
 
@@ -114,7 +112,7 @@ pub spec fn Table.some_mix(self, cost: Int) -> [Size] {
 }
 
 // No sequence within the limit escapes the table.
-pub proof fn table_bounds_every_mix(table: Table, picks: [Size]) {
+pub proof fn table_bounds_every_mix(table: Table, picks: [Int]) {
   require total(table.costs, picks) <= table.limit
   claim total(table.costs, picks) >= 0 and total(table.gains, picks) >= 0
   claim table.gain_at(total(table.costs, picks)) is some(bound)

@@ -90,3 +90,15 @@ pub proof fn spread_covers_every_sequence(payouts: Payouts, coins: [Size]) {
     )
   }
 }
+
+pub proof fn some_coins_buy_least(payouts: Payouts, money: Int) {
+  require payouts.is_payable(money)
+  claim any coins: List<Size> {
+    total(payouts.values, coins) == money
+      and bought(payouts.settings, coins) == payouts.least(money)
+  }
+
+  spec coins = payouts.fewest_units.some_mix(money)
+  prove total(payouts.values, coins) == money
+    and bought(payouts.settings, coins) == payouts.least(money)
+}

@@ -4,7 +4,7 @@ import ./mixes { Count, Positive, Table, total }
 pub data Offer { price: Positive, credits: Count }
 
 // A basket is any number of each offer, named by its position.
-pub spec data Basket { picks: List<Size> }
+pub spec data Basket { picks: List<Int> }
 
 pub spec fn basket_price(offers: [Offer], basket: Basket) -> Int {
   total(offers.map(offer => offer.price), basket.picks)
@@ -41,7 +41,7 @@ pub proof fn affords_each_offer(offers: [Offer]) {
   }
 }
 
-proof fn affords_basket(offers: [Offer], basket: Basket) {
+pub proof fn affords_basket(offers: [Offer], basket: Basket) {
   claim affords(offers, basket_price(offers, basket), basket_credits(offers, basket))
 }
 

@@ -20,6 +20,10 @@ pub type Report {
   claim @payouts.values == @sheet.coin_values() and @payouts.limit == @sheet.limit
   claim @card.is_empty() or card.is_honest(@payouts, @card)
   claim every line in @card { card.is_asked_or_weaker(line, @sheet.offers) }
+  claim every offer in @sheet.offers { card.keeps_what_it_can(@payouts, @card, offer) }
+  claim if audit.is_exact(@payouts, @sheet.offers) {
+    every offer in @sheet.offers { @card.has(offer) }
+  }
   claim if @differences.is_empty() { audit.is_exact(@payouts, @sheet.offers) }
   claim every difference in @differences { audit.is_real(difference, @payouts, @sheet.offers) }
   claim audit.lists_smallest(@differences, @payouts, @sheet.offers)
