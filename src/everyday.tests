@@ -62,13 +62,26 @@ pub fn everyday(seed: Int) -> ModelSheet {
   for at in rng.sample(positions, positions.size) {
     width = if machines * 3 <= max_machines { rng.between(1, 2) } else { 0 }
     miss = if rng.chance(0.1) { rng.between(-4, 4) } else { 0 }
-    is_threshold = at >= sheet.coins.size and (at - sheet.coins.size) % 2 == 0
-    low = max(sheet.ranges[at].0 - rng.between(0, width) + miss, if is_threshold { 1 } else { 0 })
+    least = if is_threshold(sheet, at) { 1 } else { 0 }
+    low = max(sheet.ranges[at].0 - rng.between(0, width) + miss, least)
     sheet.ranges[at] = (low, low + width)
     machines *= width + 1
   }
 
   sheet
+}
+
+// The same sheet on a real board, whose ranges are far too wide for the model to try them all.
+pub fn on_full_board(sheet: ModelSheet) -> ModelSheet {
+  ranges = List.filled_by(sheet.ranges.size, at => {
+    if at < sheet.coins.size or is_threshold(sheet, at) { (1, 99) } else { (0, 9) }
+  })
+
+  ModelSheet { ..sheet, ranges }
+}
+
+fn is_threshold(sheet: ModelSheet, range: Size) -> Bool {
+  range >= sheet.coins.size and (range - sheet.coins.size) % 2 == 0
 }
 
 // Adds a price or moves one, and keeps each at least as good a deal as the lower ones.

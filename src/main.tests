@@ -1,6 +1,7 @@
 // These tests run the real main on a simulated machine.
+import random
 import server/scenarios { CommandResult, run_command, start_command }
-import ./everyday { everyday }
+import ./everyday { everyday, on_full_board, planted }
 import ./model { ModelCoin, ModelSheet }
 import ./printed { check_report }
 import ./tiny { Tiny }
@@ -124,6 +125,44 @@ test "a tiny sheet's printed settings are the closest, and do what's printed" (t
 test "an everyday sheet's printed settings are the closest, and do what's printed" (seed: u32)
     with scenarios {
   with_tool(() => expect_closest(everyday(seed)))
+}
+
+test "on a full board, exact settings are found wherever they were planted" (seed: u32)
+    with scenarios {
+  var rng = random.new(seed)
+  narrow = planted(edit rng)
+  sheet = on_full_board(narrow)
+  with_tool(() => {
+    run = run_command("-", input: sheet.text())
+    machine = check_report(sheet, run.stdout).machine
+    expect run.exit_code == 0 and sheet.is_exact(machine)
+    expect sheet.rank(machine) <= sheet.rank(narrow.closest())
+  })
+}
+
+test "on a full board, no change to one setting comes closer" (seed: u32) with scenarios {
+  var sheet = on_full_board(everyday(seed))
+
+  // With two bonuses, a search that has no exact answer can take minutes.
+  sheet.ranges.truncate(sheet.coins.size + 3)
+  with_tool(() => {
+    row = check_report(sheet, run_command("-", input: sheet.text()).stdout).machine.row()
+    for at, range in sheet.ranges {
+      var one_free = ModelSheet { ..sheet, ranges: row.map(value => (value, value)) }
+      one_free.ranges[at] = range
+      expect one_free.closest().row() == row
+    }
+  })
+}
+
+test "a search that's cut short still prints a true report" (seed: u32) with scenarios {
+  sheet = on_full_board(everyday(seed))
+  with_tool(() => {
+    run = run_command("- --time-limit 0s", input: sheet.text())
+    is_exact = sheet.is_exact(check_report(sheet, run.stdout).machine)
+    expect run.exit_code == if is_exact { 0 } else { 4 }
+    expect run.stdout.starts_with(if is_exact { "EXACT" } else { "NOT EXACT: the search ran out" })
+  })
 }
 
 test "counts of a thousand or more can be read back" with scenarios {

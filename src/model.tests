@@ -49,6 +49,10 @@ pub fn ModelSheet.machine(self, row: [Int]) -> Machine {
   }
 }
 
+pub fn Machine.row(self) -> List<Int> {
+  @units + [@credit] + @bonuses.flat_map(((credits, threshold)) => [credits, threshold])
+}
+
 pub fn ModelSheet.machines(self) -> List<Machine> {
   var rows: List<List<Int>> = [[]]
   for (low, high) in @ranges {
