@@ -1,8 +1,10 @@
-// Measures how far settings are from a sheet's prices. This is the search's inner loop, and nothing
-// that's printed rests on it but the choice of settings.
-import ./cabinet { Settings }
-import ./mixes { Count, Positive }
-import ./prices { credits_due }
+// Measures how far settings are from a sheet's prices. This is the search's inner loop.
+part proofs/distance
+
+import ./audit { is_due }
+import ./cabinet { Settings, bought, earned }
+import ./mixes { Count, Positive, is_reachable, total }
+import ./prices { affords, credits_due, honors }
 import ./sheet { Sheet }
 
 // Credits given short or extra, summed over amounts. Earlier fields matter more.
@@ -28,19 +30,47 @@ pub table Side | sign: Int {
   extra        | 1
 }
 
-data Payment { money: Size, due: Count, prices_reached: Int }
+// No coins up to the limit buy fewer credits than are due, or for the other side, more.
+pub spec fn is_never(side: Side, sheet: Sheet, settings: Settings) -> Bool {
+  every coins: List<Size> {
+    if total(sheet.coin_values(), coins) <= sheet.limit {
+      match side {
+        :short => honors(sheet.offers, total(sheet.coin_values(), coins), bought(settings, coins))
+        :extra => affords(sheet.offers, total(sheet.coin_values(), coins), bought(settings, coins))
+      }
+    }
+  }
+}
+
+pub spec fn Distance.is_zero(self) -> Bool { @at_prices == 0 and @overall == 0 and @short == 0 }
+
+pub spec fn Distance.is_valid(self) -> Bool { @at_prices >= 0 and @overall >= 0 and @short >= 0 }
+
+data Payment { money: Size, due: Count, prices_reached: Count }
 
 pub type Ruler {
+  pub readonly sheet: ProofOnly<Sheet>,
   values: List<Positive>,
   payments: List<Payment>,
   // Scratch space: the units for each amount, or none if it can't be paid.
   units: List<Int?>,
 }
+  claim @values == @sheet.coin_values() and @units.size == @sheet.limit + 1
+  claim lists_every_payment(@sheet, @payments)
+  claim @units[0] == 0 and has_only_reachable(@values, @units)
 
 pub fn Ruler.new(sheet: Sheet) -> Ruler {
+  claim result.sheet == sheet
+
   dues = credits_due(sheet.offers, sheet.limit)
+  amounts = sheet.payable_amounts()
   var payments = List<Payment>(), previous = 0
-  for money in sheet.payable_amounts() {
+  for at, money in amounts {
+    invariant payments.size == at
+    invariant every done in 0..at {
+      payments[done].money == amounts[done] and payments[done].due == dues[amounts[done]]
+    }
+
     prices_reached = sheet.offers.count(offer => previous < offer.price <= money)
     payments.push(Payment { money, due: dues[money], prices_reached })
     previous = money
@@ -48,7 +78,7 @@ pub fn Ruler.new(sheet: Sheet) -> Ruler {
 
   var units: List<Int?> = List.filled(sheet.limit + 1, none)
   units[0] = 0
-  Ruler { values: sheet.coin_values(), payments, units }
+  Ruler { sheet: proof_only(sheet), values: sheet.coin_values(), payments, units }
 }
 
 // Measures one side's distance. Gives up as soon as that and `other_side` exceed the ceiling.
@@ -59,17 +89,38 @@ pub fn Ruler.measure(
   other_side: Distance,
   ceiling: Distance,
 ) -> Distance? {
+  require settings.coin_units.size == @values.size
+  claim @sheet == old @sheet
+  claim if result is some(distance) { distance.is_valid() }
+  claim (result is some(distance) and distance.is_zero()) == is_never(side, @sheet, settings)
+
   // The short side's units are negated, so that both sides look for the greatest.
   sign = side.sign
   var distance = Distance {}
-  for payment in @payments {
-    var units = Int.min_value()
-    for coin, value in @values {
-      if value <= payment.money and @units[payment.money - value] is some(earlier) {
-        units = max(units, earlier + sign * settings.coin_units[coin])
+  proof nothing_is_best_for_nothing(@values, settings.coin_units, sign)
+  for at, payment in @payments {
+    invariant @units.size == @sheet.limit + 1 and @units[0] == 0
+    invariant has_only_reachable(@values, @units)
+    invariant every done in 0..at {
+      @units[@payments[done].money] is some(best)
+        and is_best(@values, settings.coin_units, sign, @payments[done].money, best)
+    }
+
+    invariant distance.is_valid()
+    invariant distance.is_zero() or not is_never(side, @sheet, settings)
+    invariant if distance.is_zero() {
+      every done in 0..at { is_never_at(side, @sheet, settings, @payments[done].money) }
+    }
+
+    prove every money in 0..payment.money {
+      if is_reachable(@values, money) {
+        @units[money] is some(best) and is_best(@values, settings.coin_units, sign, money, best)
       }
     }
 
+    units = greatest_units(@values, settings.coin_units, sign, @units, payment.money)
+    proof best_is_one_more_coin(@values, settings.coin_units, sign, @units, payment.money, units)
+    proof best_coins_decide(side, @sheet, settings, payment, units)
     @units[payment.money] = units
     gap = sign * (settings.credits_for(sign * units) - payment.due)
     if gap <= 0 { continue }
@@ -79,5 +130,37 @@ pub fn Ruler.measure(
     if distance.plus(other_side) > ceiling { return none }
   }
 
+  proof payments_cover_all_coins(side, @sheet, settings, @payments)
   distance
+}
+
+// The greatest signed units for this money, given those for each smaller amount.
+inline fn greatest_units(
+  values: [Positive],
+  coin_units: [Count],
+  sign: Int,
+  known: [Int?],
+  money: Size,
+) -> Int {
+  require coin_units.size == values.size and money < known.size
+  claim is_greatest_step(values, coin_units, sign, known, money, result)
+
+  var units = Int.min_value()
+  for coin, value in values {
+    invariant every done in 0..coin {
+      if step(values, coin_units, sign, known, money, done) is some(found) {
+        found <= units
+          and any last in 0..coin { step(values, coin_units, sign, known, money, last) == units }
+      }
+    }
+
+    invariant units == Int.min_value()
+      or any last in 0..coin { step(values, coin_units, sign, known, money, last) == units }
+
+    if value <= money and known[money - value] is some(earlier) {
+      units = max(units, earlier + sign * coin_units[coin])
+    }
+  }
+
+  units
 }

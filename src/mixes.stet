@@ -6,6 +6,19 @@ pub type Count = Int where it >= 0
 // What the picks add up to, where `values` has a number for each kind of item.
 pub spec fn total(values: [Int], picks: [Int]) -> Int { picks.sum(pick => values.get(pick) else 0) }
 
+// Some mix costs just this much.
+pub spec fn is_reachable(costs: [Int], cost: Int) -> Bool {
+  any picks: List<Size> { total(costs, picks) == cost }
+}
+
+pub proof fn nothing_gains_nothing(costs: [Positive], gains: [Count], picks: [Int]) {
+  require costs.size == gains.size
+  claim total(costs, picks) >= 0 and total(gains, picks) >= 0
+  claim if total(costs, picks) == 0 { total(gains, picks) == 0 }
+
+  if picks.size > 0 { nothing_gains_nothing(costs, gains, picks[..picks.size - 1]) }
+}
+
 pub type Goal = least | most
 
 pub spec fn Goal.is_bound(self, bound: Int, gain: Int) -> Bool {
@@ -119,6 +132,19 @@ pub proof fn table_bounds_every_mix(table: Table, picks: [Int]) {
     and table.goal.is_bound(bound, total(table.gains, picks))
 
   if picks.size > 0 { table_bounds_every_mix(table, picks[..picks.size - 1]) }
+}
+
+pub proof fn table_has_what_is_reachable(table: Table, cost: Int) {
+  require 0 <= cost <= table.limit
+  claim (table.gain_at(cost) is not none) == is_reachable(table.costs, cost)
+
+  spec mix = table.some_mix(cost)
+  prove if table.gain_at(cost) is not none { total(table.costs, mix) == cost }
+  prove every picks: List<Size> {
+    if total(table.costs, picks) == cost { table.gain_at(cost) is not none }
+  } by {
+    table_bounds_every_mix(table, picks)
+  }
 }
 
 spec fn entry_at(entries: [Entry?], cost: Int) -> Entry? {

@@ -100,6 +100,21 @@ pub proof fn matches_every_basket(offers: [Offer], lines: [Offer]) {
   }
 }
 
+pub proof fn nothing_is_due_for_nothing(offers: [Offer]) {
+  claim honors(offers, 0, 0) and affords(offers, 0, 0)
+
+  affords_basket(offers, Basket { picks: [] })
+  prove every basket: Basket {
+    if basket_price(offers, basket) <= 0 { basket_credits(offers, basket) == 0 }
+  } by {
+    mixes.nothing_gains_nothing(
+      offers.map(offer => offer.price),
+      offers.map(offer => offer.credits),
+      basket.picks,
+    )
+  }
+}
+
 // For each amount from 0 to the limit, the credits in the best basket that it covers.
 pub fn credits_due(offers: [Offer], limit: Size) -> List<Count> {
   claim result.size == limit + 1

@@ -1,5 +1,5 @@
 // What the manufacturer asks for. All money is in the currency's steps.
-import ./mixes { Positive, Table }
+import ./mixes { Positive, Table, is_reachable }
 import ./money { Currency }
 import ./prices { Offer }
 import ./ranges { Ranges }
@@ -24,9 +24,34 @@ pub fn Sheet.coin_values(self) -> List<Positive> {
 
 // The amounts above zero and up to the limit that some coins add up to, smallest first.
 pub fn Sheet.payable_amounts(self) -> List<Size> {
+  claim every amount in result {
+    1 <= amount <= @limit and is_reachable(@coin_values(), amount)
+  }
+
+  claim every later in 0..result.size {
+    every earlier in 0..later { result[earlier] < result[later] }
+  }
+
+  claim every amount in 1..@limit + 1 {
+    if is_reachable(@coin_values(), amount) { result.has(amount) }
+  }
+
   table = Table(@coin_values(), List.filled(@coins.size, 0), :least, @limit)
   var amounts = List<Size>()
-  for money in 1..=@limit {
+  for money in 1..@limit + 1 {
+    invariant every amount in amounts {
+      1 <= amount < money and is_reachable(@coin_values(), amount)
+    }
+
+    invariant every later in 0..amounts.size {
+      every earlier in 0..later { amounts[earlier] < amounts[later] }
+    }
+
+    invariant every amount in 1..money {
+      if is_reachable(@coin_values(), amount) { amounts.has(amount) }
+    }
+
+    proof mixes.table_has_what_is_reachable(table, money)
     if table.gain(money) is not none { amounts.push(money) }
   }
 
