@@ -68,3 +68,42 @@ pub proof fn more_units_never_earn_less(settings: Settings, fewer: Int, more: In
   require 0 <= fewer <= more
   claim earned(settings, fewer) <= earned(settings, more)
 }
+
+// Each setting is the same as the other cabinet's, or less generous.
+pub spec fn is_leaner(lean: Settings, generous: Settings) -> Bool {
+  lean.coin_units.size == generous.coin_units.size
+    and lean.bonuses.size == generous.bonuses.size
+    and lean.units_per_credit >= generous.units_per_credit
+    and (every at, units in lean.coin_units { units <= generous.coin_units[at] })
+    and every at, bonus in lean.bonuses {
+      bonus.threshold >= generous.bonuses[at].threshold
+        and bonus.credits <= generous.bonuses[at].credits
+    }
+}
+
+pub proof fn leaner_never_buys_more(lean: Settings, generous: Settings, coins: [Size]) {
+  require is_leaner(lean, generous)
+  claim bought(lean, coins) <= bought(generous, coins)
+
+  units = total(lean.coin_units, coins)
+  prove 0 <= units <= total(generous.coin_units, coins)
+  leaner_bonuses_award_less(lean.bonuses, generous.bonuses, units)
+  prove units / lean.units_per_credit <= units / generous.units_per_credit
+  more_units_never_earn_less(generous, units, total(generous.coin_units, coins))
+}
+
+proof fn leaner_bonuses_award_less(lean: [Counter], generous: [Counter], units: Int) {
+  require lean.size == generous.size and units >= 0
+  require every at, bonus in lean {
+    bonus.threshold >= generous[at].threshold and bonus.credits <= generous[at].credits
+  }
+
+  claim lean.sum(bonus => awarded(bonus, units)) <= generous.sum(bonus => awarded(bonus, units))
+
+  if lean.size > 0 {
+    last = lean.size - 1
+    leaner_bonuses_award_less(lean[..last], generous[..last], units)
+    prove 0 <= units / lean[last].threshold <= units / generous[last].threshold
+    prove awarded(lean[last], units) <= awarded(generous[last], units)
+  }
+}

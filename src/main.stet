@@ -42,7 +42,7 @@ fn main() -> u8 {
     result == Exit.output_lost.code
       or (io.printed() == made.text().bytes
         and (result == Exit.exact.code) == audit.is_exact(made.payouts, made.sheet.offers)
-        and if result == Exit.closest.code { made.is_search_complete })
+        and if result == Exit.closest.code { not search.has_match(made.sheet, made.sheet.ranges) })
   }
 
   options = cli.read<Options>("coinage") catch e { return cli.report(e) }

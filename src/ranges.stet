@@ -28,6 +28,11 @@ pub fn Ranges.allow(self, settings: Settings) -> Bool {
 
 // No allowed settings give more credits than these, for any coins.
 pub fn Ranges.most_generous(self) -> Settings {
+  claim @allow(result)
+  claim every other: Settings {
+    if @allow(other) { cabinet.is_leaner(other, result) }
+  }
+
   Settings {
     coin_units: @coin_units.map(range => range.high),
     units_per_credit: @units_per_credit.low,
@@ -40,6 +45,11 @@ pub fn Ranges.most_generous(self) -> Settings {
 
 // No allowed settings give fewer credits than these, for any coins.
 pub fn Ranges.least_generous(self) -> Settings {
+  claim @allow(result)
+  claim every other: Settings {
+    if @allow(other) { cabinet.is_leaner(result, other) }
+  }
+
   Settings {
     coin_units: @coin_units.map(range => range.low),
     units_per_credit: @units_per_credit.high,

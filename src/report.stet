@@ -4,7 +4,7 @@ import ./audit { Difference }
 import ./card
 import ./payouts { Payouts }
 import ./prices { Offer }
-import ./search { Found }
+import ./search { Found, has_match, is_match }
 import ./sheet { Sheet }
 
 pub type Verdict = exact | closest | out_of_time
@@ -17,6 +17,9 @@ pub type Report {
   pub readonly is_search_complete: Bool,
 }
   claim @sheet.ranges.allow(@payouts.settings)
+  claim if @is_search_complete and has_match(@sheet, @sheet.ranges) {
+    is_match(@sheet, @payouts.settings)
+  }
   claim @payouts.values == @sheet.coin_values() and @payouts.limit == @sheet.limit
   claim @card.is_empty() or card.is_honest(@payouts, @card)
   claim every line in @card { card.is_asked_or_weaker(line, @sheet.offers) }
@@ -32,6 +35,10 @@ pub type Report {
 // Judges the settings afresh, however they were found.
 pub fn Report.new(sheet: Sheet, found: Found) -> Report {
   proved require sheet.ranges.allow(found.settings)
+  proved require if found.is_complete and has_match(sheet, sheet.ranges) {
+    is_match(sheet, found.settings)
+  }
+
   claim result.sheet == sheet and result.payouts.settings == found.settings
   claim result.is_search_complete == found.is_complete
 
@@ -47,7 +54,7 @@ pub fn Report.new(sheet: Sheet, found: Found) -> Report {
 
 pub fn Report.verdict(self) -> Verdict {
   claim (result is :exact) == audit.is_exact(@payouts, @sheet.offers)
-  claim if result is :closest { @is_search_complete }
+  claim if result is :closest { @is_search_complete and not has_match(@sheet, @sheet.ranges) }
   claim if result is :out_of_time { not @is_search_complete }
   claim result is :exact
     or (@differences.first() is some(first) and audit.is_real(first, @payouts, @sheet.offers))

@@ -2,8 +2,10 @@
 // at least as short as the most generous ones, and give at least as much extra as the least
 // generous. So the search halves regions, and drops any whose two corners show that it can't beat
 // the best.
-import ./cabinet { Settings }
-import ./distance { Distance, Ruler }
+part proofs/search
+
+import ./cabinet { Settings, bought }
+import ./distance { Distance, Ruler, Side, is_never }
 import ./mixes { Positive, Table }
 import ./ranges { BonusRanges, Dial, Range, Ranges }
 import ./sheet { Sheet }
@@ -31,6 +33,21 @@ type Search {
   best: Settings?,
   best_rank: Rank,
 }
+  claim names_every_setting(@dials, @ruler.sheet.ranges)
+  claim @best_rank.distance.is_valid()
+  claim if @best is some(settings) { @ruler.sheet.ranges.allow(settings) }
+  claim if @best_rank.distance.is_zero() {
+    @best is some(settings) and is_match(@ruler.sheet, settings)
+  }
+
+// Every sequence of coins up to the limit buys just what's due.
+pub spec fn is_match(sheet: Sheet, settings: Settings) -> Bool {
+  is_never(:short, sheet, settings) and is_never(:extra, sheet, settings)
+}
+
+pub spec fn has_match(sheet: Sheet, ranges: Ranges) -> Bool {
+  any settings: Settings { ranges.allow(settings) and is_match(sheet, settings) }
+}
 
 // If the search wasn't complete, there may be closer settings.
 pub data Found { settings: Settings, is_complete: Bool }
@@ -42,6 +59,9 @@ pub fn closest_settings(
   max_queued: Size = 100_000,
 ) -> Found {
   claim sheet.ranges.allow(result.settings)
+  claim if result.is_complete and has_match(sheet, sheet.ranges) {
+    is_match(sheet, result.settings)
+  }
 
   var search = Search {
     ruler: Ruler(sheet),
@@ -58,12 +78,13 @@ pub fn closest_settings(
 
   is_complete = search.run(sheet.ranges, should_stop, max_queued)
   settings = search.best else panic("no range is empty")
-  if not sheet.ranges.allow(settings) { panic("the search stays inside the ranges") }
   Found { settings, is_complete }
 }
 
 // Bonuses come first, from the last, so that one is only switched on if it helps.
 fn dials_in_tie_order(sheet: Sheet) -> List<Dial> {
+  claim names_every_setting(result, sheet.ranges)
+
   bonus_count = sheet.ranges.bonuses.size
   var dials = List<Dial>()
   for at in reverse 0..bonus_count { dials.push(:bonus_credits(at)) }
@@ -78,13 +99,50 @@ fn dials_in_tie_order(sheet: Sheet) -> List<Dial> {
 // queue is full, the search goes depth first, which is just as complete and needs little memory.
 // Returns false if it was stopped.
 fn Search.run(edit self, ranges: Ranges, should_stop: fn() -> Bool, max_queued: Size) -> Bool {
+  proved require ranges == @ruler.sheet.ranges
+  claim @ruler.sheet == old @ruler.sheet
+  claim if result and has_match(@ruler.sheet, ranges) { @best_rank.distance.is_zero() }
+
+  spec sheet = @ruler.sheet
   var stack: List<Region> = [@region(ranges, short: none, extra: none) else return true]
   var queue = Heap<Region>()
-  while (stack.pop() else queue.pop(is_more_promising)) is some(region) {
+  loop {
+    invariant @ruler.sheet == sheet
+    invariant every waiting in stack { is_measured(sheet, waiting) }
+    invariant every waiting in queue.items() { is_measured(sheet, waiting) }
+
+    // A match is never dropped until one has been found.
+    invariant if has_match(sheet, ranges) {
+      @best_rank.distance.is_zero()
+        or holds_match(sheet, stack)
+        or holds_match(sheet, queue.items())
+    }
+
+    region = stack.pop() else queue.pop(is_more_promising) else return true
+    prove is_measured(sheet, region)
+    prove if has_match(sheet, ranges) {
+      @best_rank.distance.is_zero()
+        or holds_match(sheet, stack)
+        or holds_match(sheet, queue.items())
+        or has_match(sheet, region.ranges)
+    }
+
+    proof corners_show_a_match(sheet, region.ranges)
     if region.bound >= @best_rank { continue }
     if @best is not none and should_stop() { return false }
     if @dial_to_split(region.ranges) is some(dial) {
-      for half in take @halves(region, dial) {
+      halves = @halves(region, dial)
+      spec all_halves = halves
+      for at, half in take halves {
+        invariant every waiting in stack { is_measured(sheet, waiting) }
+        invariant every waiting in queue.items() { is_measured(sheet, waiting) }
+        invariant if has_match(sheet, ranges) {
+          @best_rank.distance.is_zero()
+            or holds_match(sheet, stack)
+            or holds_match(sheet, queue.items())
+            or holds_match(sheet, all_halves[at..])
+        }
+
         if @best is none or queue.size >= max_queued {
           stack.push(half)
         } else {
@@ -92,16 +150,32 @@ fn Search.run(edit self, ranges: Ranges, should_stop: fn() -> Bool, max_queued: 
         }
       }
     } else {
+      prove region.ranges.least_generous() == region.ranges.most_generous()
       @best = region.ranges.least_generous()
       @best_rank = region.bound
     }
   }
-
-  true
 }
 
 // Measures the sides that aren't given. Returns none if the region is farther than the best.
 fn Search.region(edit self, take ranges: Ranges, short: Distance?, extra: Distance?) -> Region? {
+  proved require is_inside(ranges, @ruler.sheet.ranges)
+  proved require if short is some(known) {
+    tells(known, :short, @ruler.sheet, ranges.most_generous())
+  }
+
+  proved require if extra is some(known) {
+    tells(known, :extra, @ruler.sheet, ranges.least_generous())
+  }
+
+  claim @ruler.sheet == old @ruler.sheet
+  claim if result is some(region) {
+    region.ranges == old ranges and is_measured(@ruler.sheet, region)
+  }
+
+  claim if result is none { not has_match(@ruler.sheet, old ranges) }
+
+  proof corners_show_a_match(@ruler.sheet, ranges)
   ceiling = @best_rank.distance
   least_short =
     short else try @ruler.measure(ranges.most_generous(), :short, extra else Distance {}, ceiling)
@@ -133,6 +207,11 @@ fn can_keep_proportions(coin_units: [Range], proportions: [Positive]) -> Bool {
 
 // The halves that may hold better settings, with the more promising one last.
 fn Search.halves(edit self, region: Region, dial: Dial) -> List<Region> {
+  proved require is_measured(@ruler.sheet, region) and is_open(region.ranges, dial)
+  claim @ruler.sheet == old @ruler.sheet
+  claim every half in result { is_measured(@ruler.sheet, half) }
+  claim if has_match(@ruler.sheet, region.ranges) { holds_match(@ruler.sheet, result) }
+
   Range { low, high } = region.ranges.get(dial)
   middle = low + (high - low) / 2
   var lean = region.ranges, generous = region.ranges
@@ -141,6 +220,13 @@ fn Search.halves(edit self, region: Region, dial: Dial) -> List<Region> {
   if dial is :units_per_credit | :bonus_threshold(_) { swap(edit lean, edit generous) }
 
   // Each half shares one corner with the whole.
+  prove lean.least_generous() == region.ranges.least_generous()
+  prove generous.most_generous() == region.ranges.most_generous()
+  prove is_inside(lean, @ruler.sheet.ranges) and is_inside(generous, @ruler.sheet.ranges)
+  prove every settings: Settings {
+    if region.ranges.allow(settings) { lean.allow(settings) or generous.allow(settings) }
+  }
+
   var halves = List<Region>()
   if @region(lean, short: none, extra: region.extra) is some(half) { halves.push(half) }
   if @region(generous, short: region.short, extra: none) is some(half) { halves.push(half) }
@@ -161,12 +247,18 @@ fn coins_with_change(sheet: Sheet) -> List<Bool> {
 // Returns none if every setting is fixed. The choice only affects speed. A coin that has change
 // waits until the rest is fixed, since it can then usually just count as its change does.
 fn Search.dial_to_split(self, ranges: Ranges) -> Dial? {
-  var chosen: Dial? = none, greatest = -1.0
+  proved require is_inside(ranges, @ruler.sheet.ranges)
+  claim if result is some(dial) { is_open(ranges, dial) }
+  claim if result is none {
+    every dial in @dials { not is_open(ranges, dial) }
+  }
+
+  var chosen: Dial? = none, greatest = 0.0
   for dial in @dials {
     if ranges.get(dial).low == ranges.get(dial).high { continue }
     can_wait = dial is :coin_units(coin) and @has_change[coin]
     effect = if can_wait { 0.0 } else { effect_on_rate(ranges, dial) }
-    if effect > greatest {
+    if chosen is none or effect > greatest {
       chosen = dial
       greatest = effect
     }

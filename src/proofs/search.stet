@@ -1,0 +1,65 @@
+// Why the search never drops a region that has exact settings, until it has found some.
+part of search
+
+spec fn names_every_setting(dials: [Dial], ranges: Ranges) -> Bool {
+  dials.has(:units_per_credit)
+    and (every at in 0..ranges.coin_units.size { dials.has(:coin_units(at)) })
+    and every at in 0..ranges.bonuses.size {
+      dials.has(:bonus_threshold(at)) and dials.has(:bonus_credits(at))
+    }
+}
+
+// The dial names a setting that has more than one value left.
+spec fn is_open(ranges: Ranges, dial: Dial) -> Bool {
+  match dial {
+    :coin_units(at) => ranges.coin_units.get(at) is some(range) and range.low < range.high
+    :units_per_credit => ranges.units_per_credit.low < ranges.units_per_credit.high
+    :bonus_threshold(at) =>
+      ranges.bonuses.get(at) is some(bonus) and bonus.threshold.low < bonus.threshold.high
+    :bonus_credits(at) =>
+      ranges.bonuses.get(at) is some(bonus) and bonus.credits.low < bonus.credits.high
+  }
+}
+
+spec fn is_inside(inner: Ranges, outer: Ranges) -> Bool {
+  outer.allow(inner.least_generous()) and outer.allow(inner.most_generous())
+}
+
+// The distance is zero just if the settings are never off on this side.
+spec fn tells(gap: Distance, side: Side, sheet: Sheet, settings: Settings) -> Bool {
+  gap.is_valid() and gap.is_zero() == is_never(side, sheet, settings)
+}
+
+spec fn is_measured(sheet: Sheet, region: Region) -> Bool {
+  is_inside(region.ranges, sheet.ranges)
+    and tells(region.short, :short, sheet, region.ranges.most_generous())
+    and tells(region.extra, :extra, sheet, region.ranges.least_generous())
+    and region.bound.distance.is_valid()
+    and region.bound.distance.is_zero() == (region.short.is_zero() and region.extra.is_zero())
+}
+
+spec fn holds_match(sheet: Sheet, regions: [Region]) -> Bool {
+  any region in regions { has_match(sheet, region.ranges) }
+}
+
+proof fn corners_show_a_match(sheet: Sheet, ranges: Ranges) {
+  claim if has_match(sheet, ranges) {
+    is_never(:short, sheet, ranges.most_generous())
+      and is_never(:extra, sheet, ranges.least_generous())
+  }
+
+  prove every settings: Settings {
+    every coins: List<Size> {
+      if ranges.allow(settings) {
+        bought(ranges.least_generous(), coins)
+          <= bought(settings, coins)
+          <= bought(ranges.most_generous(), coins)
+      }
+    }
+  } by {
+    if ranges.allow(settings) {
+      cabinet.leaner_never_buys_more(ranges.least_generous(), settings, coins)
+      cabinet.leaner_never_buys_more(settings, ranges.most_generous(), coins)
+    }
+  }
+}
