@@ -176,6 +176,32 @@ test "counts of a thousand or more can be read back" with scenarios {
   with_tool(() => expect_closest(sheet))
 }
 
+test "a sheet with huge numbers is refused or reported on, and never overflows" (seed: u32)
+    with scenarios {
+  var rng = random.new(seed)
+  var sheet = everyday(seed)
+  for edit range in sheet.ranges {
+    if rng.chance(0.3) {
+      high = max(Int.max_value() >> rng.below(63), range.1)
+      range = (if rng.chance(0.5) { high } else { range.0 }, high)
+    }
+  }
+
+  if rng.chance(0.3) {
+    edit top = sheet.prices[sheet.prices.size - 1]
+    top.1 = max(Int.max_value() >> rng.below(63), top.1)
+  }
+
+  with_tool(() => {
+    run = run_command("- --time-limit 0s", input: sheet.text())
+    if run.exit_code == 2 {
+      expect run.stderr.starts_with("coinage: the numbers are too large")
+    } else {
+      expect run.exit_code is 0 | 1 | 4 and run.stdout.contains("Price card")
+    }
+  })
+}
+
 test "a reader that goes away ends the tool with 141" with scenarios {
   with_tool(() => {
     process = start_command("us")

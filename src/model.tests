@@ -24,6 +24,14 @@ pub fn ModelSheet.number(self, steps: Int) -> Text {
   "{steps * step / whole}.{(steps * step % whole).zero_pad(places)}"
 }
 
+// The largest amount that divides every coin and price. The limit is rounded down to a multiple.
+pub fn ModelSheet.whole_step(self) -> Int {
+  var step = 0
+  for coin in @coins { step = step.gcd(coin.value) }
+  for (price, _) in @prices { step = step.gcd(price) }
+  step
+}
+
 pub fn ModelSheet.text(self) -> Text {
   ranges = @ranges.map(((low, high)) => "{low}..{high}")
   count = @coins.size

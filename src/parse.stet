@@ -1,5 +1,5 @@
 // Reads a sheet, whose format README.md describes.
-import ./mixes { Count, Positive }
+import ./mixes { Count, Positive, is_reachable }
 import ./money { Amount, Currency }
 import ./prices { Offer }
 import ./ranges { BonusRanges, PositiveRange, Range, Ranges }
@@ -35,6 +35,15 @@ data Draft {
 }
 
 pub fn read_sheet(text: Str) -> Sheet {
+  // "Exact" can't pass over a coin or a price: each can be paid within the limit.
+  claim if succeeds {
+    every coin in result.coins { coin.value <= result.limit }
+  }
+
+  claim if succeeds {
+    every offer in result.offers { can_be_paid(result, offer.price) }
+  }
+
   var draft = Draft {}
   for index, line in text.trim_prefix("\u{feff}").lines() {
     draft.add(index + 1, line.cut('#').0.words().list()) catch mistake {
@@ -48,6 +57,10 @@ pub fn read_sheet(text: Str) -> Sheet {
   check_coins(sheet, draft.coins)
   check_prices(sheet, draft.prices)
   sheet
+}
+
+spec fn can_be_paid(sheet: Sheet, price: Int) -> Bool {
+  any money in price..sheet.limit + 1 { is_reachable(sheet.coin_values(), money) }
 }
 
 fn Draft.add(edit self, line: Int, words: [Str]) {
@@ -178,6 +191,8 @@ fn check_size(sheet: Sheet) {
 
 // A coin above the limit would never be tested, so any setting for it would pass as exact.
 fn check_coins(sheet: Sheet, lines: [CoinLine]) {
+  claim succeeds == every coin in sheet.coins { coin.value <= sheet.limit }
+
   for at, coin in sheet.coins {
     if coin.value > sheet.limit {
       fail Mistake {
@@ -189,6 +204,10 @@ fn check_coins(sheet: Sheet, lines: [CoinLine]) {
 }
 
 fn check_prices(sheet: Sheet, lines: [PriceLine]) {
+  claim if succeeds {
+    every offer in sheet.offers { can_be_paid(sheet, offer.price) }
+  }
+
   most_payable = sheet.payable_amounts().last() else panic("a coin is within the limit")
   due = prices.credits_due(sheet.offers, sheet.limit)
   for at, offer in sheet.offers {

@@ -1,3 +1,6 @@
+import random
+import ./everyday { everyday }
+
 const basic = "coin quarter 0.25 units 1..9\nprice 1 for 0.50\ncredit every 1..9\nlimit 5.10\n"
 
 // The message for a sheet that has one more line, which is line 5.
@@ -91,3 +94,39 @@ test "a damaged sheet is read or refused, and never panics" (position: u16, byte
   bytes[Int(position) % bytes.size] = byte
   _ = read_sheet(bytes.utf8_lossy()) catch _ { return }
 }
+
+test "an everyday sheet means the same in any order, and with money written shorter" (seed: u32) {
+  written = everyday(seed)
+  var lines =
+    written.text().lines().map(line => line.words().map(word => shortened(word)).join(" "))
+  var rng = random.new(seed)
+  rng.shuffle(edit lines)
+  sheet = read_sheet(lines.join("  # a comment\n"))
+
+  // The program's step can be a multiple of the one that the sheet was drawn in.
+  step = written.whole_step()
+  expect sheet.limit == written.limit / step
+  expect sheet.offers.map(offer => (offer.price * step, Int(offer.credits))) == written.prices
+  expect sheet.coins.size == written.coins.size
+  for at, coin in written.coins {
+    found = sheet.coins.find_where(other => other.name == coin.name) else panic("a coin is lost")
+    expect sheet.coins[found]
+      == Coin { name: coin.name, value: coin.value / step, is_token: coin.is_token }
+    expect ends(sheet.ranges.coin_units[found]) == written.ranges[at]
+  }
+
+  counters = written.ranges[written.coins.size..]
+  expect ends(sheet.ranges.units_per_credit) == counters[0]
+  expect sheet.ranges.bonuses.map(bonus => (ends(bonus.credits), ends(bonus.threshold))).sorted()
+    == counters[1..].chunks(2).map(pair => (pair[0], pair[1])).sorted()
+}
+
+// Writes 0.50 as 0.5, and 1.00 as 1.
+fn shortened(word: Str) -> Text {
+  if word.count(".") != 1 { return word }
+  var short = word
+  while short.ends_with("0") { short = short.trim_suffix("0") }
+  short.trim_suffix(".")
+}
+
+fn ends(range: Range) -> (Int, Int) { (range.low, range.high) }

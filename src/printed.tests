@@ -175,13 +175,7 @@ fn cells(line: Str) -> List<Text> {
 
 fn amounts(sheet: ModelSheet) -> List<Int> { List.filled_by(sheet.limit, below => below + 1) }
 
-// The limit is rounded down to a multiple of the largest amount that divides every coin and price.
-fn limit(sheet: ModelSheet) -> Text {
-  var step = 0
-  for coin in sheet.coins { step = step.gcd(coin.value) }
-  for (price, _) in sheet.prices { step = step.gcd(price) }
-  money(sheet, sheet.limit - sheet.limit % step)
-}
+fn limit(sheet: ModelSheet) -> Text { money(sheet, sheet.limit - sheet.limit % sheet.whole_step()) }
 
 // A symbol that's a word, such as KWD, has a space after it.
 fn money(sheet: ModelSheet, steps: Int) -> Text {
