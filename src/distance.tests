@@ -1,3 +1,4 @@
+import ./everyday { everyday }
 import ./parse { read_sheet }
 
 const far = Distance { at_prices: 1000 }
@@ -24,4 +25,25 @@ test "a price that no coins add up to is judged at the next amount that they do"
   settings = Settings { coin_units: [1, 2], units_per_credit: 3, bonuses: [] }
   expect one_for_fifteen.measure(settings, :short, Distance {}, far)
     == Distance { at_prices: 1, overall: 3, short: 3 }
+}
+
+test "two prices that are judged at the same amount each count" {
+  var both_at_twenty = ruler("price 1 for 12\nprice 2 for 15")
+  nothing = Settings { coin_units: [0, 0], units_per_credit: 1, bonuses: [] }
+  expect both_at_twenty.measure(nothing, :short, Distance {}, far)?.at_prices == 4
+}
+
+test "the distance is the model's, for settings that aren't the closest too" (seed: u32) {
+  var written = everyday(seed)
+  row = written.ranges.map(range => range.0)
+  written.ranges = row.map(value => (value, value))
+  sheet = read_sheet(written.text())
+  var measurer = Ruler(sheet), sum = Distance {}
+  no_ceiling = Distance { at_prices: Int.max_value() }
+  for side in Side.all {
+    measured = measurer.measure(sheet.ranges.least_generous(), side, sum, no_ceiling)
+    sum = sum.plus(measured else panic("nothing is past that ceiling"))
+  }
+
+  expect written.rank(written.machine(row))[..3] == [sum.at_prices, sum.overall, sum.short]
 }

@@ -68,6 +68,19 @@ END
 expect_exit 0 "$PROGRAM" largest
 expect_text out '1 credit every 50 units'
 
+# The same limit where nothing is exact, so the card has to weaken its lines.
+cat > largest_inexact <<'END'
+coin 10p 0.10 units 1..15
+coin £2 2.00 units 1..15
+price 1 for 0.10
+price 30 for 1.00
+credit every 2
+limit 100000.00
+END
+expect_exit 1 "$PROGRAM" largest_inexact
+expect_text out 'Good for any coins, in any order, up to 100000.00.'
+expect_text out 'Too few credits'
+
 expect_exit 2 "$PROGRAM" missing
 expect_text err 'no such file or folder'
 
