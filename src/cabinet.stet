@@ -27,7 +27,6 @@ fn Counter.play(self, coin_units: [Count], coins: [Size]) -> Int {
 
   var awards = 0, leftover = 0
   for at, coin in coins {
-    invariant 0 <= leftover < @threshold and awards >= 0
     invariant awards * @threshold + leftover == total(coin_units, coins[..at])
 
     leftover += coin_units[coin]
@@ -86,9 +85,7 @@ pub proof fn leaner_never_buys_more(lean: Settings, generous: Settings, coins: [
   claim bought(lean, coins) <= bought(generous, coins)
 
   units = total(lean.coin_units, coins)
-  prove 0 <= units <= total(generous.coin_units, coins)
   leaner_bonuses_award_less(lean.bonuses, generous.bonuses, units)
-  prove units / lean.units_per_credit <= units / generous.units_per_credit
   more_units_never_earn_less(generous, units, total(generous.coin_units, coins))
 }
 
@@ -103,7 +100,6 @@ proof fn leaner_bonuses_award_less(lean: [Counter], generous: [Counter], units: 
   if lean.size > 0 {
     last = lean.size - 1
     leaner_bonuses_award_less(lean[..last], generous[..last], units)
-    prove 0 <= units / lean[last].threshold <= units / generous[last].threshold
     prove awarded(lean[last], units) <= awarded(generous[last], units)
   }
 }

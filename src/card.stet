@@ -85,11 +85,6 @@ fn tidied(lines: [Offer], offers: [Offer]) -> List<Offer> {
   in_order = lines.sorted_by(line => (line.price, -line.credits))
   var card = List<Offer>()
   for at, line in in_order {
-    invariant every kept in card { lines.has(kept) }
-    invariant every done in in_order[..at] {
-      if offers.has(done) { card.has(done) }
-    }
-
     invariant matches_each(card, in_order[..at])
 
     proof prices.affords_each_offer(card)
@@ -152,6 +147,8 @@ fn with_fewer_credits(payouts: Payouts, card: [Offer], offer: Offer) -> Offer? {
   var low = 0, high = offer.credits
   while low < high {
     invariant 0 <= low <= high <= offer.credits
+
+    // `low` can be promised, and nothing above `high` can.
     invariant low == 0 or is_honest(payouts, card + [Offer { ..offer, credits: low }])
     invariant none_better(payouts, card, offer, high)
 

@@ -99,23 +99,17 @@ pub fn Ruler.measure(
   var distance = Distance {}
   proof nothing_is_best_for_nothing(@values, settings.coin_units, sign)
   for at, payment in @payments {
-    invariant @units.size == @sheet.limit + 1 and @units[0] == 0
-    invariant has_only_reachable(@values, @units)
+    // Whatever an earlier call left in the scratch space, each amount so far has been rewritten.
     invariant every done in 0..at {
       @units[@payments[done].money] is some(best)
         and is_best(@values, settings.coin_units, sign, @payments[done].money, best)
     }
 
-    invariant distance.is_valid()
+    // A distance is only ever counted for coins that really are off.
     invariant distance.is_zero() or not is_never(side, @sheet, settings)
+    invariant distance.is_valid()
     invariant if distance.is_zero() {
       every done in 0..at { is_never_at(side, @sheet, settings, @payments[done].money) }
-    }
-
-    prove every money in 0..payment.money {
-      if is_reachable(@values, money) {
-        @units[money] is some(best) and is_best(@values, settings.coin_units, sign, money, best)
-      }
     }
 
     units = greatest_units(@values, settings.coin_units, sign, @units, payment.money)
@@ -147,13 +141,6 @@ inline fn greatest_units(
 
   var units = Int.min_value()
   for coin, value in values {
-    invariant every done in 0..coin {
-      if step(values, coin_units, sign, known, money, done) is some(found) {
-        found <= units
-          and any last in 0..coin { step(values, coin_units, sign, known, money, last) == units }
-      }
-    }
-
     invariant units == Int.min_value()
       or any last in 0..coin { step(values, coin_units, sign, known, money, last) == units }
 

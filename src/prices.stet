@@ -102,17 +102,6 @@ pub proof fn matches_every_basket(offers: [Offer], lines: [Offer]) {
 
 pub proof fn nothing_is_due_for_nothing(offers: [Offer]) {
   claim honors(offers, 0, 0) and affords(offers, 0, 0)
-
-  affords_basket(offers, Basket { picks: [] })
-  prove every basket: Basket {
-    if basket_price(offers, basket) <= 0 { basket_credits(offers, basket) == 0 }
-  } by {
-    mixes.nothing_gains_nothing(
-      offers.map(offer => offer.price),
-      offers.map(offer => offer.credits),
-      basket.picks,
-    )
-  }
 }
 
 // For each amount from 0 to the limit, the credits in the best basket that it covers.
@@ -127,9 +116,6 @@ pub fn credits_due(offers: [Offer], limit: Size) -> List<Count> {
   spec var best_basket = Basket { picks: [] }
   for money in 0..limit + 1 {
     invariant due.size == money
-    invariant every price in 0..money {
-      if baskets.gain_at(price) is some(gain) { gain <= best }
-    }
 
     invariant basket_price(offers, best_basket) <= money
     invariant basket_credits(offers, best_basket) == best

@@ -43,14 +43,6 @@ pub fn Sheet.payable_amounts(self) -> List<Size> {
       1 <= amount < money and is_reachable(@coin_values(), amount)
     }
 
-    invariant every later in 0..amounts.size {
-      every earlier in 0..later { amounts[earlier] < amounts[later] }
-    }
-
-    invariant every amount in 1..money {
-      if is_reachable(@coin_values(), amount) { amounts.has(amount) }
-    }
-
     proof mixes.table_has_what_is_reachable(table, money)
     if table.gain(money) is not none { amounts.push(money) }
   }

@@ -66,9 +66,6 @@ proof fn nor_with_more_credits(payouts: Payouts, card: [Offer], refused: Offer) 
     if line.price == refused.price and line.credits >= refused.credits {
       not is_honest(payouts, card + [line])
     }
-  } by {
-    prices.affords_each_offer(card)
-    weaker_line_is_honest(payouts, card, refused, card, line)
   }
 }
 

@@ -80,13 +80,6 @@ spec fn is_never_at(side: Side, sheet: Sheet, settings: Settings, money: Int) ->
 proof fn nothing_is_best_for_nothing(values: [Positive], coin_units: [Count], sign: Int) {
   require values.size == coin_units.size
   claim is_best(values, coin_units, sign, 0, 0)
-
-  prove total(values, List<Size>()) == 0 and total(coin_units, List<Size>()) == 0
-  prove every coins: List<Size> {
-    if total(values, coins) == 0 { total(coin_units, coins) == 0 }
-  } by {
-    mixes.nothing_gains_nothing(values, coin_units, coins)
-  }
 }
 
 // Any coins are some smaller amount's coins and one more.
@@ -114,14 +107,8 @@ proof fn one_more_coin_bounds(
   rest = coins[..coins.size - 1]
   last = coins[coins.size - 1]
   mixes.nothing_gains_nothing(values, coin_units, rest)
-  prove total(values, coins) == total(values, rest) + (values.get(last) else 0)
-  prove total(coin_units, coins) == total(coin_units, rest) + (coin_units.get(last) else 0)
   if last >= values.size {
     one_more_coin_bounds(values, coin_units, sign, known, money, rest)
-  } else {
-    prove is_reachable(values, money - values[last])
-    prove step(values, coin_units, sign, known, money, last) is some(units)
-      and sign * total(coin_units, coins) <= units
   }
 }
 
@@ -212,10 +199,6 @@ proof fn best_coins_decide(
   claim is_never_at(side, sheet, settings, payment.money)
     == (side.sign * (earned(settings, side.sign * best) - payment.due) <= 0)
 
-  prove every coins: List<Size> { total(settings.coin_units, coins) >= 0 } by {
-    mixes.nothing_gains_nothing(sheet.coin_values(), settings.coin_units, coins)
-  }
-
   prove every coins: List<Size> {
     if total(sheet.coin_values(), coins) == payment.money {
       side.sign * bought(settings, coins) <= side.sign * earned(settings, side.sign * best)
@@ -244,12 +227,9 @@ proof fn payments_cover_all_coins(
   }
 
   prices.nothing_is_due_for_nothing(sheet.offers)
-  prove earned(settings, 0) == 0
   prove every coins: List<Size> {
     total(sheet.coin_values(), coins) >= 0
       and is_reachable(sheet.coin_values(), total(sheet.coin_values(), coins))
       and if total(sheet.coin_values(), coins) == 0 { bought(settings, coins) == 0 }
-  } by {
-    mixes.nothing_gains_nothing(sheet.coin_values(), settings.coin_units, coins)
   }
 }

@@ -58,6 +58,7 @@ proof fn corners_show_a_match(sheet: Sheet, ranges: Ranges) {
     }
   } by {
     if ranges.allow(settings) {
+      // Any allowed settings lie between the two corners.
       cabinet.leaner_never_buys_more(ranges.least_generous(), settings, coins)
       cabinet.leaner_never_buys_more(settings, ranges.most_generous(), coins)
     }
