@@ -54,13 +54,22 @@ Settings are **exact** if every sequence up to the limit buys just what the best
 The **closest** settings are off by the fewest credits at the listed prices, and then over all amounts. Each amount counts what its worst coins are short and what its best coins get extra. Ties go to the settings that short players least, then to units in proportion to money, and then to smaller numbers.
 
 ## What's proved
-- The order of the coins never changes the credits, and no leftover units are lost.
-- If the verdict is exact, every sequence up to the limit buys just what the prices ask, so equal money buys equal credits. Otherwise there's a sequence to show, and it really has the difference that it's shown for.
-- Any coins up to the limit buy at least the credits of any combination of the card's lines that they pay for.
+These hold for every sheet, and for every sequence of coins up to its limit.
+- **The cabinet.** The order of the coins never changes the credits, and no leftover units are lost.
+- **The settings.** Each one is within its range. If the ranges allow exact settings, a search that isn't cut short finds some, so "no settings in these ranges match" is true.
+- **The verdict.** It's exact just when every sequence buys what the prices ask, and then equal money buys equal credits.
+- **The differences.** Each one that's shown is real. Each kind that there is (too few, unequal, too many) is shown once, at the smallest amount that has it.
+- **The card is honest.** Any coins buy at least the credits of any combination of its lines that they pay for, and no combination is a better deal than the prices asked for.
+- **The card keeps what it can.** It has every price that the cabinet could honor along with its lines, and so all of them if the settings are exact. At each other price that was asked for, its lines give as many of that price's credits as could be honored along with them.
+- **The command.** The report is on the sheet that was read and the settings that were found for it. Unless the exit code is 3, all of its text is printed, and the exit code is 0 just when it's exact, and 1 only if no allowed settings are.
+- **The sheet.** One that's accepted has no coin or price that can't be paid within the limit.
 
-That the settings are within their ranges is checked on every run.
+The proofs start from the sheet as it was read, and stop at the report's numbers, before they become text. They take the cabinet to count as described above. They don't say that a run ends, or that it doesn't panic: overflow is checked at run time.
 
-These are only tested:
-- That the search finds exact settings if there are any, and otherwise the closest. On small generated sheets, it's compared with a model that tries every setting on every sequence.
-- That the card keeps the prices that it can honor.
-- Reading the sheet, and turning the results into text.
+## What's only tested
+The tests compare the program with a slow model that shares none of its code, on generated sheets. Tiny ones have up to two coins and odd ranges. Everyday ones have three to five coins, up to two tokens, up to four prices, decimal money and a limit of 20 to 45 steps.
+- **That the settings are the closest, and how ties are broken.** On narrow ranges, the model tries every setting. On ranges of 1..99, it tries every change to one setting, with one bonus.
+- **The printed text.** The settings and the card are read back from it, and each printed sequence is replayed, coin by coin, on the printed settings.
+- **The rest of the card:** how far a price is raised, the order of its lines, and that a weakened line which adds nothing is left off.
+- **Reading the sheet,** including its money and the other reasons to refuse one, and that a sheet which is accepted doesn't overflow.
+- **That only `--time-limit` cuts a search short.**
