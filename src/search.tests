@@ -70,3 +70,19 @@ test "a coin at the limit keeps its leftover value, though fewer units would pas
   )
   expect closest_settings(sheet, () => false).settings.coin_units == [1, 20]
 }
+
+// Whether the search ends within this many regions. That measures its time on any machine.
+fn ends_within(sheet: Str, max_regions: Int) -> Bool {
+  var regions = 0
+  closest_settings(read_sheet(sheet), () => {
+    regions += 1
+    regions > max_regions
+  }).is_complete
+}
+
+test "two bonuses of up to 255 credits are searched in a moment" {
+  coins = [25, 100, 200].map(value => "coin c{value} {value} units 1..255\n").join("")
+  prices = "price 1 for 100\nprice 3 for 200\nprice 5 for 300\nprice 17 for 1000\n"
+  bonuses = "bonus 0..255 every 1..255\n".repeat(2)
+  expect ends_within("{coins}{prices}{bonuses}credit every 1..255\nlimit 1000", 100_000)
+}

@@ -55,6 +55,25 @@ END
 expect_exit 0 "$PROGRAM" no_change
 expect_text out '1 credit every 100 units'
 
+# Most of these bonus settings can't be reached within the limit, so they mustn't take up the time.
+cat > three_bonuses <<'END'
+coin 20c 0.20 units 1..255
+coin 50c 0.50 units 1..255
+coin $1 1.00 units 1..255
+coin $2 2.00 units 1..255
+token brass 0.50 units 1..255
+price 1 for 1.00
+price 3 for 2.00
+price 8 for 5.00
+credit every 1..255
+bonus 0..255 every 1..255
+bonus 0..255 every 1..255
+bonus 0..255 every 1..255
+limit 20.00
+END
+expect_exit 1 "$PROGRAM" three_bonuses --time-limit 45s
+expect_text out '1 credit every 50 units'
+
 # The largest limit is a million steps.
 cat > largest <<'END'
 coin cent 0.01 units 1..99
