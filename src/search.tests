@@ -1,4 +1,5 @@
 import ./cabinet { Counter }
+import ./everyday { everyday, on_full_board }
 import ./model { Machine }
 import ./parse { read_sheet }
 import ./tiny { Tiny }
@@ -71,18 +72,32 @@ test "a coin at the limit keeps its leftover value, though fewer units would pas
   expect closest_settings(sheet, () => false).settings.coin_units == [1, 20]
 }
 
-// Whether the search ends within this many regions. That measures its time on any machine.
-fn ends_within(sheet: Str, max_regions: Int) -> Bool {
+// How many regions the search takes, which measures its time on any machine. Returns none if it
+// takes more than `max_regions`.
+fn regions_searched(sheet: Str, max_regions: Int) -> Int? {
   var regions = 0
-  closest_settings(read_sheet(sheet), () => {
+  found = closest_settings(read_sheet(sheet), () => {
     regions += 1
     regions > max_regions
-  }).is_complete
+  })
+
+  if found.is_complete { regions } else { none }
 }
 
 test "two bonuses of up to 255 credits are searched in a moment" {
   coins = [25, 100, 200].map(value => "coin c{value} {value} units 1..255\n").join("")
   prices = "price 1 for 100\nprice 3 for 200\nprice 5 for 300\nprice 17 for 1000\n"
   bonuses = "bonus 0..255 every 1..255\n".repeat(2)
-  expect ends_within("{coins}{prices}{bonuses}credit every 1..255\nlimit 1000", 100_000)
+  sheet = "{coins}{prices}{bonuses}credit every 1..255\nlimit 1000"
+  expect regions_searched(sheet, 100_000) is not none
+}
+
+// The seeds are fixed, since this is what the search does as a rule, and not a bound on every
+// sheet.
+test "room for far larger bonuses than the prices need doesn't multiply the time" {
+  set_time_limit(120s)
+  sheet = on_full_board(everyday(each(0..150))).text()
+  regions = regions_searched(sheet, 200_000) else panic("an everyday sheet takes too long")
+  roomy = sheet.replace("bonus 0..9 ", "bonus 0..255 ")
+  expect regions_searched(roomy, 2 * regions + 5000) is not none
 }
