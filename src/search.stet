@@ -28,6 +28,9 @@ fn is_more_promising(a: Region, b: Region) -> Bool { a.bound < b.bound }
 type Search {
   ruler: Ruler,
   dials: List<Dial>,
+  values: List<Positive>,
+  top_price: Int,
+  limit: Size,
   has_change: List<Bool>,
   proportions: List<Positive>,
   best: Settings?,
@@ -66,6 +69,9 @@ pub fn closest_settings(
   var search = Search {
     ruler: Ruler(sheet),
     dials: dials_in_tie_order(sheet),
+    values: sheet.coin_values(),
+    top_price: sheet.offers.last()?.price else panic("a sheet has a price"),
+    limit: sheet.limit,
     has_change: coins_with_change(sheet),
     proportions: in_lowest_terms(sheet.coin_values()),
     best: none,
@@ -130,7 +136,7 @@ fn Search.run(edit self, ranges: Ranges, should_stop: fn() -> Bool, max_queued: 
     proof corners_show_a_match(sheet, region.ranges)
     if region.bound >= @best_rank { continue }
     if @best is not none and should_stop() { return false }
-    if @dial_to_split(region.ranges) is some(dial) {
+    if @dial_to_split(region) is some(dial) {
       halves = @halves(region, dial)
       spec all_halves = halves
       for at, half in take halves {
@@ -244,20 +250,19 @@ fn coins_with_change(sheet: Sheet) -> List<Bool> {
   )
 }
 
-// Returns none if every setting is fixed. The choice only affects speed. A coin that has change
-// waits until the rest is fixed, since it can then usually just count as its change does.
-fn Search.dial_to_split(self, ranges: Ranges) -> Dial? {
-  proved require is_inside(ranges, @ruler.sheet.ranges)
-  claim if result is some(dial) { is_open(ranges, dial) }
+// Returns none if every setting is fixed. The choice only affects speed.
+fn Search.dial_to_split(self, region: Region) -> Dial? {
+  proved require is_inside(region.ranges, @ruler.sheet.ranges)
+  claim if result is some(dial) { is_open(region.ranges, dial) }
   claim if result is none {
-    every dial in @dials { not is_open(ranges, dial) }
+    every dial in @dials { not is_open(region.ranges, dial) }
   }
 
+  ranges = region.ranges
   var chosen: Dial? = none, greatest = 0.0
   for dial in @dials {
     if ranges.get(dial).low == ranges.get(dial).high { continue }
-    can_wait = dial is :coin_units(coin) and @has_change[coin]
-    effect = if can_wait { 0.0 } else { effect_on_rate(ranges, dial) }
+    effect = if @can_wait(region, dial) { 0.0 } else { effect_on_rate(ranges, dial) }
     if chosen is none or effect > greatest {
       chosen = dial
       greatest = effect
@@ -267,19 +272,47 @@ fn Search.dial_to_split(self, ranges: Ranges) -> Dial? {
   chosen
 }
 
-// The share of the most generous credits per coin that's lost at the other end of this dial.
+// Some dials are best left until the rest is fixed. A coin that has change can then usually just
+// count as its change does. And while a bonus may be out of reach, no number of credits is too many
+// for it, so splitting them would only multiply the regions.
+fn Search.can_wait(self, region: Region, dial: Dial) -> Bool {
+  match dial {
+    :coin_units(coin) => @has_change[coin]
+    :bonus_credits(at) => F64(region.ranges.bonuses[at].threshold.high) > @units_in_reach(region)
+    :units_per_credit | :bonus_threshold(_) => false
+  }
+}
+
+// About the most units that the region's leanest coins count, for any money that could rule it out.
+// While it may beat the best at the listed prices, no amount past them can.
+fn Search.units_in_reach(self, region: Region) -> F64 {
+  may_win_at_prices = region.bound.distance.at_prices < @best_rank.distance.at_prices
+  money = if may_win_at_prices { @top_price } else { @limit }
+  var units = 0.0
+  for coin, range in region.ranges.coin_units {
+    units = max(units, F64(range.low) * F64(money) / F64(@values[coin]))
+  }
+
+  units
+}
+
+// Roughly the share of the credits per coin that's lost from one end of this dial to the other.
 fn effect_on_rate(ranges: Ranges, dial: Dial) -> F64 {
   base_rate = 1.0 / F64(ranges.units_per_credit.low)
   var whole_rate = base_rate
-  for bonus in ranges.bonuses { whole_rate += top_rate(bonus) }
+  for bonus in ranges.bonuses { whole_rate += bonus_rate(bonus) }
   share = match dial {
     :coin_units(_) => 1.0
     :units_per_credit => base_rate / whole_rate
-    :bonus_threshold(at) | :bonus_credits(at) => top_rate(ranges.bonuses[at]) / whole_rate
+    :bonus_threshold(at) | :bonus_credits(at) => bonus_rate(ranges.bonuses[at]) / whole_rate
   }
 
   Range { low, high } = ranges.get(dial)
   share * F64(high - low) / F64(high)
 }
 
-fn top_rate(bonus: BonusRanges) -> F64 { F64(bonus.credits.high) / F64(bonus.threshold.low) }
+// Counts at most one credit above the range's least, or a wide range would drown out the other
+// dials.
+fn bonus_rate(bonus: BonusRanges) -> F64 {
+  min(F64(bonus.credits.high), F64(bonus.credits.low) + 1.0) / F64(bonus.threshold.low)
+}
