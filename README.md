@@ -32,7 +32,7 @@ examples/uk.sheet has no exact settings, and examples/euro.sheet uses two bonuse
 | 3 | The output couldn't be written |
 | 4 | `--time-limit` ran out before exact settings were found |
 
-With ranges up to 255, a search usually takes under a second. With several bonuses and prices that the ranges can't match, it can take minutes or longer. `--time-limit 30s` stops it and prints the best so far.
+With ranges up to 255, a search usually takes under a second. With three bonuses and prices that the ranges can't match, it can take ten seconds or more, and each further bonus can multiply that. `--time-limit 30s` stops it and prints the best so far.
 
 ## The sheet
 A sheet is a text file, or `-` for standard input. Its lines can be in any order, and `#` starts a comment. A range is `1..99`, which includes both ends, or one number for a fixed setting.

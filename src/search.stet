@@ -6,7 +6,7 @@ part proofs/search
 
 import ./cabinet { Settings, bought }
 import ./distance { Distance, Ruler, Side, is_never }
-import ./mixes { Positive, Table }
+import ./mixes { Count, Positive, Table }
 import ./ranges { BonusRanges, Dial, Range, Ranges }
 import ./sheet { Sheet }
 
@@ -101,8 +101,9 @@ fn dials_in_tie_order(sheet: Sheet) -> List<Dial> {
   dials
 }
 
-// The most promising region goes first. But until there's an answer to prune by, and whenever the
-// queue is full, the search goes depth first, which is just as complete and needs little memory.
+// Takes the most promising region, and follows its better halves down, which soon gives good
+// settings to prune by. The other halves are queued. But until there's an answer, and whenever the
+// queue is full, they're searched depth first, which is just as complete and needs little memory.
 // Returns false if it was stopped.
 fn Search.run(edit self, ranges: Ranges, should_stop: fn() -> Bool, max_queued: Size) -> Bool {
   proved require ranges == @ruler.sheet.ranges
@@ -139,6 +140,7 @@ fn Search.run(edit self, ranges: Ranges, should_stop: fn() -> Bool, max_queued: 
     if @dial_to_split(region) is some(dial) {
       halves = @halves(region, dial)
       spec all_halves = halves
+      better_half = halves.size - 1
       for at, half in take halves {
         invariant every waiting in stack { is_measured(sheet, waiting) }
         invariant every waiting in queue.items() { is_measured(sheet, waiting) }
@@ -149,7 +151,7 @@ fn Search.run(edit self, ranges: Ranges, should_stop: fn() -> Bool, max_queued: 
             or holds_match(sheet, all_halves[at..])
         }
 
-        if @best is none or queue.size >= max_queued {
+        if at == better_half or @best is none or queue.size >= max_queued {
           stack.push(half)
         } else {
           queue.push(half, is_more_promising)
@@ -219,7 +221,7 @@ fn Search.halves(edit self, region: Region, dial: Dial) -> List<Region> {
   claim if has_match(@ruler.sheet, region.ranges) { holds_match(@ruler.sheet, result) }
 
   Range { low, high } = region.ranges.get(dial)
-  middle = low + (high - low) / 2
+  middle = middle_by_ratio(low, high)
   var lean = region.ranges, generous = region.ranges
   lean.set(dial, Range { low, high: middle })
   generous.set(dial, Range { low: middle + 1, high })
@@ -238,6 +240,15 @@ fn Search.halves(edit self, region: Region, dial: Dial) -> List<Region> {
   if @region(generous, short: region.short, extra: none) is some(half) { halves.push(half) }
   halves.sort_with((a, b) => a.bound > b.bound)
   halves
+}
+
+// Where to cut a range. Credits follow the ratios of settings, so 1..255 is cut at 21, and not at
+// 128, which would leave almost all of its effect in the lower half.
+fn middle_by_ratio(low: Count, high: Count) -> Int {
+  require low < high
+  claim low <= result < high
+
+  (((F64(low) + 1.0) * (F64(high) + 1.0)).sqrt() - 1.0).to_int_clamped(low, high - 1)
 }
 
 // For each coin, whether the coins before it in order of value can make change for it.

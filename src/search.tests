@@ -92,6 +92,14 @@ test "two bonuses of up to 255 credits are searched in a moment" {
   expect regions_searched(sheet, 100_000) is not none
 }
 
+test "three bonuses that can't match four prices are searched in a moment" {
+  coins = [10, 50, 100].map(value => "coin c{value} {value} units 1..255\n").join("")
+  prices = "price 1 for 20\nprice 16 for 300\nprice 27 for 500\nprice 56 for 1000\n"
+  bonuses = "bonus 0..9 every 1..255\n".repeat(3)
+  sheet = "{coins}{prices}{bonuses}credit every 1..255\nlimit 2000"
+  expect regions_searched(sheet, 100_000) is not none
+}
+
 // The seeds are fixed, since this is what the search does as a rule, and not a bound on every
 // sheet.
 test "room for far larger bonuses than the prices need doesn't multiply the time" {
