@@ -32,3 +32,13 @@ test "money is printed with as many places as the sheet uses" {
   expect Currency("KWD", [amount("0.005")]).format(20) == "KWD 0.100"
   expect Currency("", [amount("0.50")]).format(1) == "0.50"
 }
+
+test "a symbol that's a word has a space after it, in any alphabet" {
+  word = each("kr", "zł", "Kč", "руб")
+  expect Currency(word, [amount("0.50")]).format(1) == "{word} 0.50"
+}
+
+test "a symbol that ends in a sign has no space after it" {
+  sign = each("R$", "€", "₹")
+  expect Currency(sign, [amount("0.50")]).format(1) == "{sign}0.50"
+}
