@@ -18,7 +18,7 @@
 ## Other rules
 - A sheet is refused if a coin or a price can't be paid within the limit, since it would go untested.
 - A sheet is refused if a price break gives fewer credits than lower prices do for that money, if two prices are for the same money, or if two coins have the same name.
-- Money has at most 4 decimal places, and is printed with the most that any coin or price is written with.
+- Money has at most 4 decimal places, and is printed with the most that any coin or price is written with. A currency symbol that ends in a letter has a space after it.
 - The limit is rounded down to a whole step, which is the largest amount that divides every coin and price. It can be at most 1,000,000 steps, to keep memory in hand. A sheet whose sums might overflow 64 bits is refused.
 - A price that no coins add up to, such as 0.30 with only quarters, is judged at the next amount that they do.
 - The card takes the prices cheapest first. One that can't be honored gets fewer credits, or else a higher price, and is left off if the finished card's other lines give as much for that money. The card never offers a better deal than was asked for.

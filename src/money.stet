@@ -1,5 +1,6 @@
 // Money as people write it. The rest of the program counts it in whole steps, where a step is the
 // largest amount that divides every coin and price.
+import unicode
 import ./mixes { Positive }
 
 type FourPlaces = Decimal(4)
@@ -39,6 +40,6 @@ pub fn Currency.steps(self, amount: Amount) -> Int { amount.ten_thousandths / @s
 pub fn Currency.format(self, steps: Int) -> Text {
   digits = FourPlaces.units(steps * @step).text()
   number = digits.first_bytes(digits.size - (4 - @places)).trim_suffix(".")
-  is_word = @symbol.bytes.last() is some(last) and last.is_letter()
+  is_word = @symbol.char_list().last() is some(last) and unicode.is_letter(last)
   if is_word { "{@symbol} {number}" } else { "{@symbol}{number}" }
 }
