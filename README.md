@@ -31,6 +31,7 @@ examples/uk.sheet has no exact settings, and examples/euro.sheet uses two bonuse
 | 2 | The sheet or the command line can't be used |
 | 3 | The output couldn't be written |
 | 4 | `--time-limit` ran out before exact settings were found |
+| 141 | The output was piped to a program that stopped reading it |
 
 With ranges up to 255, a search usually takes under a second. With three bonuses and prices that the ranges can't match, it can take ten seconds or more, and each further bonus can multiply that. `--time-limit 30s` stops it and prints the best so far.
 
@@ -61,7 +62,7 @@ These hold for every sheet, and for every sequence of coins up to its limit.
 - **The differences.** Each one that's shown is real. Each kind that there is (too few, unequal, too many) is shown once, at the smallest amount that has it.
 - **The card is honest.** Any coins buy at least the credits of any combination of its lines that they pay for, and no combination is a better deal than the prices asked for.
 - **The card keeps what it can.** It has every price that the cabinet could honor along with its lines, and so all of them if the settings are exact. At each other price that was asked for, its lines give as many of that price's credits as could be honored along with them.
-- **The command.** The report is on the sheet that was read and the settings that were found for it. Unless the exit code is 3, all of its text is printed, and the exit code is 0 just when it's exact, and 1 only if no allowed settings are.
+- **The command.** The report is on the sheet that was read and the settings that were found for it. Unless the output is lost, all of its text is printed, and the exit code is 0 if it's exact, 1 if no allowed settings are, or else 4 for a search that was cut short. A sheet that's refused exits with 2.
 - **The sheet.** One that's accepted has no coin or price that can't be paid within the limit.
 
 The proofs start from the sheet as it was read, and stop at the report's numbers, before they become text. They take the cabinet to count as described above. They don't say that a run ends, or that it doesn't panic: overflow is checked at run time.

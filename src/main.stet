@@ -27,6 +27,16 @@ fn stop(exit: Exit, message: Str) -> u8 {
   io.report(exit.code, "coinage: {system.unquoted_line(message)}")
 }
 
+spec fn is_verdict(code: u8, made: Report) -> Bool {
+  if audit.is_exact(made.payouts, made.sheet.offers) {
+    code == 0
+  } else if made.is_search_complete {
+    code == 1 and not search.has_match(made.sheet, made.sheet.ranges)
+  } else {
+    code == 4
+  }
+}
+
 fn main() -> u8 {
   // A report is about the sheet that was read, and the settings that were found for it.
   claim before Report.new(judged, answer) {
@@ -36,14 +46,15 @@ fn main() -> u8 {
       }
   }
 
-  // Once a sheet has been read, its whole report is printed, and the exit code is the verdict.
+  // Once a sheet has been read, its whole report is printed, and the exit code is the verdict. The
+  // codes are written out as README.md has them, so that a slip in Exit's table can't change both.
   claim after parse.read_sheet(_) returned _ { Report.new called }
   claim every Report.new(_, _) returned made {
-    result == Exit.output_lost.code
-      or (io.printed() == made.text().bytes
-        and (result == Exit.exact.code) == audit.is_exact(made.payouts, made.sheet.offers)
-        and if result == Exit.closest.code { not search.has_match(made.sheet, made.sheet.ranges) })
+    result == 3 or (io.printed() == made.text().bytes and is_verdict(result, made))
   }
+
+  // With no report there's no verdict. The command line's own answers, such as --help, are cli's.
+  claim Report.new called or cli.report called or result == 2
 
   options = cli.read<Options>("coinage") catch e { return cli.report(e) }
   bytes = io.reader_or_stdin(options.sheet.path()).read_all() catch e {
