@@ -69,7 +69,7 @@ The proofs start from the sheet as it was read, and stop at the report's numbers
 
 ## What's only tested
 The tests compare the program with a slow model that shares none of its code, on generated sheets. Tiny ones have up to two coins and odd ranges. Everyday ones have three to five coins, up to two tokens, up to four prices, decimal money and a limit of 20 to 45 steps.
-- **That the settings are the closest, and how ties are broken.** On narrow ranges, the model tries every setting. On ranges of 1..99, it tries every change to one setting, with one bonus.
+- **That the settings are the closest, and how ties are broken.** On narrow ranges, the model tries every setting. On ranges of 1..99, it tries every change to one setting, with up to two bonuses.
 - **The printed text.** The settings and the card are read back from it, and each printed sequence is replayed, coin by coin, on the printed settings.
 - **The rest of the card:** how far a price is raised, the order of its lines, and that a weakened line which adds nothing is left off.
 - **Reading the sheet,** including its money and the other reasons to refuse one, and that a sheet which is accepted doesn't overflow.

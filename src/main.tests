@@ -140,19 +140,27 @@ test "on a full board, exact settings are found wherever they were planted" (see
   })
 }
 
+fn expect_no_closer_neighbor(sheet: ModelSheet) {
+  row = check_report(sheet, run_command("-", input: sheet.text()).stdout).machine.row()
+  for at, range in sheet.ranges {
+    var one_free = ModelSheet { ..sheet, ranges: row.map(value => (value, value)) }
+    one_free.ranges[at] = range
+    expect one_free.closest().row() == row
+  }
+}
+
 test "on a full board, no change to one setting comes closer" (seed: u32) with scenarios {
   var sheet = on_full_board(everyday(seed))
 
-  // With two bonuses, a search that has no exact answer can take minutes.
+  // A rare sheet with two bonuses is slow, so the next test tries those on fixed seeds.
   sheet.ranges.truncate(sheet.coins.size + 3)
-  with_tool(() => {
-    row = check_report(sheet, run_command("-", input: sheet.text()).stdout).machine.row()
-    for at, range in sheet.ranges {
-      var one_free = ModelSheet { ..sheet, ranges: row.map(value => (value, value)) }
-      one_free.ranges[at] = range
-      expect one_free.closest().row() == row
-    }
-  })
+  with_tool(() => expect_no_closer_neighbor(sheet))
+}
+
+test "with two bonuses too, no change to one setting comes closer" with scenarios {
+  set_time_limit(120s)
+  sheet = on_full_board(everyday(each(0..60)))
+  if sheet.ranges.size == sheet.coins.size + 5 { with_tool(() => expect_no_closer_neighbor(sheet)) }
 }
 
 test "a search that's cut short still prints a true report" (seed: u32) with scenarios {
