@@ -33,7 +33,7 @@ examples/uk.sheet has no exact settings, and examples/euro.sheet uses two bonuse
 | 4 | `--time-limit` ran out before exact settings were found |
 | 141 | The output was piped to a program that stopped reading it |
 
-With ranges up to 255, a search usually takes under a second. With three bonuses and prices that the ranges can't match, it can take ten seconds or more, and each further bonus can multiply that. `--time-limit 30s` stops it and prints the best so far.
+With ranges up to 255, a search usually takes under a second. With three bonuses and prices that the ranges can't match, it can take ten seconds or more, and each further bonus can multiply that. Ranges in the thousands are slow too. `--time-limit 30s` stops the search and prints the best so far. Finding the first settings and writing the report can add a few seconds at the largest limits.
 
 ## The sheet
 A sheet is a text file, or `-` for standard input. Its lines can be in any order, and `#` starts a comment. A range is `1..99`, which includes both ends, or one number for a fixed setting.
@@ -56,7 +56,7 @@ The **closest** settings are off by the fewest credits at the listed prices, and
 
 ## What's proved
 These hold for every sheet, and for every sequence of coins up to its limit.
-- **The cabinet.** The order of the coins never changes the credits, and no leftover units are lost.
+- **The cabinet.** The order of the coins never changes the credits, and no leftover units are lost. That doesn't say that a coin's units are in proportion to its money.
 - **The settings.** Each one is within its range. If the ranges allow exact settings, a search that isn't cut short finds some, so "no settings in these ranges match" is true.
 - **The verdict.** It's exact just when every sequence buys what the prices ask, and then equal money buys equal credits.
 - **The differences.** Each one that's shown is real. Each kind that there is (too few, unequal, too many) is shown once, at the smallest amount that has it.
@@ -73,4 +73,4 @@ The tests compare the program with a slow model that shares none of its code, on
 - **The printed text.** The settings and the card are read back from it, and each printed sequence is replayed, coin by coin, on the printed settings.
 - **The rest of the card:** how far a price is raised, the order of its lines, and that a weakened line which adds nothing is left off.
 - **Reading the sheet,** including its money and the other reasons to refuse one, and that a sheet which is accepted doesn't overflow.
-- **That only `--time-limit` cuts a search short.**
+- **That only `--time-limit` cuts a search short,** and how long a search takes.
