@@ -6,7 +6,7 @@
 - **Is a token money?** Taken here: it has a money value, and has to buy what coins of that value buy.
 - **What is "closest"?** Taken here: nearest at the listed prices, and then nearest over all amounts. So the closest match may give equal money unequal credits, and the report then shows that. It can also give up a price altogether: with 1 for 0.25, 11 for 2.00 and too few units for the 2.00 coin, a quarter may buy nothing. The alternative is to rank settings that never short a player first.
 - **May exact settings undercount a coin, if the limit is too low to show it?** Taken here: yes, where the ranges leave no better choice. With 10p and £2 coins of 1..15 units, 1 for £1.50 and a limit of £2.50, the £2 coin counts as £1.50 and that's called exact. Its 50p of leftover is lost, which first shows at £3.00. The alternative is to warn whenever units aren't in proportion to money.
-- **May the card say "One token counts as $1.00" when it buys less than four quarters do?** Taken here: yes, since the token still buys all that the card lists for $1.00. It only happens when nothing is exact. The alternative is to print the credits that a token buys.
+- **May the card say "One token counts as $1.00" when it buys less than four quarters do?** Taken here: yes, since the token still buys all that the card lists for $1.00. It only happens when the settings aren't exact. The alternative is to print the credits that a token buys.
 - **May a weakened line push a price that was asked for off the card?** Taken here: yes, since the card takes the cheapest first. If 1 for 1 has to become 1 for 2, then 14 for 14 may become 12 for 14, though the cabinet would honor it alone. The alternative is to place the prices that can be kept first, and weaken the others around them.
 
 ## Rules that must always hold
