@@ -20,7 +20,15 @@ table Keyword | form: Str                      | repeats: Bool {
   limit       | "limit MONEY"                  | false
 }
 
-data CoinLine { line: Int, name: Text, value: Amount, is_token: Bool, units: Range }
+data CoinLine {
+  line: Int,
+  name: Text,
+  value: Amount,
+  is_token: Bool,
+  is_optional: Bool,
+  units: Range,
+}
+
 data PriceLine { line: Int, price: Amount, credits: Positive }
 
 // The lines that have been read so far.
@@ -77,7 +85,7 @@ fn Draft.add(edit self, line: Int, words: [Str]) {
   _ = @seen.push_unique(keyword)
   match (keyword, words[1..]) {
     (:currency, [symbol]) => @symbol = read_name(symbol)
-    (:coin | :token, [name, value, "units", units]) => {
+    (:coin | :token, [name, value, "units", units] | [name, value, "units", units, "optional"]) => {
       if @coins.any(coin => coin.name == name) {
         fail Mistake { message: "there's already a coin or token named '{name}'" }
       }
@@ -87,6 +95,7 @@ fn Draft.add(edit self, line: Int, words: [Str]) {
         name: read_name(name),
         value: read_amount(value),
         is_token: keyword is :token,
+        is_optional: words.last() == "optional",
         units: read_range(units),
       })
     }
@@ -157,6 +166,7 @@ fn Draft.to_sheet(self) -> Sheet {
       name: coin.name,
       value: currency.steps(coin.value),
       is_token: coin.is_token,
+      is_optional: coin.is_optional,
     }),
     offers: @prices.map(entry => Offer {
       price: currency.steps(entry.price),

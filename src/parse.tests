@@ -32,6 +32,28 @@ test "a sheet with every kind of line" {
   }
 }
 
+test "a coin or a token may end with 'optional'" {
+  sheet = read_sheet(
+    basic
+      + "coin dime 0.10 units 2 optional  # old\ntoken brass 1 units 1..9 optional\n"
+      + "coin optional 2 units 3"
+  )
+  expect sheet.coins.map(coin => coin.is_optional) == [false, true, true, false]
+}
+
+test "'optional' is refused anywhere else" {
+  other = each("price 3 for 1", "bonus 1 every 4", "currency $", "coin dime 0.10 units", "")
+  expect refusal("{other} optional").starts_with("5: ")
+  expect refusal("coin dime 0.10 units 1 {each("optional optional", "Optional", "off")}")
+    == "5: expected 'coin NAME MONEY units RANGE'"
+  expect read_sheet("credit every 1 optional") fails Mistake {
+    line: 1,
+    message: "expected 'credit every RANGE'",
+  }
+
+  expect read_sheet("limit 5 optional") fails Mistake { line: 1, message: "expected 'limit MONEY'" }
+}
+
 test "a line that can't be read" {
   expect refusal("coins")
     == "5: a line starts with one of currency, coin, token, price, credit, bonus, limit, and not 'coins'"

@@ -5,7 +5,12 @@ import ./prices { Offer }
 import ./ranges { Ranges }
 
 // A token is a coin in every way, except that the price card says what it's worth.
-pub data Coin { name: Text, value: Positive, is_token: Bool = false }
+pub data Coin {
+  name: Text,
+  value: Positive,
+  is_token: Bool = false,
+  is_optional: Bool = false,  // The cabinet can be set to reject it.
+}
 
 pub data Sheet {
   currency: Currency,
