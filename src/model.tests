@@ -181,6 +181,22 @@ pub fn ModelSheet.closest(self) -> Machine {
   (ranked.min_by(entry => entry.0) else panic("no range is empty")).1
 }
 
+// Equal money buys equal credits, and never fewer than the prices ask.
+pub fn ModelSheet.is_fair(self, machine: Machine) -> Bool {
+  due = dues(@prices, @limit)
+  outcomes = @outcomes(machine)
+  outcomes.size.all_below(
+    money => outcomes[money].size <= 1 and outcomes[money].all(credits => credits >= due[money])
+  )
+}
+
+// With every coin on.
+pub fn ModelSheet.closest_fair(self) -> Machine? {
+  ranked =
+    @machines().filter(machine => @is_fair(machine)).map(machine => (@rank(machine), machine))
+  (try ranked.min_by(entry => entry.0)).1
+}
+
 // Whatever coins pay for any combination of the card's lines, they buy at least its credits.
 pub fn is_honored(card: [(Int, Int)], outcomes: [List<Int>]) -> Bool {
   promised = dues(card, outcomes.size - 1)

@@ -1,14 +1,18 @@
 // Finds the closest settings by branch and bound. Within a region of the ranges, all settings are
 // at least as short as the most generous ones, and give at least as much extra as the least
 // generous. So the search halves regions, and drops any whose two corners show that it can't beat
-// the best.
+// the best. A search for fair settings also drops any region that's sure to be short or unequal.
 part proofs/search
 
 import ./cabinet { Settings, bought }
 import ./distance { Distance, Ruler, Side, is_never }
+import ./equality { is_always_unequal }
 import ./mixes { Count, Positive, Table }
 import ./ranges { BonusRanges, Dial, Range, Ranges }
 import ./sheet { Sheet }
+
+// Whether any settings will do, or only fair ones.
+pub type Aim = closest | fair
 
 // Of equally close settings, those whose units are in proportion to money come first, since they
 // stay fair past the limit. Then the smaller values do.
@@ -26,6 +30,7 @@ data Region {
 fn is_more_promising(a: Region, b: Region) -> Bool { a.bound < b.bound }
 
 type Search {
+  aim: Aim,
   ruler: Ruler,
   dials: List<Dial>,
   values: List<Positive>,
@@ -66,7 +71,33 @@ pub fn closest_settings(
     is_match(sheet, result.settings)
   }
 
-  var search = Search {
+  var search = Search(sheet, :closest)
+  is_complete = search.run(sheet.ranges, should_stop, max_queued)
+  settings = search.best else panic("no range is empty")
+  Found { settings, is_complete }
+}
+
+pub data Fair { settings: Settings, extra: Distance }
+
+// If the search wasn't complete, there may be fair settings, or better ones.
+pub data FoundFair { best: Fair?, is_complete: Bool }
+
+// The closest of the fair settings, with all of the sheet's coins on. There may be none, so
+// `should_stop` is asked from the start.
+pub fn fair_settings(
+  sheet: Sheet,
+  should_stop: fn() -> Bool,
+  max_queued: Size = 100_000,
+) -> FoundFair {
+  var search = Search(sheet, :fair)
+  is_complete = search.run(sheet.ranges, should_stop, max_queued)
+  best = search.best.map(settings => Fair { settings, extra: search.best_rank.distance })
+  FoundFair { best, is_complete }
+}
+
+fn Search.new(sheet: Sheet, aim: Aim) -> Search {
+  Search {
+    aim,
     ruler: Ruler(sheet),
     dials: dials_in_tie_order(sheet),
     values: sheet.coin_values(),
@@ -81,10 +112,6 @@ pub fn closest_settings(
       values: [],
     },
   }
-
-  is_complete = search.run(sheet.ranges, should_stop, max_queued)
-  settings = search.best else panic("no range is empty")
-  Found { settings, is_complete }
 }
 
 // Bonuses come first, from the last, so that one is only switched on if it helps.
@@ -136,7 +163,7 @@ fn Search.run(edit self, ranges: Ranges, should_stop: fn() -> Bool, max_queued: 
 
     proof corners_show_a_match(sheet, region.ranges)
     if region.bound >= @best_rank { continue }
-    if @best is not none and should_stop() { return false }
+    if (@aim is :fair or @best is not none) and should_stop() { return false }
     if @dial_to_split(region) is some(dial) {
       halves = @halves(region, dial)
       spec all_halves = halves
@@ -165,7 +192,8 @@ fn Search.run(edit self, ranges: Ranges, should_stop: fn() -> Bool, max_queued: 
   }
 }
 
-// Measures the sides that aren't given. Returns none if the region is farther than the best.
+// Measures the sides that aren't given. Returns none if the region is farther than the best, or
+// can't be as fair as it has to be.
 fn Search.region(edit self, take ranges: Ranges, short: Distance?, extra: Distance?) -> Region? {
   proved require is_inside(ranges, @ruler.sheet.ranges)
   proved require if short is some(known) {
@@ -185,9 +213,12 @@ fn Search.region(edit self, take ranges: Ranges, short: Distance?, extra: Distan
 
   proof corners_show_a_match(@ruler.sheet, ranges)
   ceiling = @best_rank.distance
-  least_short =
-    short else try @ruler.measure(ranges.most_generous(), :short, extra else Distance {}, ceiling)
+  short_ceiling = if @aim is :fair { Distance {} } else { ceiling }
+  least_short = short
+    else try @ruler.measure(ranges.most_generous(), :short, extra else Distance {}, short_ceiling)
   least_extra = extra else try @ruler.measure(ranges.least_generous(), :extra, least_short, ceiling)
+  if @aim is :fair and is_always_unequal(@values, ranges, @limit) { return none }
+
   bound = Rank {
     distance: least_short.plus(least_extra),
     is_skewed: not can_keep_proportions(ranges.coin_units, @proportions),

@@ -1,19 +1,35 @@
 import ./cabinet { Counter }
 import ./everyday { everyday, on_full_board }
-import ./model { Machine }
+import ./model { Machine, ModelSheet }
 import ./parse { read_sheet }
 import ./tiny { Tiny }
 
-test "finds what trying every setting on every sequence finds" (tiny: Tiny) {
-  settings =
-    closest_settings(read_sheet(tiny.sheet().text()), () => false, each(0, 2, 1000)).settings
-  found = Machine {
+fn as_machine(settings: Settings) -> Machine {
+  Machine {
     units: settings.coin_units.map(units => Int(units)),
     credit: settings.units_per_credit,
     bonuses: settings.bonuses.map(bonus => (Int(bonus.credits), Int(bonus.threshold))),
   }
+}
 
-  expect found == tiny.sheet().closest()
+test "finds what trying every setting on every sequence finds" (tiny: Tiny) {
+  settings =
+    closest_settings(read_sheet(tiny.sheet().text()), () => false, each(0, 2, 1000)).settings
+  expect as_machine(settings) == tiny.sheet().closest()
+}
+
+fn expect_closest_fair(sheet: ModelSheet, max_queued: Size) {
+  found = fair_settings(read_sheet(sheet.text()), () => false, max_queued)
+  expect found.is_complete
+  expect found.best.map(fair => as_machine(fair.settings)) == sheet.closest_fair()
+}
+
+test "finds the fair settings that trying every setting finds, on a tiny sheet" (tiny: Tiny) {
+  expect_closest_fair(tiny.sheet(), each(0, 2, 1000))
+}
+
+test "finds the fair settings that trying every setting finds, on an everyday sheet" (seed: u32) {
+  expect_closest_fair(everyday(seed), 1000)
 }
 
 fn search(prices: Str, bonus_count: Size) -> Settings {
