@@ -71,6 +71,20 @@ pub fn everyday(seed: Int) -> ModelSheet {
   sheet
 }
 
+// An everyday sheet where most coins are optional, and some can't count what they should.
+pub fn with_optional_coins(seed: Int) -> ModelSheet {
+  var rng = random.new(seed + 1)
+  var sheet = everyday(seed)
+  for at in 0..sheet.coins.size {
+    sheet.coins[at].is_optional = rng.chance(0.7)
+    (low, high) = sheet.ranges[at]
+    miss = if rng.chance(0.25) { max(rng.between(-3, 3), -low) } else { 0 }
+    sheet.ranges[at] = (low + miss, high + miss)
+  }
+
+  sheet
+}
+
 // The same sheet on a real board, whose ranges are far too wide for the model to try them all.
 pub fn on_full_board(sheet: ModelSheet) -> ModelSheet {
   ranges = List.filled_by(sheet.ranges.size, at => {
@@ -121,4 +135,20 @@ test "the sheets are varied enough to reach each kind of report" {
   }
 
   for _, count in kinds { expect count >= 5 }
+}
+
+test "the sheets with optional coins reach each kind of fair report" {
+  var kinds = Map<Text, Int>()
+  for seed in 0..60 {
+    sheet = with_optional_coins(seed)
+    (off, machine) = sheet.fairest() else {
+      kinds.increment("nothing fair")
+      continue
+    }
+
+    kinds.increment("{min(off.count(is_off => is_off), 2)} off")
+    kinds.increment(if sheet.without(off).is_exact(machine) { "no extra" } else { "extra" })
+  }
+
+  expect kinds.size == 6 and kinds.all((_, count) => count >= 5)
 }

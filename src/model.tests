@@ -1,6 +1,6 @@
 // A slow, plain model that tries every setting on every mix of coins, a unit at a time. It calls
 // none of the program's code.
-pub data ModelCoin { name: Text, value: Int, is_token: Bool = false }
+pub data ModelCoin { name: Text, value: Int, is_token: Bool = false, is_optional: Bool = false }
 
 // Money is counted in steps. A step of 5 with 2 places is 0.05.
 pub data MoneyStyle { step: Int = 1, places: Size = 0, symbol: Text = "" }
@@ -38,7 +38,8 @@ pub fn ModelSheet.text(self) -> Text {
   var text = "limit {@number(@limit)}\ncredit every {ranges[count]}\n"
   for at, coin in @coins {
     kind = if coin.is_token { "token" } else { "coin" }
-    text += "{kind} {coin.name} {@number(coin.value)} units {ranges[at]}\n"
+    optional = if coin.is_optional { " optional" } else { "" }
+    text += "{kind} {coin.name} {@number(coin.value)} units {ranges[at]}{optional}\n"
   }
 
   for (price, credits) in @prices { text += "price {credits} for {@number(price)}\n" }
@@ -195,6 +196,51 @@ pub fn ModelSheet.closest_fair(self) -> Machine? {
   ranked =
     @machines().filter(machine => @is_fair(machine)).map(machine => (@rank(machine), machine))
   (try ranked.min_by(entry => entry.0)).1
+}
+
+pub fn ModelSheet.without(self, off: [Bool]) -> ModelSheet {
+  var rest = copy self
+  for at in reverse 0..off.size {
+    if off[at] {
+      _ = rest.coins.remove(at)
+      _ = rest.ranges.remove(at)
+    }
+  }
+
+  rest
+}
+
+// For each price, the least amount that pays it, if there's one within the limit.
+pub fn ModelSheet.judged(self) -> List<Int?> {
+  outcomes = @outcomes(@machine(@ranges.map(range => range.0)))
+  @prices.map(((price, _)) => price + try outcomes[price..].find_where(bought => bought != []))
+}
+
+// Which coins --fair turns off, and its settings for the rest.
+pub fn ModelSheet.fairest(self) -> (List<Bool>, Machine)? {
+  var choices: List<List<Bool>> = [[]]
+  for coin in @coins {
+    choices = choices.map(off => off + [false])
+      + choices.filter(_ => coin.is_optional).map(off => off + [true])
+  }
+
+  var ranked = List<(List<Int>, List<Bool>, Machine)>()
+  for off in choices {
+    rest = @without(off)
+    if rest.judged() != @judged() { continue }
+    machine = rest.closest_fair() else continue
+    dearest_first = List
+      .filled_by(off.size, at => at)
+      .filter(at => off[at])
+      .sorted_by(at => (@coins[at].value, at))
+      .reversed()
+    var rank: List<Int> = [dearest_first.size] + rest.rank(machine)[..2]
+    rank += dearest_first.map(at => @coins[at].value) + dearest_first.map(at => -at)
+    ranked.push((rank, off, machine))
+  }
+
+  (_, off, machine) = try ranked.min_by(entry => entry.0)
+  (off, machine)
 }
 
 // Whatever coins pay for any combination of the card's lines, they buy at least its credits.

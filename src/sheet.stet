@@ -2,7 +2,7 @@
 import ./mixes { Positive, Table, is_reachable }
 import ./money { Currency }
 import ./prices { Offer }
-import ./ranges { Ranges }
+import ./ranges { Range, Ranges }
 
 // A token is a coin in every way, except that the price card says what it's worth.
 pub data Coin {
@@ -53,4 +53,26 @@ pub fn Sheet.payable_amounts(self) -> List<Size> {
   }
 
   amounts
+}
+
+// Where each price is judged: at the least amount that pays it.
+pub fn Sheet.judged_amounts(self) -> List<Size> {
+  payable = @payable_amounts()
+  @offers.map(
+    offer => payable.first_where(amount => amount >= offer.price) else panic("a price can be paid")
+  )
+}
+
+// The same prices, limit and money, with only the coins that aren't off.
+pub fn Sheet.without(self, off: [Bool]) -> Sheet {
+  require off.size == @coins.size
+
+  var coins = List<Coin>(), coin_units = List<Range>()
+  for at, coin in @coins {
+    if off[at] { continue }
+    coins.push(coin)
+    coin_units.push(@ranges.coin_units[at])
+  }
+
+  Sheet { ..self, coins, ranges: Ranges { ..@ranges, coin_units } }
 }
