@@ -1,6 +1,6 @@
 // Chooses which optional coins to turn off, so that the rest can have fair settings.
 import ./distance { Distance }
-import ./search { Fair, Found }
+import ./search { Aim, Fair, Found }
 import ./sheet { Sheet }
 
 // The settings are for the coins that are left on.
@@ -17,9 +17,14 @@ data Rank { extra: Distance, values: List<Int>, places_from_end: List<Int> }
 
 Rank is Ordered
 
-// The best fair settings, or if none are found, the closest with every coin on.
-pub fn best_settings(sheet: Sheet, should_stop: fn() -> Bool) -> Answer {
-  Chosen { best, is_complete } = with_fewest_off(sheet, should_stop)
+// The best fair settings, if they're the aim and some are found. Otherwise the closest, with every
+// coin on. Exact settings are the best of both kinds.
+pub fn best_settings(sheet: Sheet, aim: Aim, should_stop: fn() -> Bool) -> Answer {
+  Chosen { best, is_complete } = match aim {
+    :fair => with_fewest_off(sheet, should_stop)
+    :closest => Chosen { best: none, is_complete: true }
+  }
+
   if best is some(choice) {
     return Answer { off: choice.off, found: Found { settings: choice.fair.settings, is_complete } }
   }

@@ -4,7 +4,7 @@ import ./parse { read_sheet }
 import ./tiny { Tiny }
 
 fn expect_like_model(sheet: ModelSheet) {
-  Answer { off, found } = best_settings(read_sheet(sheet.text()), () => false)
+  Answer { off, found } = best_settings(read_sheet(sheet.text()), :fair, () => false)
   machine = Machine {
     units: found.settings.coin_units.map(units => Int(units)),
     credit: found.settings.units_per_credit,
@@ -31,7 +31,7 @@ fn turned_off(coins: [(Str, Int, Str)], rest: Str) -> List<Text> {
     "coin {name} {value} units {units} {if name == "kept" { "" } else { "optional" }}\n"
   })
 
-  off = best_settings(read_sheet(lines.join("") + rest), () => false).off
+  off = best_settings(read_sheet(lines.join("") + rest), :fair, () => false).off
   List.filled_by(coins.size, at => at).filter(at => off[at]).map(at => "{coins[at].0}")
 }
 

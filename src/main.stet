@@ -2,14 +2,17 @@ import cli
 import io
 import system
 import ./audit
+import ./fair
 import ./parse
 import ./report { Report }
-import ./search
+import ./search { Aim }
 
 // Turns prices into coin and bonus settings for an arcade cabinet, and prints a price card.
-// Exits with 0 if the settings are exact, and with 1 if they're only close.
+// Exits with 0 if the settings are exact, with 5 if they're fair, and with 1 if they're only close.
 data Options {
   sheet: cli.FileOrDash,  // the coins, prices, ranges and limit, or - for standard input
+  // if nothing is exact, turn optional coins off or give credits away, and cheat nobody
+  fair: Bool,
   time_limit: Duration?,  // stop searching after this long, as in 30s, and print the best so far
 }
 
@@ -21,6 +24,7 @@ table Exit    | code: u8 {
   bad_input   | 2
   output_lost | 3
   out_of_time | 4
+  fair        | 5
 }
 
 fn stop(exit: Exit, message: Str) -> u8 {
@@ -39,17 +43,17 @@ spec fn is_verdict(code: u8, made: Report) -> Bool {
 
 fn main() -> u8 {
   // A report is about the sheet that was read, and the settings that were found for it.
-  claim before Report.new(judged, answer) {
+  claim before Report.new(judged, reported_aim, reported) {
     any parse.read_sheet(_) returned given { given == judged }
-      and any search.closest_settings(searched, _, _) returned settings {
-        searched == judged and settings == answer
+      and any fair.best_settings(searched, searched_aim, _) returned found {
+        searched == judged and searched_aim == reported_aim and found == reported
       }
   }
 
   // Once a sheet has been read, its whole report is printed, and the exit code is the verdict. The
   // codes are written out as README.md has them, so that a slip in Exit's table can't change both.
   claim after parse.read_sheet(_) returned _ { Report.new called }
-  claim every Report.new(_, _) returned made {
+  claim every Report.new(_, _, _) returned made {
     result == 3 or (io.printed() == made.text().bytes and is_verdict(result, made))
   }
 
@@ -68,18 +72,21 @@ fn main() -> u8 {
   }
 
   started = Clock.monotonic()
-  found = search.closest_settings(
+  aim: Aim = if options.fair { :fair } else { :closest }
+  answer = fair.best_settings(
     sheet,
+    aim,
     () => options.time_limit is some(limit) and Clock.monotonic() - started >= limit,
   )
-  report = Report(sheet, found)
+  report = Report(sheet, aim, answer)
   io.with_stdout(add => add(report.text())) catch e {
     return stop(:output_lost, "the output is incomplete: {e}")
   }
 
   match report.verdict() {
     :exact => Exit.exact.code
-    :closest => Exit.closest.code
-    :out_of_time => Exit.out_of_time.code
+    :fair => Exit.fair.code
+    :closest | :not_fair => Exit.closest.code
+    :out_of_time | :fair_so_far => Exit.out_of_time.code
   }
 }

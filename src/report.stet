@@ -1,26 +1,33 @@
-// Words the verdict, the settings, the price card and any differences.
+// Words the verdict, the settings, the price card, what's given away and any differences.
 import unicode { Align }
 import ./audit { Difference }
 import ./card
+import ./fair { Answer }
+import ./giveaway { Extra, Giveaway }
 import ./payouts { Payouts }
 import ./prices { Offer }
-import ./search { Found, has_match, is_match }
+import ./search { Aim, has_match, is_match }
 import ./sheet { Sheet }
 
-pub type Verdict = exact | closest | out_of_time
+pub type Verdict = exact | closest | out_of_time | fair | fair_so_far | not_fair
 
 pub type Report {
   pub readonly sheet: Sheet,
+  pub readonly aim: Aim,
+  pub readonly off: List<Bool>,
+  // The sheet without the coins that are off. The payouts and differences are about its coins.
+  pub readonly accepted: Sheet,
   pub readonly payouts: Payouts,
   card: List<Offer>,
   differences: List<Difference>,
+  giveaway: Giveaway?,  // if fair settings were the aim, and these are fair
   pub readonly is_search_complete: Bool,
 }
-  claim @sheet.ranges.allow(@payouts.settings)
+  claim @accepted.ranges.allow(@payouts.settings)
   claim if @is_search_complete and has_match(@sheet, @sheet.ranges) {
     is_match(@sheet, @payouts.settings)
   }
-  claim @payouts.values == @sheet.coin_values() and @payouts.limit == @sheet.limit
+  claim @payouts.values == @accepted.coin_values() and @payouts.limit == @sheet.limit
   claim @card.is_empty() or card.is_honest(@payouts, @card)
   claim every line in @card { card.is_asked_or_weaker(line, @sheet.offers) }
   claim every offer in @sheet.offers { card.keeps_what_it_can(@payouts, @card, offer) }
@@ -33,22 +40,34 @@ pub type Report {
   claim audit.has_no_kind_twice(@differences)
 
 // Judges the settings afresh, however they were found.
-pub fn Report.new(sheet: Sheet, found: Found) -> Report {
-  proved require sheet.ranges.allow(found.settings)
-  proved require if found.is_complete and has_match(sheet, sheet.ranges) {
-    is_match(sheet, found.settings)
+pub fn Report.new(sheet: Sheet, aim: Aim, answer: Answer) -> Report {
+  proved require sheet.without(answer.off).ranges.allow(answer.found.settings)
+  proved require if answer.found.is_complete and has_match(sheet, sheet.ranges) {
+    is_match(sheet, answer.found.settings)
   }
 
-  claim result.sheet == sheet and result.payouts.settings == found.settings
-  claim result.is_search_complete == found.is_complete
+  claim result.sheet == sheet and result.aim == aim and result.off == answer.off
+  claim result.payouts.settings == answer.found.settings
+  claim result.is_search_complete == answer.found.is_complete
 
-  payouts = Payouts(sheet.coin_values(), found.settings, sheet.limit)
+  accepted = sheet.without(answer.off)
+  payouts = Payouts(accepted.coin_values(), answer.found.settings, sheet.limit)
+  differences = audit.differences(payouts, sheet.offers)
+  var given: Giveaway? = none
+  if aim is :fair and differences.all(difference => difference is :extra(_, _)) {
+    given = giveaway.given_away(payouts, sheet.offers, sheet.judged_amounts())
+  }
+
   Report {
     sheet,
+    aim,
+    off: answer.off,
+    accepted,
     card: card.price_card(payouts, sheet.offers),
-    differences: audit.differences(payouts, sheet.offers),
+    differences,
+    giveaway: given,
     payouts,
-    is_search_complete: found.is_complete,
+    is_search_complete: answer.found.is_complete,
   }
 }
 
@@ -59,35 +78,49 @@ pub fn Report.verdict(self) -> Verdict {
   claim result is :exact
     or (@differences.first() is some(first) and audit.is_real(first, @payouts, @sheet.offers))
 
-  if @differences.is_empty() {
-    :exact
-  } else if @is_search_complete {
-    :closest
-  } else {
-    :out_of_time
+  if @differences.is_empty() and not @off.has(true) { return :exact }
+  if @giveaway is not none {
+    return if @is_search_complete { :fair } else { :fair_so_far }
+  }
+
+  if not @is_search_complete { return :out_of_time }
+  match @aim {
+    :closest => :closest
+    :fair => :not_fair
   }
 }
 
 pub fn Report.text(self) -> Text {
   var sections: List<Text> = [@headline(), @settings_section(), @card_section()]
+  if @giveaway is some(given) and @verdict() is not :exact {
+    sections.push(@giveaway_section(given))
+  }
+
   for difference in @differences { sections.push(@difference_section(difference)) }
   sections.join("\n")
 }
 
 fn Report.headline(self) -> Text {
   limit = @money(@sheet.limit)
+  promise =
+    "FAIR: up to {limit}, equal money buys equal credits, and never fewer than the prices ask.\n"
   match @verdict() {
     :exact => "EXACT: every coin sequence up to {limit} buys just what the prices ask.\n"
     :closest => "NOT EXACT: no settings in these ranges match the prices. These are the closest.\n"
     :out_of_time => "NOT EXACT: the search ran out of time. Closer or exact settings may exist.\n"
+    :fair => promise
+    :fair_so_far => promise + "The search ran out of time. Better settings may exist.\n"
+    :not_fair => "NOT FAIR: no settings in these ranges are fair. These are the closest.\n"
   }
 }
 
 fn Report.settings_section(self) -> Text {
   settings = @payouts.settings
-  var rows = List<List<Text>>()
+  var rows = List<List<Text>>(), coins_on = 0
   for at, coin in @sheet.coins {
-    rows.push(["{coin.name} ({@money(coin.value)})", units(settings.coin_units[at])])
+    setting: Text = if @off[at] { "off" } else { units(settings.coin_units[coins_on]) }
+    rows.push(["{coin.name} ({@money(coin.value)})", setting])
+    if not @off[at] { coins_on += 1 }
   }
 
   rows.push(["credit", "every {units(settings.units_per_credit)}"])
@@ -107,13 +140,32 @@ fn Report.card_section(self) -> Text {
   var rows = List<List<Text>>()
   for line in @card { rows.push([@money(line.price), credits(line.credits)]) }
   var text = "Price card\n" + indented_table(rows, [:right])
-  for coin in @sheet.coins {
+  for coin in @accepted.coins {
     if coin.is_token {
       text += "  One token ({coin.name}) counts as {@money(coin.value)}.\n"
     }
   }
 
-  text + "  Good for any coins, in any order, up to {@money(@sheet.limit)}.\n"
+  var rejected = List<Text>()
+  for at, coin in @sheet.coins {
+    if @off[at] { rejected.push(coin.name) }
+  }
+
+  if not rejected.is_empty() { text += "  Not accepted: {rejected.join(", ")}.\n" }
+  coins = if rejected.is_empty() { "any coins" } else { "any other coins" }
+  text + "  Good for {coins}, in any order, up to {@money(@sheet.limit)}.\n"
+}
+
+fn Report.giveaway_section(self, given: Giveaway) -> Text {
+  Extra { money, credits: most } = given.most
+  if most == 0 { return "Given away\n  Nothing.\n" }
+
+  var text = "Given away\n"
+  for extra in given.at_prices {
+    text += "  At {@money(extra.money)}: {credits(extra.credits)}\n"
+  }
+
+  text + "  At most: {credits(most)}, first at {@money(money)}\n"
 }
 
 fn Report.difference_section(self, difference: Difference) -> Text {
@@ -142,7 +194,7 @@ fn Report.sequence(self, coins: [Size]) -> Text {
     count += run.size
     so_far = coins[..count]
     rows.push([
-      "{run.size} x {@sheet.coins[run[0]].name}",
+      "{run.size} x {@accepted.coins[run[0]].name}",
       @paid(so_far),
       "{so_far.sum(coin => Int(settings.coin_units[coin]))}",
       "{settings.play(so_far)}",
@@ -153,7 +205,7 @@ fn Report.sequence(self, coins: [Size]) -> Text {
 }
 
 fn Report.paid(self, coins: [Size]) -> Text {
-  @money(coins.sum(coin => Int(@sheet.coins[coin].value)))
+  @money(coins.sum(coin => Int(@accepted.coins[coin].value)))
 }
 
 fn Report.money(self, steps: Int) -> Text { @sheet.currency.format(steps) }
