@@ -1,9 +1,9 @@
 // These tests run the real main on a simulated machine.
 import random
 import server/scenarios { CommandResult, run_command, start_command }
-import ./everyday { everyday, on_full_board, planted }
+import ./everyday { everyday, on_full_board, planted, with_optional_coins }
 import ./model { ModelCoin, ModelSheet }
-import ./printed { check_report }
+import ./printed { check_fair_report, check_report }
 import ./tiny { Tiny }
 
 const us: [u8] = embed "../examples/us.sheet"
@@ -201,7 +201,7 @@ test "a sheet with huge numbers is refused or reported on, and never overflows" 
   }
 
   with_tool(() => {
-    run = run_command("- --time-limit 0s", input: sheet.text())
+    run = run_command("- --time-limit 0s {each("", "--fair")}", input: sheet.text())
     if run.exit_code == 2 {
       expect run.stderr.starts_with("coinage: the numbers are too large")
     } else {
@@ -469,5 +469,59 @@ test "with --fair, the whole sheet decides what's refused" with scenarios {
     }
 
     expect run_command("--fair -", input: "{sheet}\ncoin fifty 50 units 1 optional").exit_code == 2
+  })
+}
+
+const not_fair = "NOT FAIR: no settings in these ranges are fair. These are the closest."
+
+fn expect_fairest(sheet: ModelSheet) {
+  run = run_command("--fair -", input: sheet.text())
+  usual = run_command("-", input: sheet.text())
+  if usual.exit_code == 0 {
+    expect run == usual
+  } else if sheet.fairest() is some(fairest) {
+    expect run.exit_code == 5 and check_fair_report(sheet, run.stdout, true) == fairest
+  } else {
+    expect run == CommandResult { exit_code: 1, stdout: usual.stdout.replace(no_match, not_fair) }
+  }
+}
+
+test "with --fair, a tiny sheet's choice is the best, and does what's printed" (tiny: Tiny)
+    with scenarios {
+  var sheet = tiny.sheet()
+  for edit coin in sheet.coins { coin.is_optional = true }
+  with_tool(() => expect_fairest(sheet))
+}
+
+test "with --fair, an everyday sheet's choice is the best, and does what's printed" (seed: u32)
+    with scenarios {
+  with_tool(() => expect_fairest(with_optional_coins(seed)))
+}
+
+test "with --fair, a price is given away where it's judged, and an off coin still sets the places"
+    with scenarios {
+  sheet = "coin two 2 units 2\ncoin odd 4.25 units 0 optional\ncredit every 1\nlimit 6.30\n"
+    + "price 1 for 1.5\nprice 1 for 1.75"
+  with_tool(() => {
+    expect run_command("--fair -", input: sheet).stdout.contains(
+      "up to 6.25.\n\nGiven away\n  At 2.00: 1 credit\n  At 2.00: 1 credit\n"
+        + "  At most: 2 credits, first at 4.00\n"
+    )
+  })
+}
+
+test "with --fair, a search that runs out of time doesn't say that nothing is fair" with scenarios {
+  fixed = "coin one 1 units 1\nprice 1 for 2\nlimit 4\ncredit every"
+  with_tool(() => {
+    for (units, exit_code, start) in [
+      (3, u8(4), "NOT EXACT: the search ran out of time."),
+      (2, 0, "EXACT: "),
+      (1, 4, "FAIR: "),
+    ] {
+      run = run_command("--fair - --time-limit 0s", input: "{fixed} {units}")
+      expect run.exit_code == exit_code and run.stdout.starts_with(start)
+    }
+
+    expect run_command("--fair - --time-limit 1m", input: "{fixed} 3").stdout.starts_with(not_fair)
   })
 }

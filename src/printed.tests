@@ -6,9 +6,9 @@ pub data Printed { machine: Machine, card: List<(Int, Int)> }
 // Fails the test unless all that the report says is true of the settings that it prints. The
 // headline's word on other settings is left to the caller.
 pub fn check_report(sheet: ModelSheet, report: Str) -> Printed {
-  sections = report.split_text("\n\n").map(section => section.lines().map(line => "{line}"))
+  sections = split_sections(report)
   machine = read_settings(sheet, sections[1])
-  card = read_card(sheet, sections[2])
+  card = read_card(sheet, sections[2], sheet.coins.map(_ => false))
   if sheet.is_exact(machine) {
     expect sections[0]
       == ["EXACT: every coin sequence up to {limit(sheet)} buys just what the prices ask."]
@@ -21,6 +21,64 @@ pub fn check_report(sheet: ModelSheet, report: Str) -> Printed {
   check_card(sheet, outcomes, card)
   check_differences(sheet, machine, outcomes, sections[3..])
   Printed { machine, card }
+}
+
+// The same for a report that begins with FAIR. Returns which coins are off, and the settings for
+// the rest.
+pub fn check_fair_report(
+  sheet: ModelSheet,
+  report: Str,
+  is_complete: Bool,
+) -> (List<Bool>, Machine) {
+  sections = split_sections(report)
+  expect sections[0][0]
+    == "FAIR: up to {limit(sheet)}, equal money buys equal credits, and never fewer than the prices ask."
+  if is_complete {
+    expect sections[0].size == 1
+  } else {
+    expect sections[0][1..] == ["The search ran out of time. Better settings may exist."]
+  }
+
+  var off = List<Bool>(), settings: List<Text> = [sections[1][0]]
+  for at, coin in sheet.coins {
+    line = sections[1][at + 1]
+    off.push(cells(line) == ["{coin.name} ({money(sheet, coin.value)})", "off"])
+    if off[at] { expect coin.is_optional } else { settings.push(line) }
+  }
+
+  rest = sheet.without(off)
+  machine = read_settings(rest, settings + sections[1][sheet.coins.size + 1..])
+  expect rest.is_fair(machine) and rest.judged() == sheet.judged()
+  expect off.has(true) or not sheet.is_exact(machine)
+  expect read_card(sheet, sections[2], off) == sheet.prices
+
+  outcomes = rest.outcomes(machine)
+  check_giveaway(sheet, outcomes, sections[3])
+  check_differences(rest, machine, outcomes, sections[4..])
+  (off, machine)
+}
+
+fn split_sections(report: Str) -> List<List<Text>> {
+  report.split_text("\n\n").map(section => section.lines().map(line => "{line}"))
+}
+
+fn check_giveaway(sheet: ModelSheet, outcomes: [List<Int>], lines: [Text]) {
+  due = dues(sheet.prices, sheet.limit)
+  extra = List.filled_by(due.size, at => (outcomes[at].last() else due[at]) - due[at])
+  most = extra.max() else panic("there's an amount")
+  if most == 0 {
+    expect lines == ["Given away", "  Nothing."]
+    return
+  }
+
+  var expected: List<Text> = ["Given away"]
+  for judged in sheet.judged() {
+    amount = judged else panic("a price can be paid")
+    expected.push("  At {money(sheet, amount)}: {credits(extra[amount])}")
+  }
+
+  first = extra.find(most) else panic("some amount has the most")
+  expect lines == expected + ["  At most: {credits(most)}, first at {money(sheet, first)}"]
 }
 
 fn read_settings(sheet: ModelSheet, lines: [Text]) -> Machine {
@@ -48,13 +106,20 @@ fn read_settings(sheet: ModelSheet, lines: [Text]) -> Machine {
   sheet.machine(row)
 }
 
-fn read_card(sheet: ModelSheet, lines: [Text]) -> List<(Int, Int)> {
+fn read_card(sheet: ModelSheet, lines: [Text], off: [Bool]) -> List<(Int, Int)> {
   expect lines[0] == "Price card"
   if lines[1..] == ["  None of these prices can be promised for every mix of coins."] { return [] }
 
-  tokens = sheet.coins.filter(coin => coin.is_token)
-  footer = tokens.map(coin => "  One token ({coin.name}) counts as {money(sheet, coin.value)}.")
-    + ["  Good for any coins, in any order, up to {limit(sheet)}."]
+  tokens = sheet.without(off).coins.filter(coin => coin.is_token)
+  var footer = tokens.map(coin => "  One token ({coin.name}) counts as {money(sheet, coin.value)}.")
+  if off.has(true) {
+    names = sheet.without(off.map(is_off => not is_off)).coins.map(coin => coin.name)
+    footer.push("  Not accepted: {names.join(", ")}.")
+    footer.push("  Good for any other coins, in any order, up to {limit(sheet)}.")
+  } else {
+    footer.push("  Good for any coins, in any order, up to {limit(sheet)}.")
+  }
+
   expect lines.size > 1 + footer.size and lines.last_items(footer.size) == footer
 
   var card = List<(Int, Int)>()

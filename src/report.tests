@@ -1,0 +1,57 @@
+import ./everyday { on_full_board, with_optional_coins }
+import ./parse { read_sheet }
+import ./printed { check_fair_report, check_report }
+
+// Time stands still in a test, so this one runs out after a number of looks at the clock.
+test "wherever a search for fair settings is stopped, its report is true and says so" (
+  seed: u32,
+  patience: u8,
+) {
+  narrow = with_optional_coins(seed)
+  written = if each(true, false) { narrow } else { on_full_board(narrow) }
+  sheet = read_sheet(written.text())
+  var asked = 0
+  answer = fair.best_settings(sheet, :fair, () => {
+    asked += 1
+    asked > patience
+  })
+
+  expect answer.found.is_complete == (asked <= patience)
+  if answer.found.is_complete {
+    expect answer == fair.best_settings(sheet, :fair, () => false)
+    return
+  }
+
+  report = Report(sheet, :fair, answer)
+  if report.verdict() is :fair_so_far {
+    _ = check_fair_report(written, report.text(), false)
+    return
+  }
+
+  machine = check_report(written, report.text()).machine
+  if written.is_exact(machine) {
+    expect report.verdict() is :exact
+  } else {
+    expect report.verdict() is :out_of_time and not written.is_fair(machine)
+  }
+}
+
+test "the best fair settings so far are kept when time runs out" {
+  sheet = read_sheet(
+    "coin one 1 units 1..15\ncoin twenty 20 units 1..15 optional\nprice 1 for 2\nprice 3 for 4\n"
+      + "credit every 1..15\nlimit 60"
+  )
+  var looks = 0
+  whole = fair.best_settings(sheet, :fair, () => {
+    looks += 1
+    false
+  })
+
+  last_look = fair.best_settings(sheet, :fair, () => {
+    looks -= 1
+    looks <= 0
+  })
+
+  expect whole.off == [false, true] and last_look.off == whole.off
+  expect Report(sheet, :fair, last_look).verdict() is :fair_so_far
+}
