@@ -1,32 +1,59 @@
-// Rules out ranges in which equal money can't buy equal credits.
+// Rules out settings with which equal money can't buy equal credits.
+import ./cabinet { Counter, Settings }
 import ./mixes { Count, Positive, Table }
 import ./ranges { PositiveRange, Ranges }
 
-// Returns true only if all of the ranges' settings give some equal money unequal credits. Where the
-// ranges allow just one choice, false means that it doesn't.
-pub fn is_always_unequal(values: [Positive], ranges: Ranges, limit: Size) -> Bool {
-  // Whatever the settings, an amount's worst coins count no more than the first of these, and its
-  // best coins no less than the second.
+// Whatever the settings, some coins count `fewer` units or less, and others of equal value count
+// `more` or above. No counter takes credits back, so one that pays out in between is unequal.
+data Gap { fewer: Count, more: Count }
+
+// Giving up on a vast range only leaves the search to split it, and keeps one call short.
+const max_thresholds_tried = 256
+
+// Of the allowed settings that give equal money equal credits, none give more than these. Returns
+// none only if there are no such settings, and always does then if the ranges allow just one
+// choice.
+pub fn most_generous_equal(values: [Positive], ranges: Ranges, limit: Size) -> Settings? {
+  gaps = find_gaps(values, ranges, limit)
+  var settings = ranges.most_generous()
+  settings.units_per_credit = try lowest_threshold(ranges.units_per_credit, gaps)
+  for at, bonus in ranges.bonuses {
+    if lowest_threshold(bonus.threshold, gaps) is some(threshold) {
+      settings.bonuses[at].threshold = threshold
+    } else if bonus.credits.low == 0 {
+      settings.bonuses[at].credits = 0
+    } else {
+      return none
+    }
+  }
+
+  settings
+}
+
+fn find_gaps(values: [Positive], ranges: Ranges, limit: Size) -> List<Gap> {
   worst = Table(values, ranges.most_generous().coin_units, :least, limit)
   best = Table(values, ranges.least_generous().coin_units, :most, limit)
+  var gaps = List<Gap>()
   for money in 0..limit + 1 {
     fewer = worst.gain(money) else continue
     more = best.gain(money) else continue
-    if fewer < more and always_awards_between(ranges, fewer, more) { return true }
+    if fewer < more { gaps.push(Gap { fewer, more }) }
   }
 
-  false
+  gaps
 }
 
-// No counter takes credits back, so one that pays out is enough.
-fn always_awards_between(ranges: Ranges, fewer: Count, more: Count) -> Bool {
-  always_trips(ranges.units_per_credit, fewer, more)
-    or ranges.bonuses.any(
-      bonus => bonus.credits.low > 0 and always_trips(bonus.threshold, fewer, more)
-    )
-}
+// Skips the thresholds that have a multiple within a gap. Returns none if they all do.
+fn lowest_threshold(thresholds: PositiveRange, gaps: [Gap]) -> Positive? {
+  var lowest: Positive = thresholds.low
+  for _ in 0..max_thresholds_tried {
+    gap = gaps.first_where(gap => gap.fewer / lowest < gap.more / lowest) else break
 
-// Each of these thresholds has a multiple that's above `fewer`, and no higher than `more`.
-fn always_trips(threshold: PositiveRange, fewer: Count, more: Count) -> Bool {
-  more - fewer >= threshold.high or more / threshold.high > fewer / threshold.low
+    // The same multiple of each threshold up to this one is within the gap too.
+    last = gap.more / (gap.fewer / lowest + 1)
+    if last >= thresholds.high { return none }
+    lowest = last + 1
+  }
+
+  lowest
 }

@@ -1,4 +1,4 @@
-import ./everyday { with_optional_coins }
+import ./everyday { on_full_board, with_optional_coins }
 import ./model { Machine, ModelSheet }
 import ./parse { read_sheet }
 import ./tiny { Tiny }
@@ -70,4 +70,38 @@ test "a coin stays on if nothing else makes an amount where a price is judged" {
   expect turned_off(coins, "price 1 for 11\ncredit every 1..99\nlimit 40") == ["five"]
   expect turned_off([coins[0], ("kept", 5, "50")], "price 1 for 11\ncredit every 1..99\nlimit 40")
     == []
+}
+
+// Counts looks at the clock, which measures the search's time on any machine.
+fn is_done_within(sheet: Str, max_looks: Int) -> Bool {
+  var looks = 0
+  best_settings(read_sheet(sheet), :fair, () => {
+    looks += 1
+    looks > max_looks
+  }).found.is_complete
+}
+
+// A plainer search takes seconds or minutes on sheets like these.
+test "five optional coins, two bonuses and ranges to 99 are searched in a moment" {
+  (values, prices, limit) = each(
+    ([1, 5, 25, 100, 500], "price 1 for 75\nprice 9 for 500", 2000),
+    ([35, 100, 200, 500, 1000], "price 1 for 25", 1050),
+    ([20, 50, 100, 500, 1000], "price 2 for 25", 1000),
+    (
+      [25, 30, 110, 120, 500],
+      "price 1 for 25\nprice 3 for 60\nprice 4 for 75\nprice 18 for 300",
+      550,
+    ),
+    ([10, 50, 100, 500, 1000], "price 1 for 75\nprice 14 for 1000", 1050),
+  )
+  coins = values.map(value => "coin c{value} {value} units 1..99 optional\n").join("")
+  counters = "credit every 1..99\n" + "bonus 0..99 every 1..99\n".repeat(2)
+  expect is_done_within("{coins}{counters}{prices}\nlimit {limit}", 50_000)
+}
+
+// The seeds are fixed, since this is what the search does as a rule, and not a bound on every
+// sheet.
+test "everyday sheets on a full board are searched in a moment" {
+  set_time_limit(120s)
+  expect is_done_within(on_full_board(with_optional_coins(each(0..100))).text(), 100_000)
 }

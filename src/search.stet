@@ -6,7 +6,7 @@ part proofs/search
 
 import ./cabinet { Settings, bought }
 import ./distance { Distance, Ruler, Side, is_never }
-import ./equality { is_always_unequal }
+import ./equality { most_generous_equal }
 import ./mixes { Count, Positive, Table }
 import ./ranges { BonusRanges, Dial, Range, Ranges }
 import ./sheet { Sheet }
@@ -96,12 +96,18 @@ pub fn fair_settings(
 }
 
 fn Search.new(sheet: Sheet, aim: Aim) -> Search {
+  // Fair settings can be far from the prices, so it pays to know just which bonuses reach this one.
+  top_price: Int? = match aim {
+    :closest => sheet.offers.last()?.price
+    :fair => sheet.judged_amounts().last()
+  }
+
   Search {
     aim,
     ruler: Ruler(sheet),
     dials: dials_in_tie_order(sheet),
     values: sheet.coin_values(),
-    top_price: sheet.offers.last()?.price else panic("a sheet has a price"),
+    top_price: top_price else panic("a sheet has a price"),
     limit: sheet.limit,
     has_change: coins_with_change(sheet),
     proportions: in_lowest_terms(sheet.coin_values()),
@@ -217,15 +223,25 @@ fn Search.region(edit self, take ranges: Ranges, short: Distance?, extra: Distan
   least_short = short
     else try @ruler.measure(ranges.most_generous(), :short, extra else Distance {}, short_ceiling)
   least_extra = extra else try @ruler.measure(ranges.least_generous(), :extra, least_short, ceiling)
-  if @aim is :fair and is_always_unequal(@values, ranges, @limit) { return none }
+
+  // Units in proportion give equal money equal credits, whatever the counters are.
+  is_skewed = not can_keep_proportions(ranges.coin_units, @proportions)
+  if @aim is :fair and is_skewed and not @may_be_fair(ranges) { return none }
 
   bound = Rank {
     distance: least_short.plus(least_extra),
-    is_skewed: not can_keep_proportions(ranges.coin_units, @proportions),
+    is_skewed,
     values: @dials.map(dial => Int(ranges.get(dial).low)),
   }
 
   Region { ranges, short: least_short, extra: least_extra, bound }
+}
+
+// Some of the ranges' settings may give equal money equal credits, without shorting anyone.
+fn Search.may_be_fair(edit self, ranges: Ranges) -> Bool {
+  settings = most_generous_equal(@values, ranges, @limit) else return false
+  settings == ranges.most_generous()
+    or @ruler.measure(settings, :short, Distance {}, Distance {}) is not none
 }
 
 fn in_lowest_terms(values: [Positive]) -> List<Positive> {
@@ -304,7 +320,12 @@ fn Search.dial_to_split(self, region: Region) -> Dial? {
   var chosen: Dial? = none, greatest = 0.0
   for dial in @dials {
     if ranges.get(dial).low == ranges.get(dial).high { continue }
-    effect = if @can_wait(region, dial) { 0.0 } else { effect_on_rate(ranges, dial) }
+    effect = if @can_wait(region, dial) {
+      0.0
+    } else {
+      @urgency(dial) * effect_on_rate(ranges, dial)
+    }
+
     if chosen is none or effect > greatest {
       chosen = dial
       greatest = effect
@@ -312,6 +333,12 @@ fn Search.dial_to_split(self, region: Region) -> Dial? {
   }
 
   chosen
+}
+
+// Whether equal money can buy equal credits only shows once the coins have narrow ranges. Splitting
+// the counters before them would rule out the same units again for each. The factor was measured.
+fn Search.urgency(self, dial: Dial) -> F64 {
+  if @aim is :fair and dial is :coin_units(_) { 8.0 } else { 1.0 }
 }
 
 // Some dials are best left until the rest is fixed. A coin that has change can then usually just
