@@ -1,7 +1,10 @@
-// Decides whether settings are exact, and finds the coins that show it if they aren't.
+// Decides whether settings are exact or fair, and finds the coins that show it if they aren't.
 import ./cabinet { bought }
+import ./equality { is_equal }
 import ./mixes { total }
-import ./payouts { Payouts, spread_covers_every_sequence }
+import ./payouts {
+  Payouts, some_coins_buy_least, some_coins_buy_most, spread_covers_every_sequence,
+}
 import ./prices { Offer, affords, credits_due, honors }
 
 pub type Difference =
@@ -19,6 +22,15 @@ pub spec fn is_exact(payouts: Payouts, offers: [Offer]) -> Bool {
   every coins: List<Size> {
     if total(payouts.values, coins) <= payouts.limit {
       is_due(offers, total(payouts.values, coins), bought(payouts.settings, coins))
+    }
+  }
+}
+
+// Up to the limit, equal money buys equal credits, and never fewer than are due.
+pub spec fn is_fair(payouts: Payouts, offers: [Offer]) -> Bool {
+  is_equal(payouts.values, payouts.settings, payouts.limit) and every coins: List<Size> {
+    if total(payouts.values, coins) <= payouts.limit {
+      honors(offers, total(payouts.values, coins), bought(payouts.settings, coins))
     }
   }
 }
@@ -125,6 +137,38 @@ pub fn differences(payouts: Payouts, offers: [Offer]) -> List<Difference> {
   }
 
   [short, unequal, extra].filter_map(found => found)
+}
+
+pub fn cheats_nobody(payouts: Payouts, offers: [Offer]) -> Bool {
+  claim result == is_fair(payouts, offers)
+
+  dues = credits_due(offers, payouts.limit)
+  for money, due in dues {
+    invariant every done in 0..money {
+      if payouts.is_payable(done) {
+        dues[done] <= payouts.least(done) and payouts.least(done) == payouts.most(done)
+      }
+    }
+
+    spread = payouts.spread(money) else continue
+    if spread.least < due or spread.least != spread.most {
+      proof some_coins_buy_least(payouts, money)
+      proof some_coins_buy_most(payouts, money)
+      return false
+    }
+  }
+
+  prove every coins: List<Size> {
+    if total(payouts.values, coins) <= payouts.limit {
+      dues.get(total(payouts.values, coins)) is some(due)
+        and due <= bought(payouts.settings, coins)
+        and bought(payouts.settings, coins) == payouts.least(total(payouts.values, coins))
+    }
+  } by {
+    spread_covers_every_sequence(payouts, coins)
+  }
+
+  true
 }
 
 // A difference has been found at this amount or a smaller one.

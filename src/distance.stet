@@ -16,6 +16,13 @@ pub data Distance {
 
 pub Distance is Ordered
 
+// No distance is past this one.
+pub const farthest = Distance {
+  at_prices: Int.max_value(),
+  overall: Int.max_value(),
+  short: Int.max_value(),
+}
+
 pub fn Distance.plus(self, other: Distance) -> Distance {
   Distance {
     at_prices: @at_prices + other.at_prices,
@@ -92,6 +99,7 @@ pub fn Ruler.measure(
   require settings.coin_units.size == @values.size
   claim @sheet == old @sheet
   claim if result is some(distance) { distance.is_valid() }
+  claim if ceiling == farthest { result is not none }
   claim (result is some(distance) and distance.is_zero()) == is_never(side, @sheet, settings)
 
   // The short side's units are negated, so that both sides look for the greatest.

@@ -1,7 +1,20 @@
 // Rules out settings with which equal money can't buy equal credits.
-import ./cabinet { Counter, Settings }
-import ./mixes { Count, Positive, Table }
+part proofs/equality
+
+import ./cabinet { Settings, bought, earned }
+import ./mixes { Count, Positive, Table, total }
 import ./ranges { PositiveRange, Ranges }
+
+// Up to the limit, equal money buys equal credits.
+pub spec fn is_equal(values: [Positive], settings: Settings, limit: Int) -> Bool {
+  every mine: List<Size> {
+    every yours: List<Size> {
+      if total(values, mine) == total(values, yours) and total(values, mine) <= limit {
+        bought(settings, mine) == bought(settings, yours)
+      }
+    }
+  }
+}
 
 // Whatever the settings, some coins count `fewer` units or less, and others of equal value count
 // `more` or above. No counter takes credits back, so one that pays out in between is unequal.
@@ -14,10 +27,33 @@ const max_thresholds_tried = 256
 // none only if there are no such settings, and always does then if the ranges allow just one
 // choice.
 pub fn most_generous_equal(values: [Positive], ranges: Ranges, limit: Size) -> Settings? {
+  require values.size == ranges.coin_units.size
+  claim every other: Settings {
+    if ranges.allow(other) and is_equal(values, other, limit) {
+      result is some(settings) and cabinet.is_leaner(other, settings)
+    }
+  }
+
   gaps = find_gaps(values, ranges, limit)
+  prove every other: Settings {
+    if ranges.allow(other) and is_equal(values, other, limit) {
+      is_safe(other.units_per_credit, gaps)
+        and every bonus in other.bonuses { bonus.credits == 0 or is_safe(bonus.threshold, gaps) }
+    }
+  } by {
+    each_counter_is_safe(other, gaps)
+  }
+
   var settings = ranges.most_generous()
   settings.units_per_credit = try lowest_threshold(ranges.units_per_credit, gaps)
   for at, bonus in ranges.bonuses {
+    invariant settings.bonuses.size == ranges.bonuses.size
+    invariant every other: Settings {
+      if ranges.allow(other) and is_equal(values, other, limit) {
+        cabinet.is_leaner(other, settings)
+      }
+    }
+
     if lowest_threshold(bonus.threshold, gaps) is some(threshold) {
       settings.bonuses[at].threshold = threshold
     } else if bonus.credits.low == 0 {
@@ -31,13 +67,34 @@ pub fn most_generous_equal(values: [Positive], ranges: Ranges, limit: Size) -> S
 }
 
 fn find_gaps(values: [Positive], ranges: Ranges, limit: Size) -> List<Gap> {
+  require values.size == ranges.coin_units.size
+  claim every settings: Settings {
+    if ranges.allow(settings) and is_equal(values, settings, limit) {
+      every gap in result { is_level(settings, gap) }
+    }
+  }
+
   worst = Table(values, ranges.most_generous().coin_units, :least, limit)
   best = Table(values, ranges.least_generous().coin_units, :most, limit)
   var gaps = List<Gap>()
   for money in 0..limit + 1 {
+    invariant every settings: Settings {
+      if ranges.allow(settings) and is_equal(values, settings, limit) {
+        every gap in gaps { is_level(settings, gap) }
+      }
+    }
+
     fewer = worst.gain(money) else continue
     more = best.gain(money) else continue
-    if fewer < more { gaps.push(Gap { fewer, more }) }
+    if fewer >= more { continue }
+    gap = Gap { fewer, more }
+    prove every settings: Settings {
+      if ranges.allow(settings) and is_equal(values, settings, limit) { is_level(settings, gap) }
+    } by {
+      gap_is_level(worst, best, settings, money, gap)
+    }
+
+    gaps.push(gap)
   }
 
   gaps
@@ -45,12 +102,22 @@ fn find_gaps(values: [Positive], ranges: Ranges, limit: Size) -> List<Gap> {
 
 // Skips the thresholds that have a multiple within a gap. Returns none if they all do.
 fn lowest_threshold(thresholds: PositiveRange, gaps: [Gap]) -> Positive? {
+  claim every threshold in thresholds.low..thresholds.high + 1 {
+    if is_safe(threshold, gaps) { result is some(lowest) and lowest <= threshold }
+  }
+
   var lowest: Positive = thresholds.low
   for _ in 0..max_thresholds_tried {
+    invariant every skipped in thresholds.low..lowest { not is_safe(skipped, gaps) }
+
     gap = gaps.first_where(gap => gap.fewer / lowest < gap.more / lowest) else break
 
     // The same multiple of each threshold up to this one is within the gap too.
     last = gap.more / (gap.fewer / lowest + 1)
+    prove every threshold in lowest..last + 1 { not is_safe(threshold, gaps) } by {
+      multiple_is_within(gap, lowest, threshold)
+    }
+
     if last >= thresholds.high { return none }
     lowest = last + 1
   }

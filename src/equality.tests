@@ -1,3 +1,4 @@
+import ./cabinet { Counter }
 import ./everyday { everyday }
 import ./model { Machine, ModelSheet }
 import ./parse { read_sheet }

@@ -1,10 +1,51 @@
 // Chooses which optional coins to turn off, so that the rest can have fair settings.
+part proofs/fair
+
 import ./distance { Distance }
-import ./search { Aim, Fair, Found }
-import ./sheet { Sheet }
+import ./mixes { is_reachable }
+import ./search { Aim, Fair, Found, has_fair, has_match, is_fair, is_match }
+import ./sheet { Coin, Sheet }
 
 // The settings are for the coins that are left on.
 pub data Answer { off: List<Bool>, found: Found }
+
+// Only optional coins are off, and the rest add up to each amount at which a price is judged.
+pub spec fn can_turn_off(sheet: Sheet, off: [Bool]) -> Bool {
+  off.size == sheet.coins.size
+    and (every at, is_off in off { not is_off or sheet.coins[at].is_optional })
+    and every offer in sheet.offers {
+      every money in 0..sheet.limit + 1 {
+        if sheet.judges_at(offer.price, money) {
+          is_reachable(sheet.without(off).coin_values(), money)
+        }
+      }
+    }
+}
+
+// These coins can be off, and the rest then have some fair settings.
+pub spec fn can_be_fair(sheet: Sheet, off: [Bool]) -> Bool {
+  can_turn_off(sheet, off) and has_fair(sheet.without(off), sheet.without(off).ranges)
+}
+
+pub spec fn count_off(off: [Bool]) -> Int { off.count(is_off => is_off) }
+
+pub spec fn is_answer(sheet: Sheet, aim: Aim, answer: Answer) -> Bool {
+  Answer { off, found } = answer
+  can_turn_off(sheet, off)
+    and sheet.without(off).ranges.allow(found.settings)
+    // Coins only go off for the sake of fair settings.
+    and (if off.has(true) { aim is :fair and is_fair(sheet.without(off), found.settings) })
+    // Exact settings are found if there are any.
+    and (if found.is_complete and has_match(sheet, sheet.ranges) {
+      not off.has(true) and is_match(sheet, found.settings)
+    })
+    // So are fair ones, and with the fewest coins off.
+    and every other: List<Bool> {
+      if aim is :fair and found.is_complete and can_be_fair(sheet, other) {
+        is_fair(sheet.without(off), found.settings) and count_off(off) <= count_off(other)
+      }
+    }
+}
 
 data Choice { off: List<Bool>, fair: Fair }
 
@@ -20,6 +61,8 @@ Rank is Ordered
 // The best fair settings, if they're the aim and some are found. Otherwise the closest, with every
 // coin on. Exact settings are the best of both kinds.
 pub fn best_settings(sheet: Sheet, aim: Aim, should_stop: fn() -> Bool) -> Answer {
+  claim is_answer(sheet, aim, result)
+
   Chosen { best, is_complete } = match aim {
     :fair => with_fewest_off(sheet, should_stop)
     :closest => Chosen { best: none, is_complete: true }
@@ -30,16 +73,38 @@ pub fn best_settings(sheet: Sheet, aim: Aim, should_stop: fn() -> Bool) -> Answe
   }
 
   closest = search.closest_settings(sheet, should_stop)
-  Answer {
-    off: List.filled(sheet.coins.size, false),
-    found: Found { ..closest, is_complete: is_complete and closest.is_complete },
-  }
+  off = List.filled(sheet.coins.size, false)
+  proof all_can_be_on(sheet, off)
+  Answer { off, found: Found { ..closest, is_complete: is_complete and closest.is_complete } }
 }
 
 fn with_fewest_off(sheet: Sheet, should_stop: fn() -> Bool) -> Chosen {
+  claim if result.best is some(choice) { is_choice(sheet, choice) }
+  claim every off: List<Bool> {
+    if result.is_complete and can_be_fair(sheet, off) {
+      result.best is some(choice) and count_off(choice.off) <= count_off(off)
+    }
+  }
+
+  claim if result.is_complete and has_match(sheet, sheet.ranges) {
+    result.best is some(choice) and is_exact_choice(sheet, choice)
+  }
+
+  spec all_on = List.filled(sheet.coins.size, false)
+  proof all_can_be_on(sheet, all_on)
+  proof search.a_match_is_fair(sheet, sheet.ranges)
+  prove if has_match(sheet, sheet.ranges) { can_be_fair(sheet, all_on) }
   for off_count in 0..sheet.coins.count(coin => coin.is_optional) + 1 {
+    invariant every off: List<Bool> {
+      if can_be_fair(sheet, off) { count_off(off) >= off_count }
+    }
+
     chosen = with_count_off(sheet, off_count, should_stop)
     if chosen.best is not none or not chosen.is_complete { return chosen }
+  }
+
+  prove every off: List<Bool> { not can_be_fair(sheet, off) } by {
+    if can_be_fair(sheet, off) { no_more_than_optional(sheet.coins, off) }
   }
 
   Chosen { best: none, is_complete: true }
@@ -47,13 +112,44 @@ fn with_fewest_off(sheet: Sheet, should_stop: fn() -> Bool) -> Chosen {
 
 // Tries each way to turn off just this many coins.
 fn with_count_off(sheet: Sheet, off_count: Int, should_stop: fn() -> Bool) -> Chosen {
+  claim if result.best is some(choice) {
+    is_choice(sheet, choice) and count_off(choice.off) == off_count
+  }
+
+  claim every off: List<Bool> {
+    if result.is_complete and can_be_fair(sheet, off) and count_off(off) == off_count {
+      result.best is not none
+    }
+  }
+
+  claim if result.is_complete and off_count == 0 and has_match(sheet, sheet.ranges) {
+    if result.best is some(choice) { is_exact_choice(sheet, choice) }
+  }
+
   judged = sheet.judged_amounts()
   var best: Choice? = none
 
   // Each of these says which of the first few coins are off.
   var starts: List<List<Bool>> = [[]]
   loop {
+    invariant every start in starts { is_start(sheet, start) }
+    invariant if best is some(choice) {
+      is_choice(sheet, choice) and count_off(choice.off) == off_count
+    }
+
+    invariant if off_count == 0 and has_match(sheet, sheet.ranges) and best is some(choice) {
+      is_exact_choice(sheet, choice)
+    }
+
+    // No way to be fair is dropped until one has been found.
+    invariant best is not none or every way: List<Bool> {
+      if can_be_fair(sheet, way) and count_off(way) == off_count {
+        any start in starts { begins(start, way) }
+      }
+    }
+
     off = starts.pop() else return Chosen { best, is_complete: true }
+    proof where_a_start_leads(sheet, off)
     more_off = off_count - off.count(is_off => is_off)
     if more_off < 0 or more_off > sheet.coins[off.size..].count(coin => coin.is_optional) {
       continue
@@ -67,8 +163,12 @@ fn with_count_off(sheet: Sheet, off_count: Int, should_stop: fn() -> Bool) -> Ch
 
     if should_stop() { return Chosen { best, is_complete: false } }
     accepted = sheet.without(off)
-    payable = accepted.payable_amounts()
-    if not judged.all(amount => payable.has(amount)) { continue }
+    if not pays_each(accepted, judged) {
+      prove not can_turn_off(sheet, off)
+      continue
+    }
+
+    prove can_turn_off(sheet, off)
 
     found = search.fair_settings(accepted, should_stop)
     if found.best is some(fair) {
@@ -78,6 +178,14 @@ fn with_count_off(sheet: Sheet, off_count: Int, should_stop: fn() -> Bool) -> Ch
 
     if not found.is_complete { return Chosen { best, is_complete: false } }
   }
+}
+
+fn pays_each(sheet: Sheet, amounts: [Size]) -> Bool {
+  proved require every amount in amounts { 1 <= amount <= sheet.limit }
+  claim result == every amount in amounts { is_reachable(sheet.coin_values(), amount) }
+
+  payable = sheet.payable_amounts()
+  amounts.all(amount => payable.has(amount))
 }
 
 fn Choice.rank(self, sheet: Sheet) -> Rank {

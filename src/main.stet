@@ -32,12 +32,18 @@ fn stop(exit: Exit, message: Str) -> u8 {
 }
 
 spec fn is_verdict(code: u8, made: Report) -> Bool {
-  if audit.is_exact(made.payouts, made.sheet.offers) {
+  if audit.is_exact(made.payouts, made.sheet.offers) and not made.off.has(true) {
     code == 0
-  } else if made.is_search_complete {
-    code == 1 and not search.has_match(made.sheet, made.sheet.ranges)
-  } else {
+  } else if not made.is_search_complete {
     code == 4
+  } else if search.has_match(made.sheet, made.sheet.ranges) {
+    false
+  } else if made.aim is :closest {
+    code == 1
+  } else if audit.is_fair(made.payouts, made.sheet.offers) {
+    code == 5
+  } else {
+    code == 1 and every off: List<Bool> { not fair.can_be_fair(made.sheet, off) }
   }
 }
 
@@ -48,6 +54,10 @@ fn main() -> u8 {
       and any fair.best_settings(searched, searched_aim, _) returned found {
         searched == judged and searched_aim == reported_aim and found == reported
       }
+  }
+
+  claim before Report.new(_, reported_aim, _) {
+    any cli.read<Options>(_) returned asked { asked.fair == (reported_aim is :fair) }
   }
 
   // Once a sheet has been read, its whole report is printed, and the exit code is the verdict. The

@@ -102,3 +102,14 @@ pub proof fn some_coins_buy_least(payouts: Payouts, money: Int) {
   prove total(payouts.values, coins) == money
     and bought(payouts.settings, coins) == payouts.least(money)
 }
+
+pub proof fn some_coins_buy_most(payouts: Payouts, money: Int) {
+  require payouts.is_payable(money)
+  claim any coins: List<Size> {
+    total(payouts.values, coins) == money and bought(payouts.settings, coins) == payouts.most(money)
+  }
+
+  spec coins = payouts.most_units.some_mix(money)
+  prove total(payouts.values, coins) == money
+    and bought(payouts.settings, coins) == payouts.most(money)
+}

@@ -6,7 +6,7 @@ import ./fair { Answer }
 import ./giveaway { Extra, Giveaway }
 import ./payouts { Payouts }
 import ./prices { Offer }
-import ./search { Aim, has_match, is_match }
+import ./search { Aim, Found, has_match, is_match }
 import ./sheet { Sheet }
 
 pub type Verdict = exact | closest | out_of_time | fair | fair_so_far | not_fair
@@ -23,29 +23,35 @@ pub type Report {
   giveaway: Giveaway?,  // if fair settings were the aim, and these are fair
   pub readonly is_search_complete: Bool,
 }
+  claim @off.size == @sheet.coins.size and @accepted == @sheet.without(@off)
   claim @accepted.ranges.allow(@payouts.settings)
-  claim if @is_search_complete and has_match(@sheet, @sheet.ranges) {
-    is_match(@sheet, @payouts.settings)
-  }
+  claim fair.is_answer(@sheet, @aim, Answer {
+    off: @off,
+    found: Found { settings: @payouts.settings, is_complete: @is_search_complete },
+  })
   claim @payouts.values == @accepted.coin_values() and @payouts.limit == @sheet.limit
   claim @card.is_empty() or card.is_honest(@payouts, @card)
   claim every line in @card { card.is_asked_or_weaker(line, @sheet.offers) }
   claim every offer in @sheet.offers { card.keeps_what_it_can(@payouts, @card, offer) }
-  claim if audit.is_exact(@payouts, @sheet.offers) {
+  claim if audit.is_exact(@payouts, @sheet.offers) or audit.is_fair(@payouts, @sheet.offers) {
     every offer in @sheet.offers { @card.has(offer) }
   }
   claim if @differences.is_empty() { audit.is_exact(@payouts, @sheet.offers) }
   claim every difference in @differences { audit.is_real(difference, @payouts, @sheet.offers) }
   claim audit.lists_smallest(@differences, @payouts, @sheet.offers)
   claim audit.has_no_kind_twice(@differences)
+  claim (@giveaway is not none) == (@aim is :fair and audit.is_fair(@payouts, @sheet.offers))
+  claim if @giveaway is some(given) {
+    giveaway.is_true(given, @payouts, @sheet.offers)
+      and given.at_prices.size == @sheet.offers.size
+      and every at, offer in @sheet.offers {
+        @sheet.judges_at(offer.price, given.at_prices[at].money)
+      }
+  }
 
 // Judges the settings afresh, however they were found.
 pub fn Report.new(sheet: Sheet, aim: Aim, answer: Answer) -> Report {
-  proved require sheet.without(answer.off).ranges.allow(answer.found.settings)
-  proved require if answer.found.is_complete and has_match(sheet, sheet.ranges) {
-    is_match(sheet, answer.found.settings)
-  }
-
+  proved require fair.is_answer(sheet, aim, answer)
   claim result.sheet == sheet and result.aim == aim and result.off == answer.off
   claim result.payouts.settings == answer.found.settings
   claim result.is_search_complete == answer.found.is_complete
@@ -54,7 +60,7 @@ pub fn Report.new(sheet: Sheet, aim: Aim, answer: Answer) -> Report {
   payouts = Payouts(accepted.coin_values(), answer.found.settings, sheet.limit)
   differences = audit.differences(payouts, sheet.offers)
   var given: Giveaway? = none
-  if aim is :fair and differences.all(difference => difference is :extra(_, _)) {
+  if aim is :fair and audit.cheats_nobody(payouts, sheet.offers) {
     given = giveaway.given_away(payouts, sheet.offers, sheet.judged_amounts())
   }
 
@@ -72,12 +78,28 @@ pub fn Report.new(sheet: Sheet, aim: Aim, answer: Answer) -> Report {
 }
 
 pub fn Report.verdict(self) -> Verdict {
-  claim (result is :exact) == audit.is_exact(@payouts, @sheet.offers)
-  claim if result is :closest { @is_search_complete and not has_match(@sheet, @sheet.ranges) }
-  claim if result is :out_of_time { not @is_search_complete }
-  claim result is :exact
-    or (@differences.first() is some(first) and audit.is_real(first, @payouts, @sheet.offers))
+  claim (result is :exact) == (audit.is_exact(@payouts, @sheet.offers) and not @off.has(true))
+  claim (result is :fair | :fair_so_far)
+    == (result is not :exact and @aim is :fair and audit.is_fair(@payouts, @sheet.offers))
+  claim if result is :closest | :fair | :not_fair {
+    @is_search_complete and not has_match(@sheet, @sheet.ranges)
+  }
 
+  claim if result is :out_of_time | :fair_so_far { not @is_search_complete }
+  claim if result is :closest { @aim is :closest }
+  claim if result is :not_fair {
+    @aim is :fair and every off: List<Bool> { not fair.can_be_fair(@sheet, off) }
+  }
+
+  claim if result is :closest | :out_of_time | :not_fair {
+    not @off.has(true)
+      and @differences.first() is some(first)
+      and audit.is_real(first, @payouts, @sheet.offers)
+  }
+
+  prove audit.is_fair(@payouts, @sheet.offers) == search.is_fair(@accepted, @payouts.settings)
+  prove audit.is_exact(@payouts, @sheet.offers) == is_match(@accepted, @payouts.settings)
+  prove if @differences.first() is some(first) { audit.is_real(first, @payouts, @sheet.offers) }
   if @differences.is_empty() and not @off.has(true) { return :exact }
   if @giveaway is not none {
     return if @is_search_complete { :fair } else { :fair_so_far }

@@ -4,10 +4,13 @@
 // the best. A search for fair settings also drops any region that's sure to be short or unequal.
 part proofs/search
 
+import ./audit
 import ./cabinet { Settings, bought }
-import ./distance { Distance, Ruler, Side, is_never }
-import ./equality { most_generous_equal }
+import ./distance { Distance, Ruler, Side, farthest, is_never }
+import ./equality { is_equal, most_generous_equal }
 import ./mixes { Count, Positive, Table }
+import ./payouts { Payouts }
+import ./prices { Offer }
 import ./ranges { BonusRanges, Dial, Range, Ranges }
 import ./sheet { Sheet }
 
@@ -34,6 +37,7 @@ type Search {
   ruler: Ruler,
   dials: List<Dial>,
   values: List<Positive>,
+  offers: List<Offer>,
   top_price: Int,
   limit: Size,
   has_change: List<Bool>,
@@ -42,7 +46,11 @@ type Search {
   best_rank: Rank,
 }
   claim names_every_setting(@dials, @ruler.sheet.ranges)
+  claim @values == @ruler.sheet.coin_values()
+  claim @offers == @ruler.sheet.offers and @limit == @ruler.sheet.limit
   claim @best_rank.distance.is_valid()
+  claim if @best is none { @best_rank.distance == farthest }
+  claim if @aim is :fair and @best is some(settings) { is_fair(@ruler.sheet, settings) }
   claim if @best is some(settings) { @ruler.sheet.ranges.allow(settings) }
   claim if @best_rank.distance.is_zero() {
     @best is some(settings) and is_match(@ruler.sheet, settings)
@@ -55,6 +63,15 @@ pub spec fn is_match(sheet: Sheet, settings: Settings) -> Bool {
 
 pub spec fn has_match(sheet: Sheet, ranges: Ranges) -> Bool {
   any settings: Settings { ranges.allow(settings) and is_match(sheet, settings) }
+}
+
+// Up to the limit, equal money buys equal credits, and never fewer than are due.
+pub spec fn is_fair(sheet: Sheet, settings: Settings) -> Bool {
+  is_never(:short, sheet, settings) and is_equal(sheet.coin_values(), settings, sheet.limit)
+}
+
+pub spec fn has_fair(sheet: Sheet, ranges: Ranges) -> Bool {
+  any settings: Settings { ranges.allow(settings) and is_fair(sheet, settings) }
 }
 
 // If the search wasn't complete, there may be closer settings.
@@ -89,6 +106,15 @@ pub fn fair_settings(
   should_stop: fn() -> Bool,
   max_queued: Size = 100_000,
 ) -> FoundFair {
+  claim if result.best is some(fair) {
+    sheet.ranges.allow(fair.settings) and is_fair(sheet, fair.settings)
+  }
+
+  claim if result.is_complete and has_fair(sheet, sheet.ranges) { result.best is not none }
+  claim if result.is_complete and has_match(sheet, sheet.ranges) {
+    result.best is some(fair) and is_match(sheet, fair.settings)
+  }
+
   var search = Search(sheet, :fair)
   is_complete = search.run(sheet.ranges, should_stop, max_queued)
   best = search.best.map(settings => Fair { settings, extra: search.best_rank.distance })
@@ -96,6 +122,8 @@ pub fn fair_settings(
 }
 
 fn Search.new(sheet: Sheet, aim: Aim) -> Search {
+  claim result.ruler.sheet == sheet and result.aim == aim
+
   // Fair settings can be far from the prices, so it pays to know just which bonuses reach this one.
   top_price: Int? = match aim {
     :closest => sheet.offers.last()?.price
@@ -107,16 +135,13 @@ fn Search.new(sheet: Sheet, aim: Aim) -> Search {
     ruler: Ruler(sheet),
     dials: dials_in_tie_order(sheet),
     values: sheet.coin_values(),
+    offers: sheet.offers,
     top_price: top_price else panic("a sheet has a price"),
     limit: sheet.limit,
     has_change: coins_with_change(sheet),
     proportions: in_lowest_terms(sheet.coin_values()),
     best: none,
-    best_rank: Rank {
-      distance: Distance { at_prices: Int.max_value() },
-      is_skewed: true,
-      values: [],
-    },
+    best_rank: Rank { distance: farthest, is_skewed: true, values: [] },
   }
 }
 
@@ -140,14 +165,15 @@ fn dials_in_tie_order(sheet: Sheet) -> List<Dial> {
 // Returns false if it was stopped.
 fn Search.run(edit self, ranges: Ranges, should_stop: fn() -> Bool, max_queued: Size) -> Bool {
   proved require ranges == @ruler.sheet.ranges
-  claim @ruler.sheet == old @ruler.sheet
+  claim @ruler.sheet == old @ruler.sheet and @aim == old @aim
   claim if result and has_match(@ruler.sheet, ranges) { @best_rank.distance.is_zero() }
+  claim if result and has_fair(@ruler.sheet, ranges) { @best is not none }
 
   spec sheet = @ruler.sheet
   var stack: List<Region> = [@region(ranges, short: none, extra: none) else return true]
   var queue = Heap<Region>()
   loop {
-    invariant @ruler.sheet == sheet
+    invariant @ruler.sheet == sheet and @aim == old @aim
     invariant every waiting in stack { is_measured(sheet, waiting) }
     invariant every waiting in queue.items() { is_measured(sheet, waiting) }
 
@@ -158,6 +184,9 @@ fn Search.run(edit self, ranges: Ranges, should_stop: fn() -> Bool, max_queued: 
         or holds_match(sheet, queue.items())
     }
 
+    // Nor are fair settings, until there's an answer. Nothing is queued before then.
+    invariant if has_fair(sheet, ranges) { @best is not none or holds_fair(sheet, stack) }
+
     region = stack.pop() else queue.pop(is_more_promising) else return true
     prove is_measured(sheet, region)
     prove if has_match(sheet, ranges) {
@@ -167,8 +196,13 @@ fn Search.run(edit self, ranges: Ranges, should_stop: fn() -> Bool, max_queued: 
         or has_match(sheet, region.ranges)
     }
 
+    prove if has_fair(sheet, ranges) {
+      @best is not none or holds_fair(sheet, stack) or has_fair(sheet, region.ranges)
+    }
+
     proof corners_show_a_match(sheet, region.ranges)
-    if region.bound >= @best_rank { continue }
+    proof a_match_is_fair(sheet, region.ranges)
+    if @best is not none and region.bound >= @best_rank { continue }
     if (@aim is :fair or @best is not none) and should_stop() { return false }
     if @dial_to_split(region) is some(dial) {
       halves = @halves(region, dial)
@@ -184,6 +218,10 @@ fn Search.run(edit self, ranges: Ranges, should_stop: fn() -> Bool, max_queued: 
             or holds_match(sheet, all_halves[at..])
         }
 
+        invariant if has_fair(sheet, ranges) {
+          @best is not none or holds_fair(sheet, stack) or holds_fair(sheet, all_halves[at..])
+        }
+
         if at == better_half or @best is none or queue.size >= max_queued {
           stack.push(half)
         } else {
@@ -192,10 +230,23 @@ fn Search.run(edit self, ranges: Ranges, should_stop: fn() -> Bool, max_queued: 
       }
     } else {
       prove region.ranges.least_generous() == region.ranges.most_generous()
-      @best = region.ranges.least_generous()
+      settings = region.ranges.least_generous()
+      prove every other: Settings {
+        if region.ranges.allow(other) { other == settings }
+      }
+
+      if @aim is :fair and not @cheats_nobody(settings) { continue }
+      @best = settings
       @best_rank = region.bound
     }
   }
+}
+
+// The bounds only have to keep what's fair. This has the last word.
+fn Search.cheats_nobody(self, settings: Settings) -> Bool {
+  claim result == is_fair(@ruler.sheet, settings)
+
+  audit.cheats_nobody(Payouts(@values, settings, @limit), @offers)
 }
 
 // Measures the sides that aren't given. Returns none if the region is farther than the best, or
@@ -216,8 +267,11 @@ fn Search.region(edit self, take ranges: Ranges, short: Distance?, extra: Distan
   }
 
   claim if result is none { not has_match(@ruler.sheet, old ranges) }
+  claim if result is none and @best is none { not has_fair(@ruler.sheet, old ranges) }
 
   proof corners_show_a_match(@ruler.sheet, ranges)
+  proof a_match_is_fair(@ruler.sheet, ranges)
+  proof fair_needs_enough(@ruler.sheet, ranges, ranges.most_generous())
   ceiling = @best_rank.distance
   short_ceiling = if @aim is :fair { Distance {} } else { ceiling }
   least_short = short
@@ -239,7 +293,11 @@ fn Search.region(edit self, take ranges: Ranges, short: Distance?, extra: Distan
 
 // Some of the ranges' settings may give equal money equal credits, without shorting anyone.
 fn Search.may_be_fair(edit self, ranges: Ranges) -> Bool {
+  claim @ruler.sheet == old @ruler.sheet
+  claim if has_fair(@ruler.sheet, ranges) { result }
+
   settings = most_generous_equal(@values, ranges, @limit) else return false
+  proof fair_needs_enough(@ruler.sheet, ranges, settings)
   settings == ranges.most_generous()
     or @ruler.measure(settings, :short, Distance {}, Distance {}) is not none
 }
@@ -266,6 +324,9 @@ fn Search.halves(edit self, region: Region, dial: Dial) -> List<Region> {
   claim @ruler.sheet == old @ruler.sheet
   claim every half in result { is_measured(@ruler.sheet, half) }
   claim if has_match(@ruler.sheet, region.ranges) { holds_match(@ruler.sheet, result) }
+  claim if @best is none and has_fair(@ruler.sheet, region.ranges) {
+    holds_fair(@ruler.sheet, result)
+  }
 
   Range { low, high } = region.ranges.get(dial)
   middle = middle_by_ratio(low, high)

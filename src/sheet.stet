@@ -55,24 +55,61 @@ pub fn Sheet.payable_amounts(self) -> List<Size> {
   amounts
 }
 
-// Where each price is judged: at the least amount that pays it.
+// A price is judged at the least amount that pays it.
+pub spec fn Sheet.judges_at(self, price: Int, money: Int) -> Bool {
+  price <= money <= @limit
+    and is_reachable(@coin_values(), money)
+    and every less in price..money { not is_reachable(@coin_values(), less) }
+}
+
 pub fn Sheet.judged_amounts(self) -> List<Size> {
+  claim result.size == @offers.size
+  claim every at, offer in @offers { @judges_at(offer.price, result[at]) }
+
   payable = @payable_amounts()
-  @offers.map(
-    offer => payable.first_where(amount => amount >= offer.price) else panic("a price can be paid")
-  )
+  var amounts = List<Size>()
+  for at, offer in @offers {
+    invariant amounts.size == at
+    invariant every done in 0..at { @judges_at(@offers[done].price, amounts[done]) }
+
+    first = payable.find_where(amount => amount >= offer.price) else panic("a price can be paid")
+    amounts.push(payable[first])
+  }
+
+  amounts
 }
 
 // The same prices, limit and money, with only the coins that aren't off.
 pub fn Sheet.without(self, off: [Bool]) -> Sheet {
   require off.size == @coins.size
+  claim never panics
+  claim terminates
+  claim result.coins == left_on(@coins, off)
+  claim result.ranges.coin_units == left_on(@ranges.coin_units, off)
+  claim result.ranges.units_per_credit == @ranges.units_per_credit
+  claim result.ranges.bonuses == @ranges.bonuses
+  claim result.offers == @offers and result.limit == @limit
+  claim if not off.has(true) { result == self }
 
   var coins = List<Coin>(), coin_units = List<Range>()
   for at, coin in @coins {
+    invariant coins.size == coin_units.size <= at
+    invariant coins == left_on(@coins, off[..at])
+    invariant coin_units == left_on(@ranges.coin_units, off[..at])
+    invariant if not off.has(true) {
+      coins == @coins[..at] and coin_units == @ranges.coin_units[..at]
+    }
+
     if off[at] { continue }
     coins.push(coin)
     coin_units.push(@ranges.coin_units[at])
   }
 
   Sheet { ..self, coins, ranges: Ranges { ..@ranges, coin_units } }
+}
+
+spec fn left_on<T: Exact>(items: [T], off: [Bool]) -> [T] {
+  is_off = off.last() else return []
+  earlier = left_on(items, off[..off.size - 1])
+  if not is_off and items.get(off.size - 1) is some(item) { earlier + [item] } else { earlier }
 }

@@ -1,4 +1,4 @@
-// Why the search never drops a region that has exact settings, until it has found some.
+// Why the search never drops a region that has exact or fair settings, until it has found some.
 part of search
 
 spec fn names_every_setting(dials: [Dial], ranges: Ranges) -> Bool {
@@ -61,6 +61,39 @@ proof fn corners_show_a_match(sheet: Sheet, ranges: Ranges) {
       // Any allowed settings lie between the two corners.
       cabinet.leaner_never_buys_more(ranges.least_generous(), settings, coins)
       cabinet.leaner_never_buys_more(settings, ranges.most_generous(), coins)
+    }
+  }
+}
+
+spec fn holds_fair(sheet: Sheet, regions: [Region]) -> Bool {
+  any region in regions { has_fair(sheet, region.ranges) }
+}
+
+pub proof fn a_match_is_fair(sheet: Sheet, ranges: Ranges) {
+  claim if has_match(sheet, ranges) { has_fair(sheet, ranges) }
+
+  prove every settings: Settings {
+    if is_match(sheet, settings) { is_fair(sheet, settings) }
+  }
+}
+
+// Settings that give at least as much as any fair ones aren't short either.
+proof fn fair_needs_enough(sheet: Sheet, ranges: Ranges, generous: Settings) {
+  require every settings: Settings {
+    if ranges.allow(settings) and is_fair(sheet, settings) { cabinet.is_leaner(settings, generous) }
+  }
+
+  claim if has_fair(sheet, ranges) { is_never(:short, sheet, generous) }
+
+  prove every settings: Settings {
+    every coins: List<Size> {
+      if ranges.allow(settings) and is_fair(sheet, settings) {
+        bought(settings, coins) <= bought(generous, coins)
+      }
+    }
+  } by {
+    if ranges.allow(settings) and is_fair(sheet, settings) {
+      cabinet.leaner_never_buys_more(settings, generous, coins)
     }
   }
 }

@@ -1,0 +1,53 @@
+// Why every way to turn coins off is tried.
+part of fair
+
+spec fn is_choice(sheet: Sheet, choice: Choice) -> Bool {
+  can_turn_off(sheet, choice.off)
+    and sheet.without(choice.off).ranges.allow(choice.fair.settings)
+    and is_fair(sheet.without(choice.off), choice.fair.settings)
+}
+
+spec fn is_exact_choice(sheet: Sheet, choice: Choice) -> Bool {
+  not choice.off.has(true) and is_match(sheet, choice.fair.settings)
+}
+
+spec fn is_start(sheet: Sheet, start: [Bool]) -> Bool {
+  start.size <= sheet.coins.size
+    and every at, is_off in start { not is_off or sheet.coins[at].is_optional }
+}
+
+spec fn begins(start: [Bool], off: [Bool]) -> Bool {
+  start.size <= off.size and off[..start.size] == start
+}
+
+proof fn all_can_be_on(sheet: Sheet, off: [Bool]) {
+  require off.size == sheet.coins.size and every is_off in off { not is_off }
+  claim sheet.without(off) == sheet and can_turn_off(sheet, off) and count_off(off) == 0
+}
+
+proof fn no_more_than_optional(coins: [Coin], off: [Bool]) {
+  require off.size == coins.size and every at, is_off in off { not is_off or coins[at].is_optional }
+  claim count_off(off) <= coins.count(coin => coin.is_optional)
+
+  if off.size > 0 {
+    no_more_than_optional(coins[..off.size - 1], off[..off.size - 1])
+  }
+}
+
+proof fn where_a_start_leads(sheet: Sheet, start: [Bool]) {
+  claim every way: List<Bool> {
+    if can_be_fair(sheet, way) and begins(start, way) {
+      0
+          <= count_off(way) - count_off(start)
+          <= sheet.coins[start.size..].count(coin => coin.is_optional)
+        and if sheet.coins.get(start.size) is some(next) {
+          begins(start + [false], way) or (next.is_optional and begins(start + [true], way))
+        } else {
+          start == way
+        }
+    }
+  } by {
+    no_more_than_optional(sheet.coins[start.size..], way[start.size..])
+    prove way == start + way[start.size..]
+  }
+}
