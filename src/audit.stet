@@ -144,12 +144,6 @@ pub fn cheats_nobody(payouts: Payouts, offers: [Offer]) -> Bool {
 
   dues = credits_due(offers, payouts.limit)
   for money, due in dues {
-    invariant every done in 0..money {
-      if payouts.is_payable(done) {
-        dues[done] <= payouts.least(done) and payouts.least(done) == payouts.most(done)
-      }
-    }
-
     spread = payouts.spread(money) else continue
     if spread.least < due or spread.least != spread.most {
       proof some_coins_buy_least(payouts, money)

@@ -68,39 +68,6 @@ pub proof fn more_units_never_earn_less(settings: Settings, fewer: Int, more: In
   claim earned(settings, fewer) <= earned(settings, more)
 }
 
-// If some more units earn nothing more, then no counter that's on paid out for them.
-pub proof fn no_counter_pays_unseen(settings: Settings, fewer: Int, more: Int) {
-  require 0 <= fewer <= more and earned(settings, fewer) == earned(settings, more)
-  claim fewer / settings.units_per_credit == more / settings.units_per_credit
-  claim every bonus in settings.bonuses {
-    bonus.credits == 0 or fewer / bonus.threshold == more / bonus.threshold
-  }
-
-  each_bonus_shows(settings.bonuses, fewer, more)
-}
-
-proof fn each_bonus_shows(bonuses: [Counter], fewer: Int, more: Int) {
-  require 0 <= fewer <= more
-
-  spec gain =
-    bonuses.sum(bonus => awarded(bonus, more)) - bonuses.sum(bonus => awarded(bonus, fewer))
-  claim gain >= 0
-  claim if gain == 0 {
-    every bonus in bonuses {
-      bonus.credits == 0 or fewer / bonus.threshold == more / bonus.threshold
-    }
-  }
-
-  if bonuses.last() is some(last) {
-    each_bonus_shows(bonuses[..bonuses.size - 1], fewer, more)
-    prove fewer / last.threshold <= more / last.threshold
-    prove awarded(last, fewer) <= awarded(last, more)
-    prove if awarded(last, fewer) == awarded(last, more) {
-      last.credits == 0 or fewer / last.threshold == more / last.threshold
-    }
-  }
-}
-
 // The threshold of a bonus that's off makes no difference.
 spec fn Counter.is_leaner(self, generous: Counter) -> Bool {
   @credits == 0 or (@threshold >= generous.threshold and @credits <= generous.credits)

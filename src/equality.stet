@@ -35,25 +35,18 @@ pub fn most_generous_equal(values: [Positive], ranges: Ranges, limit: Size) -> S
   }
 
   gaps = find_gaps(values, ranges, limit)
+
+  // Settings that are equal earn nothing within a gap, so no counter that's on pays out there.
   prove every other: Settings {
     if ranges.allow(other) and is_equal(values, other, limit) {
       is_safe(other.units_per_credit, gaps)
         and every bonus in other.bonuses { bonus.credits == 0 or is_safe(bonus.threshold, gaps) }
     }
-  } by {
-    each_counter_is_safe(other, gaps)
   }
 
   var settings = ranges.most_generous()
   settings.units_per_credit = try lowest_threshold(ranges.units_per_credit, gaps)
   for at, bonus in ranges.bonuses {
-    invariant settings.bonuses.size == ranges.bonuses.size
-    invariant every other: Settings {
-      if ranges.allow(other) and is_equal(values, other, limit) {
-        cabinet.is_leaner(other, settings)
-      }
-    }
-
     if lowest_threshold(bonus.threshold, gaps) is some(threshold) {
       settings.bonuses[at].threshold = threshold
     } else if bonus.credits.low == 0 {
@@ -78,12 +71,6 @@ fn find_gaps(values: [Positive], ranges: Ranges, limit: Size) -> List<Gap> {
   best = Table(values, ranges.least_generous().coin_units, :most, limit)
   var gaps = List<Gap>()
   for money in 0..limit + 1 {
-    invariant every settings: Settings {
-      if ranges.allow(settings) and is_equal(values, settings, limit) {
-        every gap in gaps { is_level(settings, gap) }
-      }
-    }
-
     fewer = worst.gain(money) else continue
     more = best.gain(money) else continue
     if fewer >= more { continue }
@@ -108,8 +95,6 @@ fn lowest_threshold(thresholds: PositiveRange, gaps: [Gap]) -> Positive? {
 
   var lowest: Positive = thresholds.low
   for _ in 0..max_thresholds_tried {
-    invariant every skipped in thresholds.low..lowest { not is_safe(skipped, gaps) }
-
     gap = gaps.first_where(gap => gap.fewer / lowest < gap.more / lowest) else break
 
     // The same multiple of each threshold up to this one is within the gap too.

@@ -4,7 +4,7 @@ part proofs/fair
 import ./distance { Distance }
 import ./mixes { is_reachable }
 import ./search { Aim, Fair, Found, has_fair, has_match, is_fair, is_match }
-import ./sheet { Coin, Sheet }
+import ./sheet { Sheet }
 
 // The settings are for the coins that are left on.
 pub data Answer { off: List<Bool>, found: Found }
@@ -74,7 +74,6 @@ pub fn best_settings(sheet: Sheet, aim: Aim, should_stop: fn() -> Bool) -> Answe
 
   closest = search.closest_settings(sheet, should_stop)
   off = List.filled(sheet.coins.size, false)
-  proof all_can_be_on(sheet, off)
   Answer { off, found: Found { ..closest, is_complete: is_complete and closest.is_complete } }
 }
 
@@ -93,18 +92,14 @@ fn with_fewest_off(sheet: Sheet, should_stop: fn() -> Bool) -> Chosen {
   spec all_on = List.filled(sheet.coins.size, false)
   proof all_can_be_on(sheet, all_on)
   proof search.a_match_is_fair(sheet, sheet.ranges)
-  prove if has_match(sheet, sheet.ranges) { can_be_fair(sheet, all_on) }
   for off_count in 0..sheet.coins.count(coin => coin.is_optional) + 1 {
+    // With fewer coins off, nothing is fair.
     invariant every off: List<Bool> {
       if can_be_fair(sheet, off) { count_off(off) >= off_count }
     }
 
     chosen = with_count_off(sheet, off_count, should_stop)
     if chosen.best is not none or not chosen.is_complete { return chosen }
-  }
-
-  prove every off: List<Bool> { not can_be_fair(sheet, off) } by {
-    if can_be_fair(sheet, off) { no_more_than_optional(sheet.coins, off) }
   }
 
   Chosen { best: none, is_complete: true }

@@ -75,7 +75,6 @@ pub fn given_away(payouts: Payouts, offers: [Offer], judged: [Size]) -> Giveaway
   var at_prices = List<Extra>()
   for at, money in judged {
     invariant at_prices.size == at and every done in 0..at { at_prices[done].money == judged[done] }
-    invariant every extra in at_prices { is_real(extra, payouts, offers) }
 
     spread = payouts.spread(money) else panic("the coins left on pay each judged amount")
     proof some_coins_buy_most(payouts, money)

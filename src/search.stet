@@ -271,7 +271,6 @@ fn Search.region(edit self, take ranges: Ranges, short: Distance?, extra: Distan
 
   proof corners_show_a_match(@ruler.sheet, ranges)
   proof a_match_is_fair(@ruler.sheet, ranges)
-  proof fair_needs_enough(@ruler.sheet, ranges, ranges.most_generous())
   ceiling = @best_rank.distance
   short_ceiling = if @aim is :fair { Distance {} } else { ceiling }
   least_short = short

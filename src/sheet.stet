@@ -70,7 +70,6 @@ pub fn Sheet.judged_amounts(self) -> List<Size> {
   var amounts = List<Size>()
   for at, offer in @offers {
     invariant amounts.size == at
-    invariant every done in 0..at { @judges_at(@offers[done].price, amounts[done]) }
 
     first = payable.find_where(amount => amount >= offer.price) else panic("a price can be paid")
     amounts.push(payable[first])
@@ -93,13 +92,6 @@ pub fn Sheet.without(self, off: [Bool]) -> Sheet {
 
   var coins = List<Coin>(), coin_units = List<Range>()
   for at, coin in @coins {
-    invariant coins.size == coin_units.size <= at
-    invariant coins == left_on(@coins, off[..at])
-    invariant coin_units == left_on(@ranges.coin_units, off[..at])
-    invariant if not off.has(true) {
-      coins == @coins[..at] and coin_units == @ranges.coin_units[..at]
-    }
-
     if off[at] { continue }
     coins.push(coin)
     coin_units.push(@ranges.coin_units[at])

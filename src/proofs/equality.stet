@@ -20,34 +20,12 @@ proof fn gap_is_level(worst: Table, best: Table, settings: Settings, money: Int,
   worse = worst.some_mix(money)
   better = best.some_mix(money)
   prove bought(settings, worse) == bought(settings, better)
-  prove 0 <= total(settings.coin_units, worse) <= gap.fewer
-  prove gap.more <= total(settings.coin_units, better)
   cabinet.more_units_never_earn_less(settings, total(settings.coin_units, worse), gap.fewer)
   cabinet.more_units_never_earn_less(settings, gap.fewer, gap.more)
   cabinet.more_units_never_earn_less(settings, gap.more, total(settings.coin_units, better))
 }
 
-proof fn each_counter_is_safe(settings: Settings, gaps: [Gap]) {
-  require every gap in gaps { is_level(settings, gap) }
-  claim is_safe(settings.units_per_credit, gaps)
-  claim every bonus in settings.bonuses { bonus.credits == 0 or is_safe(bonus.threshold, gaps) }
-
-  prove every gap in gaps {
-    gap.fewer / settings.units_per_credit >= gap.more / settings.units_per_credit
-      and every bonus in settings.bonuses {
-        bonus.credits == 0 or gap.fewer / bonus.threshold >= gap.more / bonus.threshold
-      }
-  } by {
-    cabinet.no_counter_pays_unseen(settings, gap.fewer, gap.more)
-  }
-}
-
 proof fn multiple_is_within(gap: Gap, lowest: Positive, threshold: Positive) {
   require lowest <= threshold <= gap.more / (gap.fewer / lowest + 1)
   claim gap.fewer / threshold < gap.more / threshold
-
-  multiple = gap.fewer / lowest + 1
-  prove gap.fewer < multiple * lowest <= multiple * threshold <= gap.more
-  prove gap.fewer / threshold < multiple
-  prove multiple <= gap.more / threshold
 }

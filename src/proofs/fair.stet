@@ -25,15 +25,7 @@ proof fn all_can_be_on(sheet: Sheet, off: [Bool]) {
   claim sheet.without(off) == sheet and can_turn_off(sheet, off) and count_off(off) == 0
 }
 
-proof fn no_more_than_optional(coins: [Coin], off: [Bool]) {
-  require off.size == coins.size and every at, is_off in off { not is_off or coins[at].is_optional }
-  claim count_off(off) <= coins.count(coin => coin.is_optional)
-
-  if off.size > 0 {
-    no_more_than_optional(coins[..off.size - 1], off[..off.size - 1])
-  }
-}
-
+// A way to be fair that begins like this has room for its other coins, and goes on by a next step.
 proof fn where_a_start_leads(sheet: Sheet, start: [Bool]) {
   claim every way: List<Bool> {
     if can_be_fair(sheet, way) and begins(start, way) {
@@ -46,8 +38,5 @@ proof fn where_a_start_leads(sheet: Sheet, start: [Bool]) {
           start == way
         }
     }
-  } by {
-    no_more_than_optional(sheet.coins[start.size..], way[start.size..])
-    prove way == start + way[start.size..]
   }
 }

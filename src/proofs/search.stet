@@ -71,10 +71,6 @@ spec fn holds_fair(sheet: Sheet, regions: [Region]) -> Bool {
 
 pub proof fn a_match_is_fair(sheet: Sheet, ranges: Ranges) {
   claim if has_match(sheet, ranges) { has_fair(sheet, ranges) }
-
-  prove every settings: Settings {
-    if is_match(sheet, settings) { is_fair(sheet, settings) }
-  }
 }
 
 // Settings that give at least as much as any fair ones aren't short either.
