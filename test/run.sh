@@ -100,6 +100,49 @@ expect_exit 1 "$PROGRAM" largest_inexact
 expect_text out 'Good for any coins, in any order, up to 100000.00.'
 expect_text out 'Too few credits'
 
+# Five optional coins, two bonuses and ranges to 99, where no board can count both 5c and $10.
+cat > five_optional <<'END'
+coin 5c 0.05 units 1..99 optional
+coin 25c 0.25 units 1..99 optional
+coin $1 1.00 units 1..99 optional
+coin $5 5.00 units 1..99 optional
+coin $10 10.00 units 1..99 optional
+price 1 for 0.40
+price 3 for 1.00
+price 7 for 2.00
+price 20 for 5.00
+credit every 1..99
+bonus 0..99 every 1..99
+bonus 0..99 every 1..99
+limit 50.00
+END
+expect_exit 5 "$PROGRAM" --fair five_optional --time-limit 10s
+expect_text out 'Not accepted: $5, $10.'
+
+# The largest limit, with coins to turn off and credits to give away.
+cat > largest_fair <<'END'
+coin 10p 0.10 units 1..15 optional
+coin 50p 0.50 units 1..15 optional
+coin £1 1.00 units 1..15 optional
+coin £2 2.00 units 1..15 optional
+coin £5 5.00 units 1..15 optional
+price 1 for 0.30
+price 2 for 0.50
+price 5 for 1.00
+credit every 1..15
+bonus 0..3 every 1..15
+limit 100000.00
+END
+expect_exit 5 "$PROGRAM" --fair largest_fair
+expect_text out 'Not accepted: £2, £5.'
+expect_text out 'At most: 1 credit, first at 0.20'
+
+# There are far too many ways to turn these coins off, so the time limit has to stop that too.
+printf 'coin one 1 units 0\nprice 1 for 1\ncredit every 1\nlimit 50\n' > many_optional
+for value in $(seq 2 41); do echo "coin c$value $value units 1..99 optional"; done >> many_optional
+expect_exit 4 "$PROGRAM" --fair many_optional --time-limit 1s
+expect_text out 'the search ran out of time'
+
 expect_exit 2 "$PROGRAM" missing
 expect_text err 'no such file or folder'
 
