@@ -1,6 +1,6 @@
 # coinage
 
-Turns an operator's prices into whole-number coin and bonus settings for an arcade cabinet. It prints exact settings and a price card, or else the closest settings, a card that they can honor, and coin sequences that show the difference.
+Turns an operator's prices into whole-number coin and bonus settings for an arcade cabinet. It prints exact settings and a price card, or else the closest settings, a card that they can honor, and coin sequences that show the difference. With `--fair`, it turns coins off or gives a little away so that nobody is cheated, and says what that costs.
 
     stet build
     tmp/main examples/us.sheet
@@ -27,10 +27,11 @@ examples/uk.sheet has no exact settings, and examples/euro.sheet uses two bonuse
 | Exit code | Meaning |
 |-|-|
 | 0 | The settings are exact |
-| 1 | No settings are exact, and these are the closest |
+| 1 | No settings are exact (or with `--fair`, none are fair), and these are the closest |
 | 2 | The sheet or the command line can't be used |
 | 3 | The output couldn't be written |
 | 4 | `--time-limit` ran out before exact settings were found |
+| 5 | With `--fair`: these settings are fair, and none are exact with every coin on |
 | 141 | The output was piped to a program that stopped reading it |
 
 With ranges up to 255, a search usually takes under a second. With three bonuses and prices that the ranges can't match, it can take ten seconds or more, and each further bonus can multiply that. Ranges in the thousands are slow too. `--time-limit 30s` stops the search and prints the best so far. Finding the first settings and writing the report can add a few seconds at the largest limits.
@@ -42,6 +43,7 @@ A sheet is a text file, or `-` for standard input. Its lines can be in any order
 |-|-|
 | `coin quarter 0.25 units 1..99` | A coin's one-word name, its value, and the units that it may count as |
 | `token brass 0.25 units 1..99` | The same for a token, whose value goes on the card |
+| `coin five 5.00 units 1..99 optional` | A coin or token that the cabinet can be set to reject. That has no effect without `--fair` |
 | `price 3 for 1.00` | A price break, in credits and money |
 | `credit every 1..99` | The units that a credit may take |
 | `bonus 0..9 every 1..99` | A bonus's credits and the units that earn them. Write one for each bonus counter that the cabinet has, if any |
@@ -54,15 +56,53 @@ Settings are **exact** if every sequence up to the limit buys just what the best
 
 The **closest** settings are off by the fewest credits at the listed prices, and then over all amounts. Each amount counts what its worst coins are short and what its best coins get extra. Ties go to the settings that short players least, then to units in proportion to money, and then to smaller numbers.
 
+## Fair settings
+The closest settings can cheat players. Settings are **fair** if, for every sequence of the coins left on up to the limit, equal money buys equal credits, and never fewer than the prices ask. Only `optional` coins may be off, and the rest must still add up to each amount at which a listed price is judged, which is the least that pays it with every coin on.
+
+If there are exact settings with every coin on, `--fair` changes nothing. Otherwise it chooses among fair settings by:
+1. The fewest coins off.
+2. The fewest extra credits at the listed prices, and then over all amounts that the coins left on add up to.
+3. The least valuable coins off, comparing the most valuable first. Of two with one value, the later in the sheet goes off.
+4. The same ties as above, among the coins left on.
+
+```text
+$ tmp/main --fair examples/uk.sheet
+FAIR: up to £10.00, equal money buys equal credits, and never fewer than the prices ask.
+
+Settings
+  10p (£0.10)  off
+  50p (£0.50)  3 units
+  £1 (£1.00)   6 units
+  £2 (£2.00)   12 units
+  credit       every 2 units
+  bonus 1      0 credits every 1 unit (off)
+
+Price card
+  £0.50  1 credit
+  £1.00  3 credits
+  Not accepted: 10p.
+  Good for any other coins, in any order, up to £10.00.
+
+Given away
+  Nothing.
+```
+
+If there are extra credits, "Given away" lists them at each price and at their most, and a sequence shows the first. If nothing is fair, the report begins `NOT FAIR` and has the closest settings, with every coin on. `--time-limit` covers all of the search, and prints the best fair settings so far, or else the closest so far.
+
+Five optional coins, two bonuses and ranges to 99 usually take well under a second, and each further optional coin can double the time. Two kinds of sheet can take ten seconds or more, as they do without `--fair`: some where nothing is fair, since the closest settings then have to be found, and some whose coins don't make change for each other within a very low limit, such as 0.45, 0.70 and 1.10 up to 1.10.
+
 ## What's proved
-These hold for every sheet, and for every sequence of coins up to its limit.
+These hold for every sheet, and for every sequence of coins up to its limit. Where coins are off, that means sequences of the coins left on.
 - **The cabinet.** The order of the coins never changes the credits, and no leftover units are lost. That doesn't say that a coin's units are in proportion to its money.
 - **The settings.** Each one is within its range. If the ranges allow exact settings, a search that isn't cut short finds some, so "no settings in these ranges match" is true.
-- **The verdict.** It's exact just when every sequence buys what the prices ask, and then equal money buys equal credits.
+- **The verdict.** It's exact just when every coin is on and every sequence buys what the prices ask, and then equal money buys equal credits.
+- **Fair settings.** With `--fair`, settings that aren't exact are called fair just when equal money buys equal credits, and never fewer than the prices ask.
+- **The coins that are off.** They're optional, and only off with `--fair` and fair settings. The rest add up to each amount at which a price is judged. A search that isn't cut short finds fair settings if there are any, with as few coins off as can be, so "no settings in these ranges are fair" is true.
+- **What's given away.** Each figure is what some coins really get, at the amount where its price is judged. No sequence gets more extra than "At most" says, some sequence gets just that at the amount named, and none does for less.
 - **The differences.** Each one that's shown is real. Each kind that there is (too few, unequal, too many) is shown once, at the smallest amount that has it.
 - **The card is honest.** Any coins buy at least the credits of any combination of its lines that they pay for, and no combination is a better deal than the prices asked for.
-- **The card keeps what it can.** It has every price that the cabinet could honor along with its lines, and so all of them if the settings are exact. At each other price that was asked for, its lines give as many of that price's credits as could be honored along with them.
-- **The command.** The report is on the sheet that was read and the settings that were found for it. Unless the output is lost, all of its text is printed, and the exit code is 0 if it's exact, 1 if no allowed settings are, or else 4 for a search that was cut short. A sheet that's refused exits with 2.
+- **The card keeps what it can.** It has every price that the cabinet could honor along with its lines, and so all of them if the settings are exact or fair. At each other price that was asked for, its lines give as many of that price's credits as could be honored along with them.
+- **The command.** The report is on the sheet that was read and the settings that were found for it. Unless the output is lost, all of its text is printed, and the exit code is 0 if it's exact, or else 4 for a search that was cut short. Otherwise no allowed settings are exact, and it's 5 for fair settings with `--fair`, or else 1. A sheet that's refused exits with 2.
 - **The sheet.** One that's accepted has no coin or price that can't be paid within the limit.
 
 The proofs start from the sheet as it was read, and stop at the report's numbers, before they become text. They take the cabinet to count as described above. They don't say that a run ends, or that it doesn't panic: overflow is checked at run time.
@@ -70,7 +110,8 @@ The proofs start from the sheet as it was read, and stop at the report's numbers
 ## What's only tested
 The tests compare the program with a slow model that shares none of its code, on generated sheets. Tiny ones have up to two coins and odd ranges. Everyday ones have three to five coins, up to two tokens, up to four prices, decimal money and a limit of 20 to 45 steps.
 - **That the settings are the closest, and how ties are broken.** On narrow ranges, the model tries every setting. On ranges of 1..99, it tries every change to one setting, with up to two bonuses.
-- **The printed text.** The settings and the card are read back from it, and each printed sequence is replayed, coin by coin, on the printed settings.
+- **Which fair settings are chosen,** among those with the fewest coins off: that they give the least away, and how ties are broken. On narrow ranges, the model tries every setting with every choice of coins. That `--fair` prints the usual report for exact settings, and the usual closest ones when nothing is fair, is tested too.
+- **The printed text.** The settings, the coins that are off, the card and what's given away are read back from it, and each printed sequence is replayed, coin by coin, on the printed settings.
 - **The rest of the card:** how far a price is raised, the order of its lines, and that a weakened line which adds nothing is left off.
 - **Reading the sheet,** including its money and the other reasons to refuse one, and that a sheet which is accepted doesn't overflow.
 - **That only `--time-limit` cuts a search short,** and how long a search takes.
