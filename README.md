@@ -89,7 +89,7 @@ Given away
 
 If there are extra credits, "Given away" lists them at each price and at their most, and a sequence shows the first. If nothing is fair, the report begins `NOT FAIR` and has the closest settings, with every coin on. `--time-limit` covers all of the search, and prints the best fair settings so far, or else the closest so far.
 
-Five optional coins, two bonuses and ranges to 99 usually take well under a second, and each further optional coin can double the time. Two kinds of sheet can take ten seconds or more, as they do without `--fair`: some where nothing is fair, since the closest settings then have to be found, and some whose coins don't make change for each other within a very low limit, such as 0.45, 0.70 and 1.10 up to 1.10.
+Five optional coins, two bonuses and ranges to 99 usually take well under a second, and each further optional coin can double the time. A rare sheet takes ten seconds or more, as it does without `--fair`. That can happen when nothing is fair, since the closest settings then have to be found, or when the coins don't make change for each other within a very low limit, such as 0.45, 0.70 and 1.10 up to 1.10.
 
 ## What's proved
 These hold for every sheet, and for every sequence of coins up to its limit. Where coins are off, that means sequences of the coins left on.

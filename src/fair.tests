@@ -93,6 +93,7 @@ test "five optional coins, two bonuses and ranges to 99 are searched in a moment
       550,
     ),
     ([10, 50, 100, 500, 1000], "price 1 for 75\nprice 14 for 1000", 1050),
+    ([45, 60, 70, 100, 120], "price 1 for 40\nprice 4 for 60", 120),
   )
   coins = values.map(value => "coin c{value} {value} units 1..99 optional\n").join("")
   counters = "credit every 1..99\n" + "bonus 0..99 every 1..99\n".repeat(2)

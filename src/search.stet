@@ -396,9 +396,13 @@ fn Search.dial_to_split(self, region: Region) -> Dial? {
 }
 
 // Whether equal money can buy equal credits only shows once the coins have narrow ranges. Splitting
-// the counters before them would rule out the same units again for each. The factor was measured.
+// the counters before them would rule out the same units again for each. But under a low limit, few
+// mixes are equal, so the ranges of coins that have no change would multiply. Those needn't hurry
+// once there are fair settings to prune by. The factors were measured.
 fn Search.urgency(self, dial: Dial) -> F64 {
-  if @aim is :fair and dial is :coin_units(_) { 8.0 } else { 1.0 }
+  if @aim is :closest or dial is not :coin_units(_) { return 1.0 }
+  if @best is none or @values.all(value => 4 * value <= @limit) { return 16.0 }
+  8.0 / F64(@has_change.count(has_change => not has_change)).powi(2)
 }
 
 // Some dials are best left until the rest is fixed. A coin that has change can then usually just
