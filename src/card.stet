@@ -173,6 +173,30 @@ fn at_higher_price(payouts: Payouts, card: [Offer], offer: Offer) -> Offer? {
   lines.get(lines.partition_point(line => not can_promise(payouts, card + [line])))
 }
 
+// Adds a line for what each coin buys by itself. A line is a promise about any coins of that value,
+// so one that the cabinet couldn't honor along with the prices and the cheaper coins is left off.
+pub fn with_coin_lines(payouts: Payouts, card: [Offer]) -> List<Offer> {
+  if card.is_empty() { return [] }
+
+  var lines = copy card
+  for line in coin_lines(payouts) {
+    if line.credits == 0 or lines.any(listed => listed.price == line.price) { continue }
+    if can_promise(payouts, (copy lines) + [line]) { lines.push(line) }
+  }
+
+  lines.sorted_by(line => line.price)
+}
+
+// What one of each coin buys in an empty cabinet, cheapest first.
+fn coin_lines(payouts: Payouts) -> List<Offer> {
+  var lines = List<Offer>()
+  for coin, value in payouts.values {
+    lines.push(Offer { price: value, credits: payouts.settings.play([coin]) })
+  }
+
+  lines.sorted_by(line => line.price)
+}
+
 fn can_promise(payouts: Payouts, card: [Offer]) -> Bool {
   claim result == is_honest(payouts, card)
 

@@ -5,11 +5,14 @@ import ./model { Machine, ModelSheet }
 import ./printed { check_card }
 import ./tiny { Tiny }
 
+fn pairs(card: [Offer]) -> List<(Int, Int)> {
+  card.map(line => (Int(line.price), Int(line.credits)))
+}
+
 // The coins are a quarter and a two-dollar coin. Each pair is (quarters, credits).
 fn card_for(settings: Settings, asked: [(Int, Int)]) -> List<(Int, Int)> {
   offers = asked.map(((price, credits)) => Offer { price, credits })
-  price_card(Payouts([1, 8], settings, 40), offers)
-    .map(line => (Int(line.price), Int(line.credits)))
+  pairs(price_card(Payouts([1, 8], settings, 40), offers))
 }
 
 const two_quarters = Settings { coin_units: [1, 8], units_per_credit: 2, bonuses: [] }
@@ -71,6 +74,46 @@ test "a price that's raised to one that was asked for is listed once" {
   expect card_for(two_quarters, [(1, 1), (2, 1)]) == [(2, 1)]
 }
 
+// A credit takes two units. Coins are (value, units), and lines are (money, credits).
+fn each_coin(coins: [(Int, Int)], card: [(Int, Int)], limit: Size = 40) -> List<(Int, Int)> {
+  settings = Settings { ..two_quarters, coin_units: coins.map(coin => Count(coin.1)) }
+  payouts = Payouts(coins.map(coin => Positive(coin.0)), settings, limit)
+  pairs(with_coin_lines(payouts, card.map(((price, credits)) => Offer { price, credits })))
+}
+
+test "each coin that buys a credit gets a line, cheapest first, even if it's no bargain" {
+  expect each_coin([(20, 20), (1, 1), (4, 4)], [(2, 1), (8, 4)])
+    == [(2, 1), (4, 2), (8, 4), (20, 10)]
+}
+
+test "a generous coin's line shows all that it buys, unless its amount has a line already" {
+  expect each_coin([(1, 2), (4, 8), (8, 16)], [(4, 1)]) == [(1, 1), (4, 1), (8, 8)]
+}
+
+test "coins of one value share a line, with the fewest credits that they buy" {
+  expect each_coin([(4, 4), (4, 4)], [(2, 1)]) == [(2, 1), (4, 2)]
+  expect each_coin([(4, 6), (4, 4), (4, 8)], [(2, 1)]) == [(2, 1), (4, 2)]
+  expect each_coin([(4, 2), (4, 1)], [(8, 1)]) == [(8, 1)]
+}
+
+test "a card with no prices gets no coins" { expect each_coin([(4, 4)], []) == [] }
+
+test "a coin gets no line that its change, or a larger coin, wouldn't honor" {
+  expect each_coin([(1, 1), (4, 6)], [(2, 1)]) == [(2, 1)]
+  expect each_coin([(4, 6), (8, 8)], [(2, 1)]) == [(2, 1), (8, 4)]
+}
+
+test "a coin gets no line that would promise too much along with a price" {
+  // 2 credits for 3 would hold by itself, but with 1 for 2 it promises 3 for the coin of 5.
+  expect each_coin([(3, 4), (5, 4)], [(2, 1)], limit: 5) == [(2, 1), (5, 2)]
+}
+
+test "of two coins' lines that can't both be honored, the cheaper stays" {
+  // Together they would promise 5 credits for the coin of 7, which buys 4.
+  expect each_coin([(4, 6), (3, 4), (7, 8)], [(7, 4)], limit: 7) == [(3, 2), (7, 4)]
+  expect each_coin([(4, 6), (7, 8)], [(7, 4)], limit: 7) == [(4, 3), (7, 4)]
+}
+
 // Far-off settings weaken more lines than the closest do, so this tries some from all over the
 // ranges.
 fn check_every_card(sheet: ModelSheet, max_cards: Size) {
@@ -79,8 +122,9 @@ fn check_every_card(sheet: ModelSheet, max_cards: Size) {
   for machine in machines.chunks(machines.size.ceil_div(max_cards)).map(chunk => chunk[0]) {
     payouts =
       Payouts(sheet.coins.map(coin => Positive(coin.value)), settings_of(machine), sheet.limit)
-    card = price_card(payouts, offers).map(line => (Int(line.price), Int(line.credits)))
-    check_card(sheet, sheet.outcomes(machine), card)
+    card = price_card(payouts, offers)
+    check_card(sheet, sheet.outcomes(machine), pairs(card))
+    expect pairs(with_coin_lines(payouts, card)) == sheet.each_coin_card(machine, pairs(card))
   }
 }
 

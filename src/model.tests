@@ -248,3 +248,21 @@ pub fn is_honored(card: [(Int, Int)], outcomes: [List<Int>]) -> Bool {
   promised = dues(card, outcomes.size - 1)
   outcomes.size.all_below(money => outcomes[money].all(credits => credits >= promised[money]))
 }
+
+// The card as --each-coin has it. The sheet's coins are those that are accepted.
+pub fn ModelSheet.each_coin_card(self, machine: Machine, card: [(Int, Int)]) -> List<(Int, Int)> {
+  if card.is_empty() { return [] }
+
+  outcomes = @outcomes(machine)
+  var lines = copy card
+  for money in 1..=@limit {
+    coins = List.filled_by(@coins.size, at => at).filter(at => @coins[at].value == money)
+    credits = coins.map(coin => machine.credits([coin])).min() else continue
+    is_new = card.all(((price, _)) => price != money)
+    if credits > 0 and is_new and is_honored(lines + [(money, credits)], outcomes) {
+      lines.push((money, credits))
+    }
+  }
+
+  lines.sorted()
+}
