@@ -13,6 +13,7 @@ data Options {
   sheet: cli.FileOrDash,  // the coins, prices, ranges and limit, or - for standard input
   // if nothing is exact, turn optional coins off or give credits away, and cheat nobody
   fair: Bool,
+  each_coin: Bool,  // add what each coin or token buys to the price card, where it can be promised
   time_limit: Duration?,  // stop searching after this long, as in 30s, and print the best so far
 }
 
@@ -64,7 +65,9 @@ fn main() -> u8 {
   // codes are written out as README.md has them, so that a slip in Exit's table can't change both.
   claim after parse.read_sheet(_) returned _ { Report.new called }
   claim every Report.new(_, _, _) returned made {
-    result == 3 or (io.printed() == made.text().bytes and is_verdict(result, made))
+    result == 3 or every cli.read<Options>(_) returned asked {
+      io.printed() == made.text(asked.each_coin).bytes and is_verdict(result, made)
+    }
   }
 
   // With no report there's no verdict. The command line's own answers, such as --help, are cli's.
@@ -89,7 +92,7 @@ fn main() -> u8 {
     () => options.time_limit is some(limit) and Clock.monotonic() - started >= limit,
   )
   report = Report(sheet, aim, answer)
-  io.with_stdout(add => add(report.text())) catch e {
+  io.with_stdout(add => add(report.text(options.each_coin))) catch e {
     return stop(:output_lost, "the output is incomplete: {e}")
   }
 

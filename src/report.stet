@@ -111,8 +111,8 @@ pub fn Report.verdict(self) -> Verdict {
   }
 }
 
-pub fn Report.text(self) -> Text {
-  var sections: List<Text> = [@headline(), @settings_section(), @card_section()]
+pub fn Report.text(self, shows_each_coin: Bool = false) -> Text {
+  var sections: List<Text> = [@headline(), @settings_section(), @card_section(shows_each_coin)]
   if @giveaway is some(given) and @verdict() is not :exact {
     sections.push(@giveaway_section(given))
   }
@@ -153,13 +153,20 @@ fn Report.settings_section(self) -> Text {
   "Settings\n" + indented_table(rows, [])
 }
 
-fn Report.card_section(self) -> Text {
+fn Report.card_lines(self, shows_each_coin: Bool) -> List<Offer> {
+  if shows_each_coin { card.with_coin_lines(@payouts, @card) } else { @card }
+}
+
+fn Report.card_section(self, shows_each_coin: Bool) -> Text {
   if @card.is_empty() {
     return "Price card\n  None of these prices can be promised for every mix of coins.\n"
   }
 
   var rows = List<List<Text>>()
-  for line in @card { rows.push([@money(line.price), credits(line.credits)]) }
+  for line in @card_lines(shows_each_coin) {
+    rows.push([@money(line.price), credits(line.credits)])
+  }
+
   var text = "Price card\n" + indented_table(rows, [:right])
   for coin in @accepted.coins {
     if coin.is_token {
