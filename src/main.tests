@@ -3,7 +3,7 @@ import random
 import server/scenarios { CommandResult, run_command, start_command }
 import ./everyday { everyday, on_full_board, planted, with_optional_coins }
 import ./model { ModelCoin, ModelSheet }
-import ./printed { check_fair_report, check_report }
+import ./printed { check_each_coin_report, check_fair_report, check_report }
 import ./tiny { Tiny }
 
 const us: [u8] = embed "../examples/us.sheet"
@@ -201,7 +201,8 @@ test "a sheet with huge numbers is refused or reported on, and never overflows" 
   }
 
   with_tool(() => {
-    run = run_command("- --time-limit 0s {each("", "--fair")}", input: sheet.text())
+    options = "{each("", "--fair")} {each("", "--each-coin")}"
+    run = run_command("- --time-limit 0s {options}", input: sheet.text())
     if run.exit_code == 2 {
       expect run.stderr.starts_with("coinage: the numbers are too large")
     } else {
@@ -792,4 +793,34 @@ test "with --each-coin, the card doesn't promise 3 credits for £1 while £2 buy
   card = "  £0.50  1 credit\n"
   report = uk_report.replace(card, card + "  £2.00  4 credits\n")
   expect_report("--each-coin", uk.utf8_lossy(), 1, report)
+}
+
+test "with --each-coin, even fair settings can have a line that would promise too much"
+    with scenarios {
+  // The coin of 3 buys 2 credits. With 1 for 2, that would promise 3 for the coin of 5.
+  sheet = "coin three 3 units 2\ncoin five 5 units 2\nprice 1 for 2\ncredit every 1\nlimit 5"
+  with_tool(() => {
+    run = run_command("- --fair --each-coin", input: sheet)
+    expect run.exit_code == 5
+    expect run.stdout.contains("Price card\n  2  1 credit\n  5  2 credits\n  Good for any coins")
+  })
+}
+
+fn expect_only_coin_lines_added(sheet: ModelSheet) {
+  for options in ["", "--fair", "--time-limit 0s", "--fair --time-limit 0s"] {
+    usual = run_command("- {options}", input: sheet.text())
+    run = run_command("- --each-coin {options}", input: sheet.text())
+    expect run == CommandResult { ..usual, stdout: run.stdout }
+    check_each_coin_report(sheet, usual.stdout, run.stdout)
+  }
+}
+
+test "--each-coin adds its lines to a tiny sheet's report, and changes nothing else" (tiny: Tiny)
+    with scenarios {
+  with_tool(() => expect_only_coin_lines_added(tiny.sheet()))
+}
+
+test "--each-coin adds its lines to an everyday report, and changes nothing else" (seed: u32)
+    with scenarios {
+  with_tool(() => expect_only_coin_lines_added(with_optional_coins(seed)))
 }

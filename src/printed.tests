@@ -39,15 +39,8 @@ pub fn check_fair_report(
     expect sections[0][1..] == ["The search ran out of time. Better settings may exist."]
   }
 
-  var off = List<Bool>(), settings: List<Text> = [sections[1][0]]
-  for at, coin in sheet.coins {
-    line = sections[1][at + 1]
-    off.push(cells(line) == ["{coin.name} ({money(sheet, coin.value)})", "off"])
-    if off[at] { expect coin.is_optional } else { settings.push(line) }
-  }
-
+  (off, machine) = read_choice(sheet, sections[1])
   rest = sheet.without(off)
-  machine = read_settings(rest, settings + sections[1][sheet.coins.size + 1..])
   expect rest.is_fair(machine) and rest.judged() == sheet.judged()
   expect off.has(true) or not sheet.is_exact(machine)
   expect read_card(sheet, sections[2], off) == sheet.prices
@@ -56,6 +49,24 @@ pub fn check_fair_report(
   check_giveaway(sheet, outcomes, sections[3])
   check_differences(rest, machine, outcomes, sections[4..])
   (off, machine)
+}
+
+// Fails the test unless `report` is the `usual` one, with the model's lines for the coins in its
+// card's table.
+pub fn check_each_coin_report(sheet: ModelSheet, usual: Str, report: Str) {
+  var expected = split_sections(usual)
+  (off, machine) = read_choice(sheet, expected[1])
+  usual_card = read_card(sheet, expected[2], off)
+  card = read_card(sheet, split_sections(report)[2], off)
+  accepted = sheet.without(off)
+  expect usual_card.all(line => card.has(line))
+  expect is_honored(card, accepted.outcomes(machine))
+  expect card == accepted.each_coin_card(machine, usual_card)
+
+  width = card.map(((price, _)) => money(sheet, price).char_count()).max() else 0
+  rows = card.map(((price, count)) => "  {money(sheet, price).pad_start(width)}  {credits(count)}")
+  expected[2] = expected[2][..1] + rows + expected[2][1 + usual_card.size..]
+  expect report == expected.map(lines => lines.join("\n") + "\n").join("\n")
 }
 
 fn split_sections(report: Str) -> List<List<Text>> {
@@ -79,6 +90,19 @@ fn check_giveaway(sheet: ModelSheet, outcomes: [List<Int>], lines: [Text]) {
 
   first = extra.find(most) else panic("some amount has the most")
   expect lines == expected + ["  At most: {credits(most)}, first at {money(sheet, first)}"]
+}
+
+// Which coins are off, and the settings for the rest.
+fn read_choice(sheet: ModelSheet, lines: [Text]) -> (List<Bool>, Machine) {
+  var off = List<Bool>(), settings: List<Text> = [lines[0]]
+  for at, coin in sheet.coins {
+    line = lines[at + 1]
+    off.push(cells(line) == ["{coin.name} ({money(sheet, coin.value)})", "off"])
+    if off[at] { expect coin.is_optional } else { settings.push(line) }
+  }
+
+  machine = read_settings(sheet.without(off), settings + lines[sheet.coins.size + 1..])
+  (off, machine)
 }
 
 fn read_settings(sheet: ModelSheet, lines: [Text]) -> Machine {

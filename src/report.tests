@@ -1,6 +1,6 @@
 import ./everyday { on_full_board, with_optional_coins }
 import ./parse { read_sheet }
-import ./printed { check_fair_report, check_report }
+import ./printed { check_each_coin_report, check_fair_report, check_report }
 
 // Time stands still in a test, so this one runs out after a number of looks at the clock.
 test "wherever a search for fair settings is stopped, its report is true and says so" (
@@ -23,6 +23,7 @@ test "wherever a search for fair settings is stopped, its report is true and say
   }
 
   report = Report(sheet, :fair, answer)
+  check_each_coin_report(written, report.text(), report.text(shows_each_coin: true))
   if report.verdict() is :fair_so_far {
     _ = check_fair_report(written, report.text(), false)
     return
