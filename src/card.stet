@@ -181,7 +181,9 @@ pub fn with_coin_lines(payouts: Payouts, card: [Offer]) -> List<Offer> {
   var lines = copy card
   for line in coin_lines(payouts) {
     if line.credits == 0 or lines.any(listed => listed.price == line.price) { continue }
-    if can_promise(payouts, (copy lines) + [line]) { lines.push(line) }
+
+    // A line that the others add up to promises nothing new, which saves trying it up to the limit.
+    if not adds_to(lines, line) or can_promise(payouts, (copy lines) + [line]) { lines.push(line) }
   }
 
   lines.sorted_by(line => line.price)

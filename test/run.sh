@@ -137,6 +137,13 @@ expect_exit 5 "$PROGRAM" --fair largest_fair
 expect_text out 'Not accepted: £2, £5.'
 expect_text out 'At most: 1 credit, first at 0.20'
 
+# The largest limit with a hundred coins. The last buys more than its change, so it gets no line.
+printf 'coin last 100 units 101\nprice 1 for 1\ncredit every 1\nlimit 1000000\n' > many_coins
+for value in $(seq 1 99); do echo "coin c$value $value units $value"; done >> many_coins
+expect_exit 1 "$PROGRAM" --each-coin many_coins
+grep -B1 'Good for any coins' out > last_line
+expect_text last_line '99  99 credits'
+
 # There are far too many ways to turn these coins off, so the time limit has to stop that too.
 printf 'coin one 1 units 0\nprice 1 for 1\ncredit every 1\nlimit 50\n' > many_optional
 for value in $(seq 2 41); do echo "coin c$value $value units 1..99 optional"; done >> many_optional
