@@ -173,26 +173,80 @@ fn at_higher_price(payouts: Payouts, card: [Offer], offer: Offer) -> Offer? {
   lines.get(lines.partition_point(line => not can_promise(payouts, card + [line])))
 }
 
+// The line has one coin's value, and just the credits that it buys in an empty cabinet.
+pub spec fn is_coin_line(payouts: Payouts, line: Offer) -> Bool {
+  any coin, value in payouts.values {
+    line.price == value and line.credits == bought(payouts.settings, [coin])
+  }
+}
+
+pub spec fn lists_amount(card: [Offer], money: Int) -> Bool {
+  any line in card { line.price == money }
+}
+
+// The line is for a coin that buys a credit, and whose amount isn't on the card.
+pub spec fn lacks_coin_line(payouts: Payouts, card: [Offer], line: Offer) -> Bool {
+  is_coin_line(payouts, line) and line.credits > 0 and not lists_amount(card, line.price)
+}
+
 // Adds a line for what each coin buys by itself. A line is a promise about any coins of that value,
 // so one that the cabinet couldn't honor along with the prices and the cheaper coins is left off.
 pub fn with_coin_lines(payouts: Payouts, card: [Offer]) -> List<Offer> {
+  proved require card.is_empty() or is_honest(payouts, card)
+  claim if card.is_empty() { result.is_empty() } else { is_honest(payouts, result) }
+  claim every line in card { result.has(line) }
+  claim every line in result { card.has(line) or lacks_coin_line(payouts, card, line) }
+  claim card.is_empty() or every line: Offer {
+    if lacks_coin_line(payouts, result, line) { not is_honest(payouts, result + [line]) }
+  }
+
   if card.is_empty() { return [] }
 
+  candidates = coin_lines(payouts)
   var lines = copy card
-  for line in coin_lines(payouts) {
+  for at, line in candidates {
+    invariant is_honest(payouts, lines)
+    invariant every kept in card { lines.has(kept) }
+    invariant every listed in lines { card.has(listed) or lacks_coin_line(payouts, card, listed) }
+    invariant every done in candidates[..at] { is_settled(payouts, lines, done) }
+
     if line.credits == 0 or lines.any(listed => listed.price == line.price) { continue }
 
     // A line that the others add up to promises nothing new, which saves trying it up to the limit.
-    if not adds_to(lines, line) or can_promise(payouts, (copy lines) + [line]) { lines.push(line) }
+    if not adds_to(lines, line) or can_promise(payouts, (copy lines) + [line]) {
+      proof nothing_new_is_honest(payouts, lines, line)
+      prove every done in candidates[..at] { is_settled(payouts, lines + [line], done) } by {
+        stays_settled(payouts, lines, lines + [line], done)
+      }
+
+      lines.push(line)
+    }
   }
 
-  lines.sorted_by(line => line.price)
+  spec unsorted = lines
+  in_order = lines.sorted_by(line => line.price)
+  proof fewer_lines_are_honest(payouts, in_order, unsorted)
+  prove every line in candidates { is_settled(payouts, in_order, line) } by {
+    stays_settled(payouts, unsorted, in_order, line)
+  }
+
+  in_order
 }
 
 // What one of each coin buys in an empty cabinet, cheapest first.
 fn coin_lines(payouts: Payouts) -> List<Offer> {
+  claim every line in result { is_coin_line(payouts, line) }
+  claim every line: Offer {
+    if is_coin_line(payouts, line) { result.has(line) }
+  }
+
   var lines = List<Offer>()
   for coin, value in payouts.values {
+    invariant lines.size == coin
+    invariant every done, line in lines {
+      line.price == payouts.values[done] and line.credits == bought(payouts.settings, [done])
+    }
+
     lines.push(Offer { price: value, credits: payouts.settings.play([coin]) })
   }
 

@@ -154,6 +154,22 @@ fn Report.settings_section(self) -> Text {
 }
 
 fn Report.card_lines(self, shows_each_coin: Bool) -> List<Offer> {
+  claim result.is_empty() or card.is_honest(@payouts, result)
+  claim if not shows_each_coin or @card.is_empty() { result == @card }
+  claim every line in @card { result.has(line) }
+  claim every line in result {
+    @card.has(line) or card.lacks_coin_line(@payouts, @card, line)
+  }
+
+  // A coin goes without its line only if the card would then promise too much.
+  claim if shows_each_coin and not @card.is_empty() {
+    every line: Offer {
+      if card.lacks_coin_line(@payouts, result, line) {
+        not card.is_honest(@payouts, result + [line])
+      }
+    }
+  }
+
   if shows_each_coin { card.with_coin_lines(@payouts, @card) } else { @card }
 }
 

@@ -77,3 +77,33 @@ proof fn keeps_an_honored_list(payouts: Payouts, card: [Offer], offers: [Offer],
   prices.affords_each_offer(offers)
   promising_less_is_honest(payouts, card + [offer], offers)
 }
+
+proof fn fewer_lines_are_honest(payouts: Payouts, fewer: [Offer], more: [Offer]) {
+  require every line in fewer { more.has(line) }
+  claim if is_honest(payouts, more) { is_honest(payouts, fewer) }
+
+  prices.affords_each_offer(more)
+  promising_less_is_honest(payouts, fewer, more)
+}
+
+proof fn nothing_new_is_honest(payouts: Payouts, card: [Offer], line: Offer) {
+  require is_honest(payouts, card)
+  claim if affords(card, line.price, line.credits) { is_honest(payouts, card + [line]) }
+
+  if affords(card, line.price, line.credits) {
+    prices.affords_each_offer(card)
+    promising_less_is_honest(payouts, card + [line], card)
+  }
+}
+
+// A coin's line needn't be added to the card, or can't be.
+spec fn is_settled(payouts: Payouts, card: [Offer], line: Offer) -> Bool {
+  line.credits == 0 or lists_amount(card, line.price) or not is_honest(payouts, card + [line])
+}
+
+proof fn stays_settled(payouts: Payouts, fewer: [Offer], more: [Offer], line: Offer) {
+  require is_settled(payouts, fewer, line) and every listed in fewer { more.has(listed) }
+  claim is_settled(payouts, more, line)
+
+  fewer_lines_are_honest(payouts, fewer + [line], more + [line])
+}
