@@ -1,6 +1,7 @@
 // Writes a price card that the cabinet is sure to honor.
 part proofs/card
 
+import ./audit
 import ./cabinet { bought }
 import ./mixes { total }
 import ./payouts { Payouts, some_coins_buy_least, spread_covers_every_sequence }

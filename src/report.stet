@@ -170,7 +170,18 @@ fn Report.card_lines(self, shows_each_coin: Bool) -> List<Offer> {
     }
   }
 
-  if shows_each_coin { card.with_coin_lines(@payouts, @card) } else { @card }
+  // That never happens with exact settings.
+  claim if shows_each_coin and not @card.is_empty() and audit.is_exact(@payouts, @sheet.offers) {
+    every line: Offer {
+      if line.price <= @sheet.limit { not card.lacks_coin_line(@payouts, result, line) }
+    }
+  }
+
+  if not shows_each_coin { return @card }
+
+  lines = card.with_coin_lines(@payouts, @card)
+  proof card.exact_settings_honor_each_coin(@payouts, @sheet.offers, lines)
+  lines
 }
 
 fn Report.card_section(self, shows_each_coin: Bool) -> Text {

@@ -107,3 +107,33 @@ proof fn stays_settled(payouts: Payouts, fewer: [Offer], more: [Offer], line: Of
 
   fewer_lines_are_honest(payouts, fewer + [line], more + [line])
 }
+
+// With exact settings, a coin buys just what the prices add up to.
+pub proof fn exact_settings_honor_each_coin(payouts: Payouts, offers: [Offer], card: [Offer]) {
+  spec is_exact_card = audit.is_exact(payouts, offers)
+    and is_honest(payouts, card)
+    and every offer in offers { card.has(offer) }
+  claim if is_exact_card {
+    every line: Offer {
+      if is_coin_line(payouts, line) and line.price <= payouts.limit {
+        is_honest(payouts, card + [line])
+      }
+    }
+  }
+
+  if is_exact_card {
+    prices.affords_each_offer(card)
+    prices.matches_every_basket(card, offers)
+    prove every coin, value in payouts.values { total(payouts.values, [coin]) == value }
+    prove every line: Offer {
+      if is_coin_line(payouts, line) and line.price <= payouts.limit {
+        is_honest(payouts, card + [line])
+      }
+    } by {
+      if is_coin_line(payouts, line) and line.price <= payouts.limit {
+        prove affords(offers, line.price, line.credits)
+        nothing_new_is_honest(payouts, card, line)
+      }
+    }
+  }
+}
