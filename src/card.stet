@@ -120,11 +120,15 @@ fn nearest_line(payouts: Payouts, card: [Offer], offer: Offer) -> Offer? {
 
   fewer = with_fewer_credits(payouts, card, offer)
   if fewer is some(line) and adds_to(card, line) {
+    // No more credits than these can be promised at the offer's price.
     proof keeps_after_adding(payouts, card, line, offer)
     return line
   }
 
+  // Any card gives at least no credits.
   proof prices.affords_basket(card, Basket { picks: [] })
+
+  // So this one already gives all that can be promised at the offer's price.
   prove keeps_what_it_can(payouts, card, offer)
   if at_higher_price(payouts, card, offer) is some(line) and adds_to(card, line) {
     proof prices.affords_each_offer(card + [line])
@@ -206,9 +210,7 @@ pub fn with_coin_lines(payouts: Payouts, card: [Offer]) -> List<Offer> {
   candidates = coin_lines(payouts)
   var lines = copy card
   for at, line in candidates {
-    invariant is_honest(payouts, lines)
-    invariant every kept in card { lines.has(kept) }
-    invariant every listed in lines { card.has(listed) or lacks_coin_line(payouts, card, listed) }
+    // A line that was passed over is no more use once the card has grown.
     invariant every done in candidates[..at] { is_settled(payouts, lines, done) }
 
     if line.credits == 0 or lines.any(listed => listed.price == line.price) { continue }

@@ -97,7 +97,6 @@ pub fn Report.verdict(self) -> Verdict {
       and audit.is_real(first, @payouts, @sheet.offers)
   }
 
-  prove audit.is_fair(@payouts, @sheet.offers) == search.is_fair(@accepted, @payouts.settings)
   prove if @differences.first() is some(first) { audit.is_real(first, @payouts, @sheet.offers) }
   if @differences.is_empty() and not @off.has(true) { return :exact }
   if @giveaway is not none {

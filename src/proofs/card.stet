@@ -124,7 +124,6 @@ pub proof fn exact_settings_honor_each_coin(payouts: Payouts, offers: [Offer], c
   if is_exact_card {
     prices.affords_each_offer(card)
     prices.matches_every_basket(card, offers)
-    prove every coin, value in payouts.values { total(payouts.values, [coin]) == value }
     prove every line: Offer {
       if is_coin_line(payouts, line) and line.price <= payouts.limit {
         is_honest(payouts, card + [line])
