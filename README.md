@@ -91,6 +91,21 @@ If there are extra credits, "Given away" lists them at each price and at their m
 
 Five optional coins, two bonuses and ranges to 99 usually take well under a second, and each further optional coin can double the time. A rare sheet takes ten seconds or more, as it does without `--fair`. That can happen when nothing is fair, since the closest settings then have to be found, or when the coins don't make change for each other within a very low limit, such as 0.45, 0.70 and 1.10 up to 1.10.
 
+## Each coin on the card
+With `--each-coin`, the card's table gains a line for each accepted coin or token: its value, and the credits that one of it buys in an empty cabinet, even if that's more than the prices ask. It works with every kind of report, and changes nothing else. With quarters, dollars and fives:
+
+```text
+Price card
+  $0.50  1 credit
+  $1.00  3 credits
+  $5.00  15 credits
+  Good for any coins, in any order, up to $20.00.
+```
+
+An amount that's on the card already keeps its line, and a card with no prices stays as it is. Coins of one value share a line, with the fewest credits that they buy. A coin gets no line if it's off, or buys no credit by itself.
+
+**Nor does it get one if the card would then promise too much,** since the lines are good for any coins, and can be combined. In examples/uk.sheet's closest settings, one £1 buys 3 credits, but a line for that would promise 6 for the £2 coin, which buys 4. So £2 gets its line and £1 doesn't. The lines are tried cheapest first. This can happen with the closest settings, or occasionally with fair ones, but never with exact ones.
+
 ## What's proved
 These hold for every sheet, and for every sequence of coins up to its limit. Where coins are off, that means sequences of the coins left on.
 - **The cabinet.** The order of the coins never changes the credits, and no leftover units are lost. That doesn't say that a coin's units are in proportion to its money.
@@ -100,8 +115,9 @@ These hold for every sheet, and for every sequence of coins up to its limit. Whe
 - **The coins that are off.** They're optional, and only off with `--fair` and fair settings. The rest add up to each amount at which a price is judged. A search that isn't cut short finds fair settings if there are any, with as few coins off as can be, so "no settings in these ranges are fair" is true.
 - **What's given away.** Each figure is what some coins really get, at the amount where its price is judged. No sequence gets more extra than "At most" says, some sequence gets just that at the amount named, and none does for less.
 - **The differences.** Each one that's shown is real. Each kind that there is (too few, unequal, too many) is shown once, at the smallest amount that has it.
-- **The card is honest.** Any coins buy at least the credits of any combination of its lines that they pay for, and no combination is a better deal than the prices asked for.
-- **The card keeps what it can.** It has every price that the cabinet could honor along with its lines, and so all of them if the settings are exact or fair. At each other price that was asked for, its lines give as many of that price's credits as could be honored along with them.
+- **The card is honest.** Any coins buy at least the credits of any combination of its lines that they pay for, with or without `--each-coin`. Without it, no combination is a better deal than the prices asked for.
+- **The card keeps what it can.** Before any coins' lines are added, it has every price that the cabinet could honor along with its lines, and so all of them if the settings are exact or fair. At each other price that was asked for, its lines give as many of that price's credits as could be honored along with them.
+- **The coins' lines.** With `--each-coin`, the card keeps every line that it had, and one with no prices gains none. Each new line is at an amount that wasn't listed, and has just the credits, one or more, that an accepted coin of that value buys. On a card with prices, every accepted coin that buys a credit has its amount listed, unless its line would make the card promise too much, which it never does with exact settings.
 - **The command.** The report is on the sheet that was read and the settings that were found for it. Unless the output is lost, all of its text is printed, and the exit code is 0 if it's exact, or else 4 for a search that was cut short. Otherwise no allowed settings are exact, and it's 5 for fair settings with `--fair`, or else 1. A sheet that's refused exits with 2.
 - **The sheet.** One that's accepted has no coin or price that can't be paid within the limit.
 
@@ -113,5 +129,6 @@ The tests compare the program with a slow model that shares none of its code, on
 - **Which fair settings are chosen,** among those with the fewest coins off: that they give the least away, and how ties are broken. On narrow ranges, the model tries every setting with every choice of coins. That `--fair` prints the usual report for exact settings, and the usual closest ones when nothing is fair, is tested too.
 - **The printed text.** The settings, the coins that are off, the card and what's given away are read back from it, and each printed sequence is replayed, coin by coin, on the printed settings.
 - **The rest of the card:** how far a price is raised, the order of its lines, and that a weakened line which adds nothing is left off.
+- **The rest of `--each-coin`:** that each amount has one line, cheapest first, that the cheaper stays of two lines that can't both be honored, and that the rest of the report and the exit code are the same as without it.
 - **Reading the sheet,** including its money and the other reasons to refuse one, and that a sheet which is accepted doesn't overflow.
 - **That only `--time-limit` cuts a search short,** and how long a search takes.
