@@ -108,20 +108,20 @@ An amount that's on the card already keeps its line, and a card with no prices s
 
 ## What's proved
 These hold for every sheet, and for every sequence of coins up to its limit. Where coins are off, that means sequences of the coins left on.
-- **The cabinet.** The order of the coins never changes the credits, and no leftover units are lost. That doesn't say that a coin's units are in proportion to its money.
+- **The cabinet.** The order of the coins never changes the credits, and no leftover units are lost. Leftover money can be: even exact settings may undercount a coin, if the limit is too low to show it.
 - **The settings.** Each one is within its range. If the ranges allow exact settings, a search that isn't cut short finds some, so "no settings in these ranges match" is true.
 - **The verdict.** It's exact just when every coin is on and every sequence buys what the prices ask, and then equal money buys equal credits.
-- **Fair settings.** With `--fair`, settings that aren't exact are called fair just when equal money buys equal credits, and never fewer than the prices ask.
-- **The coins that are off.** They're optional, and only off with `--fair` and fair settings. The rest add up to each amount at which a price is judged. A search that isn't cut short finds fair settings if there are any, with as few coins off as can be, so "no settings in these ranges are fair" is true.
-- **What's given away.** Each figure is what some coins really get, at the amount where its price is judged. No sequence gets more extra than "At most" says, some sequence gets just that at the amount named, and none does for less.
+- **Fair settings.** With `--fair`, settings that aren't exact are called fair just when equal money buys equal credits, and never fewer than the prices ask. A search that isn't cut short finds fair settings if there are any, so "no settings in these ranges are fair" is true.
+- **The coins that are off.** Only optional coins go off, and only for fair settings with `--fair`. The rest still add up to each amount at which a price is judged. Unless the search is cut short, as few are off as can be.
+- **What's given away.** Each price's figure is the extra credits that a player really gets at the amount named. "At most" is the most extra that any sequence gets, and names the smallest amount that gets it.
 - **The differences.** Each one that's shown is real. Each kind that there is (too few, unequal, too many) is shown once, at the smallest amount that has it.
-- **The card is honest.** Any coins buy at least the credits of any combination of its lines that they pay for, with or without `--each-coin`. Without it, no combination is a better deal than the prices asked for.
-- **The card keeps what it can.** Before any coins' lines are added, it has every price that the cabinet could honor along with its lines, and so all of them if the settings are exact or fair. At each other price that was asked for, its lines give as many of that price's credits as could be honored along with them.
-- **The coins' lines.** With `--each-coin`, the card keeps every line that it had, and one with no prices gains none. Each new line is at an amount that wasn't listed, and has just the credits, one or more, that an accepted coin of that value buys. On a card with prices, every accepted coin that buys a credit has its amount listed, unless its line would make the card promise too much, which it never does with exact settings.
-- **The command.** The report is on the sheet that was read and the settings that were found for it. Unless the output is lost, all of its text is printed, and the exit code is 0 if it's exact, or else 4 for a search that was cut short. Otherwise no allowed settings are exact, and it's 5 for fair settings with `--fair`, or else 1. A sheet that's refused exits with 2.
-- **The sheet.** One that's accepted has no coin or price that can't be paid within the limit.
+- **The card's lines are honest.** However a player combines them, any coins that pay for them buy at least those credits. Without `--each-coin`, no combination is a better deal than the prices ask. This doesn't cover "One token counts as $5.00": with the closest settings, the token may buy less than other coins of that value.
+- **The card keeps what it can.** With exact or fair settings, it lists every price as asked. Otherwise it drops or weakens a price only if the cabinet couldn't honor it along with the card's other prices. That money then still gets as many of the credits as can be promised.
+- **The coins' lines.** `--each-coin` keeps every line that the card had, and adds none to a card with no prices. A new line is for an amount that wasn't listed, and shows just what an accepted coin of that value buys, which is at least one credit. On a card with prices, an accepted coin that buys a credit goes without a line for its amount only if that would promise too much, which never happens with exact settings.
+- **The command.** The report is on the sheet that was read and the settings that were found for it. Unless the command exits with 3, it prints the whole report, and the codes 0, 1, 4 and 5 mean what the table above says. A sheet that's refused exits with 2. That 3 is only used for lost output isn't proved.
+- **The sheet.** If it's accepted, each of its coins and prices can be paid within the limit.
 
-The proofs start from the sheet as it was read, and stop at the report's numbers, before they become text. They take the cabinet to count as described above. They don't say that a run ends, or that it doesn't panic: overflow is checked at run time.
+The proofs start from the sheet as it was read, and stop at the report's numbers. Turning those into text is only tested, and so is printing the coins' lines just when `--each-coin` is given. The proofs assume that the cabinet counts as described above. They don't say that a run ends, or that it doesn't panic: overflow is checked at run time.
 
 ## What's only tested
 The tests compare the program with a slow model that shares none of its code, on generated sheets. Tiny ones have up to two coins and odd ranges. Everyday ones have three to five coins, up to two tokens, up to four prices, decimal money and a limit of 20 to 45 steps.
