@@ -73,9 +73,9 @@ test "a coin stays on if nothing else makes an amount where a price is judged" {
 }
 
 // Counts looks at the clock, which measures the search's time on any machine.
-fn is_done_within(sheet: Str, max_looks: Int) -> Bool {
+fn is_done_within(sheet: Str, max_looks: Int, aim: Aim = :fair) -> Bool {
   var looks = 0
-  best_settings(read_sheet(sheet), :fair, () => {
+  best_settings(read_sheet(sheet), aim, () => {
     looks += 1
     looks > max_looks
   }).found.is_complete
@@ -105,4 +105,14 @@ test "five optional coins, two bonuses and ranges to 99 are searched in a moment
 test "everyday sheets on a full board are searched in a moment" {
   set_time_limit(120s)
   expect is_done_within(on_full_board(with_optional_coins(each(0..100))).text(), 100_000)
+}
+
+test "exact settings for three bonuses of up to 255 credits are found in a moment" {
+  (values, prices) = each(
+    ([50, 100], "price 1 for 20\nprice 4 for 60\nprice 15 for 180\nprice 32 for 360"),
+    ([25, 100], "price 1 for 10\nprice 12 for 100\nprice 27 for 200\nprice 140 for 1000"),
+  )
+  coins = values.map(value => "coin c{value} {value} units 1..255\n").join("")
+  counters = "credit every 1..255\n" + "bonus 0..255 every 1..255\n".repeat(3)
+  expect is_done_within("{coins}{counters}{prices}\nlimit 10000", 100_000, each(Aim.all))
 }

@@ -824,3 +824,40 @@ test "--each-coin adds its lines to an everyday report, and changes nothing else
     with scenarios {
   with_tool(() => expect_only_coin_lines_added(with_optional_coins(seed)))
 }
+
+test "exact settings for three bonuses" with scenarios {
+  sheet = """
+    currency $
+    coin half 0.50 units 1..255
+    coin dollar 1.00 units 1..255
+    price 1 for 0.20
+    price 4 for 0.60
+    price 15 for 1.80
+    price 32 for 3.60
+    credit every 1..255
+    bonus 0..255 every 1..255
+    bonus 0..255 every 1..255
+    bonus 0..255 every 1..255
+    limit 100.00
+    """
+  report = """
+    EXACT: every coin sequence up to $100.00 buys just what the prices ask.
+
+    Settings
+      half ($0.50)    5 units
+      dollar ($1.00)  10 units
+      credit          every 2 units
+      bonus 1         3 credits every 18 units
+      bonus 2         2 credits every 36 units
+      bonus 3         1 credit every 6 units
+
+    Price card
+      $0.20  1 credit
+      $0.60  4 credits
+      $1.80  15 credits
+      $3.60  32 credits
+      Good for any coins, in any order, up to $100.00.
+
+    """
+  expect_report("", sheet, 0, report)
+}
