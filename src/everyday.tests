@@ -85,10 +85,36 @@ pub fn with_optional_coins(seed: Int) -> ModelSheet {
   sheet
 }
 
+// Like `planted`, with a bonus for each of three price breaks, and one to four coins. The smallest
+// may buy several credits.
+pub fn with_three_bonuses(seed: Int) -> ModelSheet {
+  var rng = random.new(seed)
+  values = rng.sample([2, 4, 5, 10, 20, 40], rng.between(1, 4))
+  var price = rng.between(1, 6)
+  var prices: List<(Int, Int)> = [(price, 1)], row = values + [price]
+  for _ in 0..3 {
+    price *= rng.between(2, 3)
+    bonus = rng.between(1, 5)
+    prices.push((price, dues(prices, price)[price] + bonus))
+    row += [bonus, price]
+  }
+
+  ModelSheet {
+    coins: values.map(value => ModelCoin { name: "c{value}", value }),
+    prices,
+    ranges: row.map(value => (value, value)),
+    limit: rng.between(400, 2000),
+  }
+}
+
 // The same sheet on a real board, whose ranges are far too wide for the model to try them all.
-pub fn on_full_board(sheet: ModelSheet) -> ModelSheet {
+pub fn on_full_board(sheet: ModelSheet, most_units: Int = 99, most_credits: Int = 9) -> ModelSheet {
   ranges = List.filled_by(sheet.ranges.size, at => {
-    if at < sheet.coins.size or is_threshold(sheet, at) { (1, 99) } else { (0, 9) }
+    if at < sheet.coins.size or is_threshold(sheet, at) {
+      (1, most_units)
+    } else {
+      (0, most_credits)
+    }
   })
 
   ModelSheet { ..sheet, ranges }

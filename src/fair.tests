@@ -1,18 +1,21 @@
-import ./everyday { on_full_board, with_optional_coins }
+import ./everyday { on_full_board, with_optional_coins, with_three_bonuses }
 import ./model { Machine, ModelSheet }
 import ./parse { read_sheet }
 import ./tiny { Tiny }
 
-fn expect_like_model(sheet: ModelSheet) {
-  Answer { off, found } = best_settings(read_sheet(sheet.text()), :fair, () => false)
-  machine = Machine {
+fn machine_of(found: Found) -> Machine {
+  Machine {
     units: found.settings.coin_units.map(units => Int(units)),
     credit: found.settings.units_per_credit,
     bonuses: found.settings.bonuses.map(bonus => (Int(bonus.credits), Int(bonus.threshold))),
   }
+}
 
+fn expect_like_model(sheet: ModelSheet) {
+  Answer { off, found } = best_settings(read_sheet(sheet.text()), :fair, () => false)
   expect found.is_complete
-  expect (off, machine) == (sheet.fairest() else (sheet.coins.map(_ => false), sheet.closest()))
+  expect (off, machine_of(found))
+    == (sheet.fairest() else (sheet.coins.map(_ => false), sheet.closest()))
 }
 
 test "a tiny sheet's choice is that of trying every one" (tiny: Tiny) {
@@ -73,12 +76,16 @@ test "a coin stays on if nothing else makes an amount where a price is judged" {
 }
 
 // Counts looks at the clock, which measures the search's time on any machine.
-fn is_done_within(sheet: Str, max_looks: Int, aim: Aim = :fair) -> Bool {
+fn found_within(sheet: Str, max_looks: Int, aim: Aim) -> Found {
   var looks = 0
   best_settings(read_sheet(sheet), aim, () => {
     looks += 1
     looks > max_looks
-  }).found.is_complete
+  }).found
+}
+
+fn is_done_within(sheet: Str, max_looks: Int, aim: Aim = :fair) -> Bool {
+  found_within(sheet, max_looks, aim).is_complete
 }
 
 // A plainer search takes seconds or minutes on sheets like these.
@@ -115,4 +122,14 @@ test "exact settings for three bonuses of up to 255 credits are found in a momen
   coins = values.map(value => "coin c{value} {value} units 1..255\n").join("")
   counters = "credit every 1..255\n" + "bonus 0..255 every 1..255\n".repeat(3)
   expect is_done_within("{coins}{counters}{prices}\nlimit 10000", 100_000, each(Aim.all))
+}
+
+// The seeds are fixed, as above.
+test "wherever exact settings for three bonuses are planted, they're found in a moment" {
+  set_time_limit(120s)
+  planted = with_three_bonuses(each(0..30))
+  sheet = on_full_board(planted, 255, 255)
+  found = found_within(sheet.text(), 500_000, each(Aim.all))
+  expect found.is_complete and sheet.is_exact(machine_of(found))
+  expect sheet.rank(machine_of(found)) <= sheet.rank(planted.closest())
 }
