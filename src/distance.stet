@@ -136,6 +136,14 @@ pub fn Ruler.measure(
   distance
 }
 
+pub fn Ruler.is_never(edit self, side: Side, settings: Settings) -> Bool {
+  require settings.coin_units.size == @values.size
+  claim @sheet == old @sheet
+  claim result == is_never(side, @sheet, settings)
+
+  @measure(settings, side, Distance {}, Distance {}) is some(distance) and distance == Distance {}
+}
+
 // The greatest signed units for this money, given those for each smaller amount.
 inline fn greatest_units(
   values: [Positive],

@@ -65,7 +65,7 @@ pub fn best_settings(sheet: Sheet, aim: Aim, should_stop: fn() -> Bool) -> Answe
 
   Chosen { best, is_complete } = match aim {
     :fair => with_fewest_off(sheet, should_stop)
-    :closest => Chosen { best: none, is_complete: true }
+    :closest => with_exact_settings(sheet, should_stop)
   }
 
   if best is some(choice) {
@@ -75,6 +75,18 @@ pub fn best_settings(sheet: Sheet, aim: Aim, should_stop: fn() -> Bool) -> Answe
   closest = search.closest_settings(sheet, should_stop)
   off = List.filled(sheet.coins.size, false)
   Answer { off, found: Found { ..closest, is_complete: is_complete and closest.is_complete } }
+}
+
+fn with_exact_settings(sheet: Sheet, should_stop: fn() -> Bool) -> Chosen {
+  claim if result.best is some(choice) {
+    is_choice(sheet, choice) and is_exact_choice(sheet, choice)
+  }
+
+  claim if result.is_complete and has_match(sheet, sheet.ranges) { result.best is not none }
+
+  off = List.filled(sheet.coins.size, false)
+  found = search.exact_settings(sheet, should_stop).as_fair()
+  Chosen { best: found.best.map(fair => Choice { off, fair }), is_complete: found.is_complete }
 }
 
 fn with_fewest_off(sheet: Sheet, should_stop: fn() -> Bool) -> Chosen {

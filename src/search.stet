@@ -1,13 +1,15 @@
 // Finds the closest settings by branch and bound. Within a region of the ranges, all settings are
 // at least as short as the most generous ones, and give at least as much extra as the least
 // generous. So the search halves regions, and drops any whose two corners show that it can't beat
-// the best. A search for fair settings also drops any region that's sure to be short or unequal.
+// the best. A search for fair settings also drops any region that's sure to be short or unequal,
+// and one for exact settings drops any that's sure to be off at all.
 part proofs/search
 
 import ./audit
 import ./cabinet { Settings, bought }
 import ./distance { Distance, Ruler, Side, farthest, is_never }
 import ./equality { is_equal, most_generous_equal }
+import ./leftovers { Sieve }
 import ./mixes { Count, Positive, Table }
 import ./payouts { Payouts }
 import ./prices { Offer }
@@ -16,6 +18,9 @@ import ./sheet { Sheet }
 
 // Whether any settings will do, or only fair ones.
 pub type Aim = closest | fair
+
+// The settings that one search chooses among.
+type Wanted = all | fair | exact
 
 // Of equally close settings, those whose units are in proportion to money come first, since they
 // stay fair past the limit. Then the smaller values do.
@@ -33,13 +38,15 @@ data Region {
 fn is_more_promising(a: Region, b: Region) -> Bool { a.bound < b.bound }
 
 type Search {
-  aim: Aim,
+  wanted: Wanted,
   ruler: Ruler,
+  sieve: Sieve,
   dials: List<Dial>,
   values: List<Positive>,
   offers: List<Offer>,
   top_price: Int,
   limit: Size,
+  whole_bonuses: List<BonusRanges>,
   has_change: List<Bool>,
   proportions: List<Positive>,
   best: Settings?,
@@ -50,7 +57,7 @@ type Search {
   claim @offers == @ruler.sheet.offers and @limit == @ruler.sheet.limit
   claim @best_rank.distance.is_valid()
   claim if @best is none { @best_rank.distance == farthest }
-  claim if @aim is :fair and @best is some(settings) { is_fair(@ruler.sheet, settings) }
+  claim if @wanted is :fair and @best is some(settings) { is_fair(@ruler.sheet, settings) }
   claim if @best is some(settings) { @ruler.sheet.ranges.allow(settings) }
   claim if @best_rank.distance.is_zero() {
     @best is some(settings) and is_match(@ruler.sheet, settings)
@@ -88,10 +95,48 @@ pub fn closest_settings(
     is_match(sheet, result.settings)
   }
 
-  var search = Search(sheet, :closest)
+  var search = Search(sheet, :all)
   is_complete = search.run(sheet.ranges, should_stop, max_queued)
   settings = search.best else panic("no range is empty")
   Found { settings, is_complete }
+}
+
+// If the search wasn't complete, there may be exact settings, or ones that win a tie with these.
+pub data FoundExact { best: Settings?, is_complete: Bool }
+
+// A search is quicker under a low limit, and the settings that it finds there usually stay exact.
+// So the limit starts at this many of the smallest coin, and only rises if they don't.
+const first_coin_count = 128
+
+// `should_stop` is asked from the start.
+pub fn exact_settings(
+  sheet: Sheet,
+  should_stop: fn() -> Bool,
+  max_queued: Size = 100_000,
+) -> FoundExact {
+  claim if result.best is some(settings) {
+    sheet.ranges.allow(settings) and is_match(sheet, settings)
+  }
+
+  claim if result.is_complete and has_match(sheet, sheet.ranges) { result.best is not none }
+
+  smallest = sheet.coin_values().min() else panic("a sheet has a coin")
+  var limit = min(first_coin_count * smallest, sheet.limit)
+  loop {
+    var search = Search(sheet.up_to(limit), :exact)
+    is_complete = search.run(sheet.ranges, should_stop, max_queued)
+    settings = search.best else return FoundExact { best: none, is_complete }
+    if is_exact(sheet, settings) { return FoundExact { best: settings, is_complete } }
+    if not is_complete { return FoundExact { best: none, is_complete } }
+    limit = min(4 * limit, sheet.limit)
+  }
+}
+
+fn is_exact(sheet: Sheet, settings: Settings) -> Bool {
+  claim result == is_match(sheet, settings)
+
+  var ruler = Ruler(sheet)
+  ruler.is_never(:short, settings) and ruler.is_never(:extra, settings)
 }
 
 pub data Fair { settings: Settings, extra: Distance }
@@ -115,29 +160,41 @@ pub fn fair_settings(
     result.best is some(fair) and is_match(sheet, fair.settings)
   }
 
+  // Exact settings are the closest fair ones, and are far quicker to find by themselves.
+  exact = exact_settings(sheet, should_stop, max_queued)
+  if exact.best is not none or not exact.is_complete { return exact.as_fair() }
+
   var search = Search(sheet, :fair)
   is_complete = search.run(sheet.ranges, should_stop, max_queued)
   best = search.best.map(settings => Fair { settings, extra: search.best_rank.distance })
   FoundFair { best, is_complete }
 }
 
-fn Search.new(sheet: Sheet, aim: Aim) -> Search {
-  claim result.ruler.sheet == sheet and result.aim == aim
+pub fn FoundExact.as_fair(self) -> FoundFair {
+  best = @best.map(settings => Fair { settings, extra: Distance {} })
+  FoundFair { best, is_complete: @is_complete }
+}
+
+fn Search.new(sheet: Sheet, wanted: Wanted) -> Search {
+  claim result.ruler.sheet == sheet and result.wanted == wanted
 
   // Fair settings can be far from the prices, so it pays to know just which bonuses reach this one.
-  top_price: Int? = match aim {
-    :closest => sheet.offers.last()?.price
+  top_price: Int? = match wanted {
+    :all => sheet.offers.last()?.price
     :fair => sheet.judged_amounts().last()
+    :exact => sheet.limit
   }
 
   Search {
-    aim,
+    wanted,
     ruler: Ruler(sheet),
+    sieve: Sieve(sheet),
     dials: dials_in_tie_order(sheet),
     values: sheet.coin_values(),
     offers: sheet.offers,
     top_price: top_price else panic("a sheet has a price"),
     limit: sheet.limit,
+    whole_bonuses: sheet.ranges.bonuses,
     has_change: coins_with_change(sheet),
     proportions: in_lowest_terms(sheet.coin_values()),
     best: none,
@@ -165,15 +222,15 @@ fn dials_in_tie_order(sheet: Sheet) -> List<Dial> {
 // Returns false if it was stopped.
 fn Search.run(edit self, ranges: Ranges, should_stop: fn() -> Bool, max_queued: Size) -> Bool {
   proved require ranges == @ruler.sheet.ranges
-  claim @ruler.sheet == old @ruler.sheet and @aim == old @aim
+  claim @ruler.sheet == old @ruler.sheet and @wanted == old @wanted
   claim if result and has_match(@ruler.sheet, ranges) { @best_rank.distance.is_zero() }
-  claim if result and has_fair(@ruler.sheet, ranges) { @best is not none }
+  claim if result and @wanted is :fair and has_fair(@ruler.sheet, ranges) { @best is not none }
 
   spec sheet = @ruler.sheet
   var stack: List<Region> = [@region(ranges, short: none, extra: none) else return true]
   var queue = Heap<Region>()
   loop {
-    invariant @ruler.sheet == sheet and @aim == old @aim
+    invariant @ruler.sheet == sheet and @wanted == old @wanted
     invariant every waiting in stack { is_measured(sheet, waiting) }
     invariant every waiting in queue.items() { is_measured(sheet, waiting) }
 
@@ -203,7 +260,7 @@ fn Search.run(edit self, ranges: Ranges, should_stop: fn() -> Bool, max_queued: 
     proof corners_show_a_match(sheet, region.ranges)
     proof a_match_is_fair(sheet, region.ranges)
     if @best is not none and region.bound >= @best_rank { continue }
-    if (@aim is :fair or @best is not none) and should_stop() { return false }
+    if (@wanted is not :all or @best is not none) and should_stop() { return false }
     if @dial_to_split(region) is some(dial) {
       halves = @halves(region, dial)
       spec all_halves = halves
@@ -235,7 +292,7 @@ fn Search.run(edit self, ranges: Ranges, should_stop: fn() -> Bool, max_queued: 
         if region.ranges.allow(other) { other == settings }
       }
 
-      if @aim is :fair and not @cheats_nobody(settings) { continue }
+      if not @is_wanted(settings) { continue }
       @best = settings
       @best_rank = region.bound
     }
@@ -243,10 +300,27 @@ fn Search.run(edit self, ranges: Ranges, should_stop: fn() -> Bool, max_queued: 
 }
 
 // The bounds only have to keep what's fair. This has the last word.
-fn Search.cheats_nobody(self, settings: Settings) -> Bool {
-  claim result == is_fair(@ruler.sheet, settings)
+fn Search.is_wanted(edit self, settings: Settings) -> Bool {
+  match @wanted {
+    :all => true
+    :fair => audit.cheats_nobody(Payouts(@values, settings, @limit), @offers)
+    :exact => @ruler.is_never(:short, settings) and @ruler.is_never(:extra, settings)
+  }
+}
 
-  audit.cheats_nobody(Payouts(@values, settings, @limit), @offers)
+// Bonuses that have the same ranges can trade settings, and the later one then wins the tie with
+// the fewer credits, or else the higher threshold.
+fn Search.has_better_mirror(self, ranges: Ranges) -> Bool {
+  for at in 1..ranges.bonuses.size {
+    if @whole_bonuses[at - 1] != @whole_bonuses[at] { continue }
+    earlier = ranges.bonuses[at - 1]
+    later = ranges.bonuses[at]
+    if (earlier.credits.high, later.threshold.high) < (later.credits.low, earlier.threshold.low) {
+      return true
+    }
+  }
+
+  false
 }
 
 // Measures the sides that aren't given. Returns none if the region is farther than the best, or
@@ -271,23 +345,44 @@ fn Search.region(edit self, take ranges: Ranges, short: Distance?, extra: Distan
 
   proof corners_show_a_match(@ruler.sheet, ranges)
   proof a_match_is_fair(@ruler.sheet, ranges)
+  if @wanted is :exact {
+    return @exact_region(ranges, if short is none { :short } else { :extra })
+  }
+
   ceiling = @best_rank.distance
-  short_ceiling = if @aim is :fair { Distance {} } else { ceiling }
+  short_ceiling = if @wanted is :fair { Distance {} } else { ceiling }
   least_short = short
     else try @ruler.measure(ranges.most_generous(), :short, extra else Distance {}, short_ceiling)
   least_extra = extra else try @ruler.measure(ranges.least_generous(), :extra, least_short, ceiling)
 
   // Units in proportion give equal money equal credits, whatever the counters are.
   is_skewed = not can_keep_proportions(ranges.coin_units, @proportions)
-  if @aim is :fair and is_skewed and not @may_be_fair(ranges) { return none }
+  if @wanted is :fair and is_skewed and not @may_be_fair(ranges) { return none }
 
-  bound = Rank {
-    distance: least_short.plus(least_extra),
-    is_skewed,
+  bound = @rank(ranges, least_short.plus(least_extra))
+  Region { ranges, short: least_short, extra: least_extra, bound }
+}
+
+// What's left of the ranges that may hold exact settings, if any is. `side` is the one whose corner
+// is new.
+fn Search.exact_region(edit self, take ranges: Ranges, side: Side) -> Region? {
+  rest = try @sieve.sift(ranges)
+  bound = @rank(rest, Distance {})
+  if bound >= @best_rank { return none }
+  if @best is not none and @has_better_mirror(rest) { return none }
+  corner = if side is :short { rest.most_generous() } else { rest.least_generous() }
+  if not @ruler.is_never(side, corner) { return none }
+  if bound.is_skewed and not @may_be_fair(rest) { return none }
+  Region { ranges: rest, short: Distance {}, extra: Distance {}, bound }
+}
+
+// No settings in the ranges that are this far off rank before this.
+fn Search.rank(self, ranges: Ranges, distance: Distance) -> Rank {
+  Rank {
+    distance,
+    is_skewed: not can_keep_proportions(ranges.coin_units, @proportions),
     values: @dials.map(dial => Int(ranges.get(dial).low)),
   }
-
-  Region { ranges, short: least_short, extra: least_extra, bound }
 }
 
 // Some of the ranges' settings may give equal money equal credits, without shorting anyone.
@@ -297,8 +392,7 @@ fn Search.may_be_fair(edit self, ranges: Ranges) -> Bool {
 
   settings = most_generous_equal(@values, ranges, @limit) else return false
   proof fair_needs_enough(@ruler.sheet, ranges, settings)
-  settings == ranges.most_generous()
-    or @ruler.measure(settings, :short, Distance {}, Distance {}) is not none
+  settings == ranges.most_generous() or @ruler.is_never(:short, settings)
 }
 
 fn in_lowest_terms(values: [Positive]) -> List<Positive> {
@@ -358,13 +452,16 @@ fn middle_by_ratio(low: Count, high: Count) -> Int {
   (((F64(low) + 1.0) * (F64(high) + 1.0)).sqrt() - 1.0).to_int_clamped(low, high - 1)
 }
 
-// For each coin, whether the coins before it in order of value can make change for it.
+// For each coin, whether the coins before it in order of value can make change for it. One that's
+// above the limit needs none.
 fn coins_with_change(sheet: Sheet) -> List<Bool> {
   values = sheet.coin_values()
   most_coins = Table(values, List.filled(values.size, 1), :most, sheet.limit)
   List.filled_by(
     values.size,
-    at => most_coins.gain(values[at]) != 1 or values[..at].has(values[at]),
+    at => values[at] > sheet.limit
+      or most_coins.gain(values[at]) != 1
+      or values[..at].has(values[at]),
   )
 }
 
@@ -398,10 +495,16 @@ fn Search.dial_to_split(self, region: Region) -> Dial? {
 // Whether equal money can buy equal credits only shows once the coins have narrow ranges. Splitting
 // the counters before them would rule out the same units again for each. But under a low limit, few
 // mixes are equal, so the ranges of coins that have no change would multiply. Those needn't hurry
-// once there are fair settings to prune by. The factors were measured.
+// once there are fair settings to prune by. In a search for exact settings, the sieve waits for one
+// coin alone. The factors were measured.
 fn Search.urgency(self, dial: Dial) -> F64 {
-  if @aim is :closest or dial is not :coin_units(_) { return 1.0 }
-  if @best is none or @values.all(value => 4 * value <= @limit) { return 16.0 }
+  if @wanted is :all or dial is not :coin_units(_) { return 1.0 }
+  if @wanted is :exact {
+    if dial == :coin_units(@sieve.coin) and 8 * @values[@sieve.coin] <= @limit { return 256.0 }
+  } else if @best is none or @values.all(value => 4 * value <= @limit) {
+    return 16.0
+  }
+
   8.0 / F64(@has_change.count(has_change => not has_change)).powi(2)
 }
 

@@ -78,6 +78,9 @@ pub fn Sheet.judged_amounts(self) -> List<Size> {
   amounts
 }
 
+// The same sheet with another limit, which needn't reach each coin and price.
+pub fn Sheet.up_to(self, limit: Size) -> Sheet { Sheet { ..self, limit } }
+
 // The same prices, limit and money, with only the coins that aren't off.
 pub fn Sheet.without(self, off: [Bool]) -> Sheet {
   require off.size == @coins.size
