@@ -861,3 +861,86 @@ test "exact settings for three bonuses" with scenarios {
     """
   expect_report("", sheet, 0, report)
 }
+
+test "of exact settings, those that stay exact to ten times the limit are chosen" with scenarios {
+  sheet = """
+    currency $
+    coin dollar 1.00 units 1..99
+    coin five 5.00 units 1..99
+    price 1 for 1.00
+    price 7 for 5.00
+    credit every 1..99
+    bonus 0..9 every 1..99
+    limit 20.00
+    """
+  report = """
+    EXACT: every coin sequence up to $20.00 buys just what the prices ask.
+
+    Settings
+      dollar ($1.00)  6 units
+      five ($5.00)    30 units
+      credit          every 5 units
+      bonus 1         1 credit every 30 units
+
+    Price card
+      $1.00  1 credit
+      $5.00  7 credits
+      Good for any coins, in any order, up to $20.00.
+
+    """
+  expect_report("", sheet, 0, report)
+}
+
+test "with --fair too, settings that stay exact are chosen" with scenarios {
+  sheet = """
+    currency $
+    coin dollar 1.00 units 1..99
+    coin five 5.00 units 1..99
+    price 1 for 1.00
+    price 7 for 5.00
+    credit every 1..99
+    bonus 0..9 every 1..29
+    limit 20.00
+    """
+  report = """
+    EXACT: every coin sequence up to $20.00 buys just what the prices ask.
+
+    Settings
+      dollar ($1.00)  6 units
+      five ($5.00)    30 units
+      credit          every 30 units
+      bonus 1         1 credit every 5 units
+
+    Price card
+      $1.00  1 credit
+      $5.00  7 credits
+      Good for any coins, in any order, up to $20.00.
+
+    """
+  expect_report("--fair", sheet, 0, report)
+}
+
+test "if no settings stay exact, a coin may still be undercounted" with scenarios {
+  sheet = """
+    currency $
+    coin dollar 1.00 units 1..15
+    coin twenty 20.00 units 1..18
+    price 1 for 3.00
+    credit every 1..15
+    limit 20.00
+    """
+  report = """
+    EXACT: every coin sequence up to $20.00 buys just what the prices ask.
+
+    Settings
+      dollar ($1.00)   1 unit
+      twenty ($20.00)  18 units
+      credit           every 3 units
+
+    Price card
+      $3.00  1 credit
+      Good for any coins, in any order, up to $20.00.
+
+    """
+  expect_report("", sheet, 0, report)
+}
