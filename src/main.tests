@@ -112,7 +112,7 @@ const no_match = "NOT EXACT: no settings in these ranges match the prices. These
 fn expect_closest(sheet: ModelSheet) {
   run = run_command("-", input: sheet.text())
   machine = check_report(sheet, run.stdout).machine
-  expect machine == sheet.closest()
+  expect machine == sheet.chosen()
   expect run.exit_code == if sheet.is_exact(machine) { 0 } else { 1 }
   expect run.stdout.starts_with(if sheet.is_exact(machine) { "EXACT" } else { no_match })
 }
@@ -140,12 +140,32 @@ test "on a full board, exact settings are found wherever they were planted" (see
   })
 }
 
+test "if the ranges can keep the prices to ten times the limit, the printed settings do" (seed: u32)
+    with scenarios {
+  // One bonus makes this break for any amount. Under a low limit, others are exact by luck.
+  var rng = random.new(seed)
+  price = rng.between(1, 3)
+  count = rng.between(2, 10)
+  values = rng.sample([1, 2, 5], rng.between(1, 3))
+  sheet = ModelSheet {
+    coins: values.map(value => ModelCoin { name: "c{value}", value }),
+    prices: [(price, 1), (count * price, count + rng.between(1, 4))],
+    ranges: values.map(_ => (1, 99)) + [(1, 99), (0, 9), (1, 99)],
+    limit: count * price + rng.between(4, 30),
+  }
+
+  with_tool(() => {
+    run = run_command("- {each("", "--fair")}", input: sheet.text())
+    expect run.exit_code == 0 and sheet.tenfold().is_exact(check_report(sheet, run.stdout).machine)
+  })
+}
+
 fn expect_no_closer_neighbor(sheet: ModelSheet) {
   row = check_report(sheet, run_command("-", input: sheet.text()).stdout).machine.row()
   for at, range in sheet.ranges {
     var one_free = ModelSheet { ..sheet, ranges: row.map(value => (value, value)) }
     one_free.ranges[at] = range
-    expect one_free.closest().row() == row
+    expect one_free.chosen().row() == row
   }
 }
 

@@ -182,6 +182,19 @@ pub fn ModelSheet.closest(self) -> Machine {
   (ranked.min_by(entry => entry.0) else panic("no range is empty")).1
 }
 
+pub fn ModelSheet.tenfold(self) -> ModelSheet {
+  ModelSheet { ..self, limit: 10 * (@limit - @limit % @whole_step()) }
+}
+
+// What the program chooses without --fair: the first by its ties of the machines that are exact on
+// the sheet with ten times the limit, or else the closest.
+pub fn ModelSheet.chosen(self) -> Machine {
+  far = @tenfold()
+  lasting = @machines().filter(machine => @is_exact(machine) and far.is_exact(machine))
+  ranked = lasting.map(machine => (far.rank(machine), machine))
+  ranked.min_by(entry => entry.0)?.1 else @closest()
+}
+
 // Equal money buys equal credits, and never fewer than the prices ask.
 pub fn ModelSheet.is_fair(self, machine: Machine) -> Bool {
   due = dues(@prices, @limit)
@@ -240,7 +253,7 @@ pub fn ModelSheet.fairest(self) -> (List<Bool>, Machine)? {
   }
 
   (_, off, machine) = try ranked.min_by(entry => entry.0)
-  (off, machine)
+  (off, if not off.has(true) and @is_exact(machine) { @chosen() } else { machine })
 }
 
 // Whatever coins pay for any combination of the card's lines, they buy at least its credits.
