@@ -9,7 +9,7 @@
 3. Settings are called exact only if equal money buys equal credits, the ones that the prices ask for, whichever coins I use, up to the limit.
 4. The price card never promises more than the cabinet gives me, however I combine its lines and whichever accepted coins I use, up to the limit.
 5. Every setting is one that my cabinet's ranges allow. A coin is off only if I marked it `optional` and asked for `--fair`.
-6. If my ranges allow exact settings, I get exact settings, and otherwise the closest, or with `--fair` the best fair ones if there are any. If my own time limit stops that, I'm told.
+6. If my ranges allow exact settings, I get exact settings, and otherwise the closest, or with `--fair` the best fair ones if there are any. If my own time limit stops that, I'm told, unless the settings so far are exact.
 7. A sequence that's shown as a difference really gives that difference on the cabinet.
 8. Settings called fair never short me, and my money buys the same whichever accepted coins I use, up to the limit.
 9. I'm told that nothing is fair only if that's true, and no more coins are turned off than must be.
@@ -17,6 +17,7 @@
 11. No sequence up to the limit gets more extra credits than "At most" says.
 12. `--each-coin` changes only the card's table. The verdict, the settings, the card's sentences, the other sections and the exit code are as they are without it.
 13. Every line that my card has without `--each-coin` is still on it, with the same money and credits.
+14. If my ranges allow settings that are exact to ten times my limit, and a sheet can have that limit, I get such settings, unless my time limit stops the search.
 
 ## Other rules
 - No counter is ever cleared, whether after an award, after a pause or when a game starts.
@@ -32,6 +33,7 @@
 - A price that no coins add up to, such as 0.30 with only quarters, is judged at the next amount that they do.
 - The card takes the prices cheapest first. One that can't be honored gets fewer credits, or else a higher price, and is left off if the finished card's other lines give as much for that money. A weakened line may push a later price off the card. Without `--each-coin`, the card never offers a better deal than was asked for.
 - "Smaller numbers" are compared in this order: bonus credits from the last bonus to the first, units per credit, bonus thresholds, and coin units from the smallest coin.
+- The rule of ten times the limit is applied once, so settings aren't chosen for staying exact to a hundred times it. Fair settings with a coin off are chosen up to the limit itself, even if they give nothing away.
 - Each kind of difference (too few, unequal, too many) is shown once, at the smallest amount that has it.
 - With `--fair`, the whole sheet decides refusals, the limit and how money is printed, whichever coins go off.
 - With `--fair`, exact settings with every coin on get the same report as without it. Any other fair settings exit with 5, even if they give nothing away.

@@ -54,6 +54,8 @@ The cabinet adds each coin's units to the credit counter and to every bonus coun
 
 Settings are **exact** if every sequence up to the limit buys just what the best combination of the prices gives for that money.
 
+A cabinet soon passes the limit. So if the same sheet with **ten times the limit** (as rounded down) has exact settings, those are chosen, by that sheet's ties. If it has none, or would be refused, the choice is among the settings that are exact up to the limit itself. The report speaks of your own limit either way. If `--time-limit` runs out, exact settings found so far still exit with 0, and may not stay exact that far. This holds with `--fair` too, but only for EXACT reports.
+
 The **closest** settings are off by the fewest credits at the listed prices, and then over all amounts. Each amount counts what its worst coins are short and what its best coins get extra. Ties go to the settings that short players least, then to units in proportion to money, and then to smaller numbers.
 
 ## Fair settings

@@ -3,6 +3,7 @@ part proofs/fair
 
 import ./distance { Distance }
 import ./mixes { is_reachable }
+import ./parse
 import ./search { Aim, Fair, Found, has_fair, has_match, is_fair, is_match }
 import ./sheet { Sheet }
 
@@ -39,6 +40,10 @@ pub spec fn is_answer(sheet: Sheet, aim: Aim, answer: Answer) -> Bool {
     and (if found.is_complete and has_match(sheet, sheet.ranges) {
       not off.has(true) and is_match(sheet, found.settings)
     })
+    // So are ones that stay exact to ten times the limit, if a sheet can have that limit.
+    and (if found.is_complete and parse.tenfold(sheet) is some(far) and has_match(far, far.ranges) {
+      not off.has(true) and is_match(far, found.settings)
+    })
     // So are fair ones, and with the fewest coins off.
     and every other: List<Bool> {
       if aim is :fair and found.is_complete and can_be_fair(sheet, other) {
@@ -69,12 +74,33 @@ pub fn best_settings(sheet: Sheet, aim: Aim, should_stop: fn() -> Bool) -> Answe
   }
 
   if best is some(choice) {
-    return Answer { off: choice.off, found: Found { settings: choice.fair.settings, is_complete } }
+    found = Found { settings: choice.fair.settings, is_complete }
+    is_exact = not choice.off.has(true) and search.is_exact(sheet, found.settings)
+    return Answer {
+      off: choice.off,
+      found: if is_exact { lasting(sheet, found, should_stop) } else { found },
+    }
   }
 
   closest = search.closest_settings(sheet, should_stop)
   off = List.filled(sheet.coins.size, false)
   Answer { off, found: Found { ..closest, is_complete: is_complete and closest.is_complete } }
+}
+
+// A cabinet soon passes the limit, so exact settings give way to any that stay exact to ten times
+// it. If they stay exact themselves, they've already won the same ties.
+fn lasting(sheet: Sheet, exact: Found, should_stop: fn() -> Bool) -> Found {
+  proved require sheet.ranges.allow(exact.settings) and is_match(sheet, exact.settings)
+  claim sheet.ranges.allow(result.settings) and is_match(sheet, result.settings)
+  claim if result.is_complete and parse.tenfold(sheet) is some(far) and has_match(far, far.ranges) {
+    is_match(far, result.settings)
+  }
+
+  if not exact.is_complete { return exact }
+  far = parse.tenfold(sheet) else return exact
+  if search.is_exact(far, exact.settings) { return exact }
+  found = search.exact_settings(far, should_stop)
+  Found { settings: found.best else exact.settings, is_complete: found.is_complete }
 }
 
 fn with_exact_settings(sheet: Sheet, should_stop: fn() -> Bool) -> Chosen {

@@ -37,6 +37,9 @@ pub fn Currency.new(symbol: Str, amounts: [Amount]) -> Currency {
 // Rounds down.
 pub fn Currency.steps(self, amount: Amount) -> Int { amount.ten_thousandths / @step }
 
+// Whether this many steps are an amount that a sheet can have.
+pub fn Currency.can_write(self, steps: Int) -> Bool { steps.checked_mul(@step) is not none }
+
 pub fn Currency.format(self, steps: Int) -> Text {
   digits = FourPlaces.units(steps * @step).text()
   number = digits.first_bytes(digits.size - (4 - @places)).trim_suffix(".")

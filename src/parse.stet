@@ -67,6 +67,17 @@ pub fn read_sheet(text: Str) -> Sheet {
   sheet
 }
 
+// The same sheet with ten times the limit, unless that would be refused.
+pub fn tenfold(sheet: Sheet) -> Sheet? {
+  claim never panics
+  claim terminates
+  claim if result is some(far) { far == sheet.up_to(10 * sheet.limit) }
+
+  if sheet.limit > max_steps / 10 { return none }
+  far = sheet.up_to(10 * sheet.limit)
+  if far.currency.can_write(far.limit) and not may_overflow(far) { far } else { none }
+}
+
 spec fn can_be_paid(sheet: Sheet, price: Int) -> Bool {
   any money in price..sheet.limit + 1 { is_reachable(sheet.coin_values(), money) }
 }
@@ -185,14 +196,18 @@ fn missing(keyword: Keyword) -> Mistake {
   Mistake { message: "a line is missing: '{keyword.form}'" }
 }
 
-// The search adds up credits over every amount. Refuses a sheet on which that could overflow.
-fn check_size(sheet: Sheet) {
+// The search adds up credits over every amount.
+fn may_overflow(sheet: Sheet) -> Bool {
   steps = F64(sheet.limit)
   var units = 0.0, credits_per_unit = 1.0, credits_due = 0.0
   for range in sheet.ranges.coin_units { units = max(units, steps * F64(range.high)) }
   for bonus in sheet.ranges.bonuses { credits_per_unit += F64(bonus.credits.high) }
   for offer in sheet.offers { credits_due = max(credits_due, steps * F64(offer.credits)) }
-  if steps * (units * credits_per_unit + credits_due) > F64(Int.max_value() / 2) {
+  steps * (units * credits_per_unit + credits_due) > F64(Int.max_value() / 2)
+}
+
+fn check_size(sheet: Sheet) {
+  if may_overflow(sheet) {
     fail Mistake {
       message: "the numbers are too large to count with: lower the ranges, credits or limit",
     }

@@ -152,3 +152,29 @@ fn shortened(word: Str) -> Text {
 }
 
 fn ends(range: Range) -> (Int, Int) { (range.low, range.high) }
+
+test "ten times the limit is allowed just if a sheet with that limit is" {
+  (lines, limit, ten_times, is_allowed) = each(
+    ("coin a 0.25 units 1\nprice 1 for 0.50", "5.20", "50.00", true),
+    ("coin a 1 units 1\nprice 1 for 1", "100000", "1000000", true),
+    ("coin a 1 units 1\nprice 1 for 1", "100001", "1000010", false),
+    ("coin a 1 units 1..400000000000000\nprice 1 for 1", "10", "100", true),
+    ("coin a 1 units 1..500000000000000\nprice 1 for 1", "10", "100", false),
+    (
+      "coin a 1000000000000 units 1\nprice 1 for 1000000000000",
+      "92000000000000",
+      "920000000000000",
+      true,
+    ),
+    (
+      "coin a 1000000000000 units 1\nprice 1 for 1000000000000",
+      "93000000000000",
+      "930000000000000",
+      false,
+    ),
+  )
+  text = "{lines}\ncredit every 1\nlimit "
+  written: Sheet? = read_sheet(text + ten_times) catch _ { none }
+  expect (written is not none) == is_allowed
+  expect tenfold(read_sheet(text + limit)) == written
+}

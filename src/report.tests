@@ -56,3 +56,30 @@ test "the best fair settings so far are kept when time runs out" {
   expect whole.off == [false, true] and last_look.off == whole.off
   expect Report(sheet, :fair, last_look).verdict() is :fair_so_far
 }
+
+test "exact settings are kept if time runs out in the search for ones that stay exact" {
+  sheet = read_sheet(
+    "coin one 1 units 1..99\nprice 1 for 1\nprice 7 for 5\ncredit every 1..99\n"
+      + "bonus 0..9 every 1..99\nlimit 20"
+  )
+  aim = each(Aim.all)
+  var thresholds = List<Int>(), patience = 0
+  loop {
+    var asked = 0
+    answer = fair.best_settings(sheet, aim, () => {
+      asked += 1
+      asked > patience
+    })
+
+    if Report(sheet, aim, answer).verdict() is :exact {
+      thresholds.push(answer.found.settings.bonuses[0].threshold)
+    } else {
+      expect thresholds.is_empty()
+    }
+
+    if answer.found.is_complete { break }
+    patience += 20
+  }
+
+  expect thresholds.has(29) and thresholds.last() == 30
+}

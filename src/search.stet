@@ -132,7 +132,7 @@ pub fn exact_settings(
   }
 }
 
-fn is_exact(sheet: Sheet, settings: Settings) -> Bool {
+pub fn is_exact(sheet: Sheet, settings: Settings) -> Bool {
   claim result == is_match(sheet, settings)
 
   var ruler = Ruler(sheet)
