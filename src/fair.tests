@@ -135,3 +135,13 @@ test "wherever exact settings for three bonuses are planted, they're found in se
   expect found.is_complete and sheet.is_exact(machine_of(found))
   expect sheet.rank(machine_of(found)) <= sheet.rank(planted.closest())
 }
+
+test "an ordinary sheet whose $20 bill is past its range is searched in seconds" {
+  values = [5, 10, 25, 100, 500, 1000, 2000]
+  coins = values.map(value => "coin c{value} {value} units 1..255\n").join("")
+  prices = "price 1 for 25\nprice 22 for 500\nprice 48 for 1000\nprice 100 for 2000\n"
+  counters = "credit every 1..255\n" + "bonus 0..255 every 1..255\n".repeat(2)
+  found = found_within("{coins}{counters}{prices}limit 10000", 200_000, each(Aim.all))
+  expect found.is_complete
+  expect machine_of(found).bonuses == [(19, 85), (3, 51)]
+}
