@@ -74,6 +74,20 @@ END
 expect_exit 1 "$PROGRAM" three_bonuses --time-limit 45s
 expect_text out '1 credit every 50 units'
 
+# Bills that are past their range leave many settings almost equally far off. Each search has to end.
+for coins in '5 10 25 100 500 1000 2000' '20 50 100 200 500 1000 2000'; do
+  for prices in '22:500 48:1000 100:2000' '83:2000' '22:500 250:5000'; do
+    for top in 99 255; do
+      printf 'price 1 for 25\ncredit every 1..%s\nlimit 10000\n' "$top" > bills
+      for value in $coins; do echo "coin c$value $value units 1..$top"; done >> bills
+      for price in $prices; do echo "price ${price%:*} for ${price#*:}"; done >> bills
+      for _ in 1 2; do echo "bonus 0..$top every 1..$top"; done >> bills
+      expect_exit 1 "$PROGRAM" bills --time-limit 30s
+    done
+  done
+done
+expect_exit 1 "$PROGRAM" --fair bills --time-limit 30s
+
 # The largest limit is a million steps.
 cat > largest <<'END'
 coin cent 0.01 units 1..99
