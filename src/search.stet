@@ -3,7 +3,7 @@
 // generous. So the search halves regions, and drops any whose two corners show that it can't beat
 // the best. A search for fair settings also drops any region that's sure to be short or unequal,
 // and one for exact settings drops any that's sure to be off at all.
-part proofs/search
+part splits, proofs/search
 
 import ./audit
 import ./cabinet { Settings, bought }
@@ -441,114 +441,4 @@ fn Search.halves(edit self, region: Region, dial: Dial) -> List<Region> {
   if @region(generous, short: region.short, extra: none) is some(half) { halves.push(half) }
   halves.sort_with((a, b) => a.bound > b.bound)
   halves
-}
-
-// Where to cut a range. Credits follow the ratios of settings, so 1..255 is cut at 21, and not at
-// 128, which would leave almost all of its effect in the lower half.
-fn middle_by_ratio(low: Count, high: Count) -> Int {
-  require low < high
-  claim low <= result < high
-
-  (((F64(low) + 1.0) * (F64(high) + 1.0)).sqrt() - 1.0).to_int_clamped(low, high - 1)
-}
-
-// For each coin, whether the coins before it in order of value can make change for it. One that's
-// above the limit needs none.
-fn coins_with_change(sheet: Sheet) -> List<Bool> {
-  values = sheet.coin_values()
-  most_coins = Table(values, List.filled(values.size, 1), :most, sheet.limit)
-  List.filled_by(
-    values.size,
-    at => values[at] > sheet.limit
-      or most_coins.gain(values[at]) != 1
-      or values[..at].has(values[at]),
-  )
-}
-
-// Returns none if every setting is fixed. The choice only affects speed.
-fn Search.dial_to_split(self, region: Region) -> Dial? {
-  proved require is_inside(region.ranges, @ruler.sheet.ranges)
-  claim if result is some(dial) { is_open(region.ranges, dial) }
-  claim if result is none {
-    every dial in @dials { not is_open(region.ranges, dial) }
-  }
-
-  ranges = region.ranges
-  var chosen: Dial? = none, greatest = 0.0
-  for dial in @dials {
-    if ranges.get(dial).low == ranges.get(dial).high { continue }
-    effect = if @can_wait(region, dial) {
-      0.0
-    } else {
-      @urgency(dial) * effect_on_rate(ranges, dial)
-    }
-
-    if chosen is none or effect > greatest {
-      chosen = dial
-      greatest = effect
-    }
-  }
-
-  chosen
-}
-
-// Whether equal money can buy equal credits only shows once the coins have narrow ranges. Splitting
-// the counters before them would rule out the same units again for each. But under a low limit, few
-// mixes are equal, so the ranges of coins that have no change would multiply. Those needn't hurry
-// once there are fair settings to prune by. In a search for exact settings, the sieve waits for one
-// coin alone. The factors were measured.
-fn Search.urgency(self, dial: Dial) -> F64 {
-  if @wanted is :all or dial is not :coin_units(_) { return 1.0 }
-  if @wanted is :exact {
-    if dial == :coin_units(@sieve.coin) and 8 * @values[@sieve.coin] <= @limit { return 256.0 }
-  } else if @best is none or @values.all(value => 4 * value <= @limit) {
-    return 16.0
-  }
-
-  8.0 / F64(@has_change.count(has_change => not has_change)).powi(2)
-}
-
-// Some dials are best left until the rest is fixed. A coin that has change can then usually just
-// count as its change does. And while a bonus may be out of reach, no number of credits is too many
-// for it, so splitting them would only multiply the regions.
-fn Search.can_wait(self, region: Region, dial: Dial) -> Bool {
-  match dial {
-    :coin_units(coin) => @has_change[coin]
-    :bonus_credits(at) => F64(region.ranges.bonuses[at].threshold.high) > @units_in_reach(region)
-    :units_per_credit | :bonus_threshold(_) => false
-  }
-}
-
-// About the most units that the region's leanest coins count, for any money that could rule it out.
-// While it may beat the best at the listed prices, no amount past them can.
-fn Search.units_in_reach(self, region: Region) -> F64 {
-  may_win_at_prices = region.bound.distance.at_prices < @best_rank.distance.at_prices
-  money = if may_win_at_prices { @top_price } else { @limit }
-  var units = 0.0
-  for coin, range in region.ranges.coin_units {
-    units = max(units, F64(range.low) * F64(money) / F64(@values[coin]))
-  }
-
-  units
-}
-
-// Roughly the share of the credits per coin that's lost from one end of this dial to the other.
-fn effect_on_rate(ranges: Ranges, dial: Dial) -> F64 {
-  base_rate = 1.0 / F64(ranges.units_per_credit.low)
-  var whole_rate = base_rate
-  for bonus in ranges.bonuses { whole_rate += bonus_rate(bonus) }
-  share = match dial {
-    :coin_units(_) => 1.0
-    :units_per_credit => base_rate / whole_rate
-    :bonus_threshold(at) | :bonus_credits(at) => bonus_rate(ranges.bonuses[at]) / whole_rate
-  }
-
-  Range { low, high } = ranges.get(dial)
-  share * F64(high - low) / F64(high)
-}
-
-// Counts at most one credit above the range's least, or a wide range would drown out the other
-// dials.
-fn bonus_rate(bonus: BonusRanges) -> F64 {
-  min(F64(bonus.credits.high), F64(bonus.credits.low) + 1.0) / F64(bonus.threshold.low)
 }
