@@ -53,12 +53,12 @@ pub spec fn Distance.is_zero(self) -> Bool { @at_prices == 0 and @overall == 0 a
 
 pub spec fn Distance.is_valid(self) -> Bool { @at_prices >= 0 and @overall >= 0 and @short >= 0 }
 
-data Payment { money: Size, due: Count, prices_reached: Count }
+pub data Payment { money: Size, due: Count, prices_reached: Count }
 
 pub type Ruler {
   pub readonly sheet: ProofOnly<Sheet>,
   values: List<Positive>,
-  payments: List<Payment>,
+  pub readonly payments: List<Payment>,
   // Scratch space: the units for each amount, or none if it can't be paid.
   units: List<Int?>,
 }

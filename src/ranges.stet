@@ -60,6 +60,20 @@ pub fn Ranges.least_generous(self) -> Settings {
   }
 }
 
+// The ranges that allow just these settings.
+pub fn Ranges.only(settings: Settings) -> Ranges {
+  claim result.least_generous() == settings and result.most_generous() == settings
+
+  Ranges {
+    coin_units: settings.coin_units.map(units => Range { low: units, high: units }),
+    units_per_credit: Range { low: settings.units_per_credit, high: settings.units_per_credit },
+    bonuses: settings.bonuses.map(bonus => BonusRanges {
+      threshold: Range { low: bonus.threshold, high: bonus.threshold },
+      credits: Range { low: bonus.credits, high: bonus.credits },
+    }),
+  }
+}
+
 // Names one setting.
 pub type Dial = coin_units(Size) | units_per_credit | bonus_threshold(Size) | bonus_credits(Size)
 

@@ -1,14 +1,14 @@
-// Finds the closest settings by branch and bound. Within a region of the ranges, all settings are
-// at least as short as the most generous ones, and give at least as much extra as the least
-// generous. So the search halves regions, and drops any whose two corners show that it can't beat
-// the best. A search for fair settings also drops any region that's sure to be short or unequal,
-// and one for exact settings drops any that's sure to be off at all.
-part splits, proofs/search
+// Finds the best settings by branch and bound. It halves regions of the ranges, and drops any that
+// can't beat the best so far, or that are sure to have none of the fair or exact settings that it
+// wants. Within a region, all settings are at least as short as the most generous ones, and give at
+// least as much extra as the least generous.
+part bounds, splits, proofs/search
 
 import ./audit
 import ./cabinet { Settings, bought }
 import ./distance { Distance, Ruler, Side, farthest, is_never }
 import ./equality { is_equal, most_generous_equal }
+import ./gauge { Gauge }
 import ./leftovers { Sieve }
 import ./mixes { Count, Positive, Table }
 import ./payouts { Payouts }
@@ -30,8 +30,6 @@ Rank is Ordered
 
 data Region {
   ranges: Ranges,
-  short: Distance,
-  extra: Distance,
   bound: Rank,  // No settings in the region rank before this.
 }
 
@@ -41,6 +39,8 @@ type Search {
   wanted: Wanted,
   ruler: Ruler,
   sieve: Sieve,
+  at_prices: Gauge,
+  overall: Gauge,
   dials: List<Dial>,
   values: List<Positive>,
   offers: List<Offer>,
@@ -51,16 +51,14 @@ type Search {
   proportions: List<Positive>,
   best: Settings?,
   best_rank: Rank,
+  best_gauged: Int,  // how far off the overall gauge takes the best to be
 }
   claim names_every_setting(@dials, @ruler.sheet.ranges)
   claim @values == @ruler.sheet.coin_values()
   claim @offers == @ruler.sheet.offers and @limit == @ruler.sheet.limit
-  claim @best_rank.distance.is_valid()
-  claim if @best is none { @best_rank.distance == farthest }
-  claim if @wanted is :fair and @best is some(settings) { is_fair(@ruler.sheet, settings) }
-  claim if @best is some(settings) { @ruler.sheet.ranges.allow(settings) }
-  claim if @best_rank.distance.is_zero() {
-    @best is some(settings) and is_match(@ruler.sheet, settings)
+  claim @sieve.sheet == @ruler.sheet
+  claim if @best is some(settings) {
+    @ruler.sheet.ranges.allow(settings) and is_wanted(@wanted, @ruler.sheet, settings)
   }
 
 // Every sequence of coins up to the limit buys just what's due.
@@ -91,9 +89,6 @@ pub fn closest_settings(
   max_queued: Size = 100_000,
 ) -> Found {
   claim sheet.ranges.allow(result.settings)
-  claim if result.is_complete and has_match(sheet, sheet.ranges) {
-    is_match(sheet, result.settings)
-  }
 
   var search = Search(sheet, :all)
   is_complete = search.run(sheet.ranges, should_stop, max_queued)
@@ -106,7 +101,7 @@ pub data FoundExact { best: Settings?, is_complete: Bool }
 
 // A search is quicker under a low limit, and the settings that it finds there usually stay exact.
 // So the limit starts at this many of the smallest coin, and only rises if they don't.
-const first_coin_count = 128
+const first_coin_count = 64
 
 // `should_stop` is asked from the start.
 pub fn exact_settings(
@@ -185,10 +180,14 @@ fn Search.new(sheet: Sheet, wanted: Wanted) -> Search {
     :exact => sheet.limit
   }
 
+  ruler = Ruler(sheet)
+  judged = ruler.payments.flat_map(payment => List.filled(payment.prices_reached, payment))
   Search {
     wanted,
-    ruler: Ruler(sheet),
     sieve: Sieve(sheet),
+    at_prices: Gauge(sheet.coin_values(), judged),
+    overall: Gauge(sheet.coin_values(), ruler.payments),
+    ruler,
     dials: dials_in_tie_order(sheet),
     values: sheet.coin_values(),
     offers: sheet.offers,
@@ -199,6 +198,7 @@ fn Search.new(sheet: Sheet, wanted: Wanted) -> Search {
     proportions: in_lowest_terms(sheet.coin_values()),
     best: none,
     best_rank: Rank { distance: farthest, is_skewed: true, values: [] },
+    best_gauged: Int.max_value(),
   }
 }
 
@@ -223,66 +223,48 @@ fn dials_in_tie_order(sheet: Sheet) -> List<Dial> {
 fn Search.run(edit self, ranges: Ranges, should_stop: fn() -> Bool, max_queued: Size) -> Bool {
   proved require ranges == @ruler.sheet.ranges
   claim @ruler.sheet == old @ruler.sheet and @wanted == old @wanted
-  claim if result and has_match(@ruler.sheet, ranges) { @best_rank.distance.is_zero() }
-  claim if result and @wanted is :fair and has_fair(@ruler.sheet, ranges) { @best is not none }
+  claim if result and has_wanted(@wanted, @ruler.sheet, ranges) { @best is not none }
 
   spec sheet = @ruler.sheet
-  var stack: List<Region> = [@region(ranges, short: none, extra: none) else return true]
+  var stack: List<Region> = [@region(ranges, :short) else return true]
   var queue = Heap<Region>()
   loop {
     invariant @ruler.sheet == sheet and @wanted == old @wanted
-    invariant every waiting in stack { is_measured(sheet, waiting) }
-    invariant every waiting in queue.items() { is_measured(sheet, waiting) }
+    invariant every waiting in stack { is_inside(waiting.ranges, ranges) }
+    invariant every waiting in queue.items() { is_inside(waiting.ranges, ranges) }
 
-    // A match is never dropped until one has been found.
-    invariant if has_match(sheet, ranges) {
-      @best_rank.distance.is_zero()
-        or holds_match(sheet, stack)
-        or holds_match(sheet, queue.items())
+    // Wanted settings are never dropped until there's an answer. Nothing is queued before then.
+    invariant if has_wanted(@wanted, sheet, ranges) {
+      @best is not none or holds_wanted(@wanted, sheet, stack)
     }
-
-    // Nor are fair settings, until there's an answer. Nothing is queued before then.
-    invariant if has_fair(sheet, ranges) { @best is not none or holds_fair(sheet, stack) }
 
     region = stack.pop() else queue.pop(is_more_promising) else return true
-    prove is_measured(sheet, region)
-    prove if has_match(sheet, ranges) {
-      @best_rank.distance.is_zero()
-        or holds_match(sheet, stack)
-        or holds_match(sheet, queue.items())
-        or has_match(sheet, region.ranges)
+    prove is_inside(region.ranges, ranges)
+    prove if has_wanted(@wanted, sheet, ranges) {
+      @best is not none
+        or holds_wanted(@wanted, sheet, stack)
+        or has_wanted(@wanted, sheet, region.ranges)
     }
 
-    prove if has_fair(sheet, ranges) {
-      @best is not none or holds_fair(sheet, stack) or has_fair(sheet, region.ranges)
-    }
-
-    proof corners_show_a_match(sheet, region.ranges)
-    proof a_match_is_fair(sheet, region.ranges)
     if @best is not none and region.bound >= @best_rank { continue }
     if (@wanted is not :all or @best is not none) and should_stop() { return false }
     if @dial_to_split(region) is some(dial) {
-      halves = @halves(region, dial)
-      spec all_halves = halves
-      better_half = halves.size - 1
-      for at, half in take halves {
-        invariant every waiting in stack { is_measured(sheet, waiting) }
-        invariant every waiting in queue.items() { is_measured(sheet, waiting) }
-        invariant if has_match(sheet, ranges) {
-          @best_rank.distance.is_zero()
-            or holds_match(sheet, stack)
-            or holds_match(sheet, queue.items())
-            or holds_match(sheet, all_halves[at..])
+      parts = @parts(region, dial)
+      spec all_parts = parts
+      first_choice = parts.size - 1
+      for at, next in take parts {
+        invariant every waiting in stack { is_inside(waiting.ranges, ranges) }
+        invariant every waiting in queue.items() { is_inside(waiting.ranges, ranges) }
+        invariant if has_wanted(@wanted, sheet, ranges) {
+          @best is not none
+            or holds_wanted(@wanted, sheet, stack)
+            or holds_wanted(@wanted, sheet, all_parts[at..])
         }
 
-        invariant if has_fair(sheet, ranges) {
-          @best is not none or holds_fair(sheet, stack) or holds_fair(sheet, all_halves[at..])
-        }
-
-        if at == better_half or @best is none or queue.size >= max_queued {
-          stack.push(half)
+        if at == first_choice or @best is none or queue.size >= max_queued {
+          stack.push(next)
         } else {
-          queue.push(half, is_more_promising)
+          queue.push(next, is_more_promising)
         }
       }
     } else {
@@ -292,15 +274,19 @@ fn Search.run(edit self, ranges: Ranges, should_stop: fn() -> Bool, max_queued: 
         if region.ranges.allow(other) { other == settings }
       }
 
-      if not @is_wanted(settings) { continue }
+      if not @wants(settings) { continue }
       @best = settings
       @best_rank = region.bound
+      if @wanted is not :exact { @best_gauged = @overall.least_distance(region.ranges) }
     }
   }
 }
 
-// The bounds only have to keep what's fair. This has the last word.
-fn Search.is_wanted(edit self, settings: Settings) -> Bool {
+// The bounds only have to keep what's wanted. This has the last word.
+fn Search.wants(edit self, settings: Settings) -> Bool {
+  claim @ruler.sheet == old @ruler.sheet
+  claim result == is_wanted(@wanted, @ruler.sheet, settings)
+
   match @wanted {
     :all => true
     :fair => audit.cheats_nobody(Payouts(@values, settings, @limit), @offers)
@@ -308,81 +294,66 @@ fn Search.is_wanted(edit self, settings: Settings) -> Bool {
   }
 }
 
-// Bonuses that have the same ranges can trade settings, and the later one then wins the tie with
-// the fewer credits, or else the higher threshold.
-fn Search.has_better_mirror(self, ranges: Ranges) -> Bool {
-  for at in 1..ranges.bonuses.size {
-    if @whole_bonuses[at - 1] != @whole_bonuses[at] { continue }
-    earlier = ranges.bonuses[at - 1]
-    later = ranges.bonuses[at]
-    if (earlier.credits.high, later.threshold.high) < (later.credits.low, earlier.threshold.low) {
-      return true
-    }
+// The halves that may hold better settings, with the more promising one last. If the region is sure
+// to have closer settings than the best, one of those comes after them.
+fn Search.parts(edit self, region: Region, dial: Dial) -> List<Region> {
+  proved require is_inside(region.ranges, @ruler.sheet.ranges) and is_open(region.ranges, dial)
+  claim @ruler.sheet == old @ruler.sheet
+  claim every next in result { is_inside(next.ranges, @ruler.sheet.ranges) }
+  claim if @best is none and has_wanted(@wanted, @ruler.sheet, region.ranges) {
+    holds_wanted(@wanted, @ruler.sheet, result)
   }
 
-  false
+  Range { low, high } = region.ranges.get(dial)
+  middle = middle_by_ratio(low, high)
+  var lean = region.ranges, generous = region.ranges
+  lean.set(dial, Range { low, high: middle })
+  generous.set(dial, Range { low: middle + 1, high })
+  if dial is :units_per_credit | :bonus_threshold(_) { swap(edit lean, edit generous) }
+
+  prove is_inside(lean, @ruler.sheet.ranges) and is_inside(generous, @ruler.sheet.ranges)
+  prove every settings: Settings {
+    if region.ranges.allow(settings) { lean.allow(settings) or generous.allow(settings) }
+  }
+
+  var parts = List<Region>()
+  if @region(lean, :short) is some(half) { parts.push(half) }
+  if @region(generous, :extra) is some(half) { parts.push(half) }
+  parts.sort_with((a, b) => a.bound > b.bound)
+
+  is_closer = @wanted is :all and region.bound.distance < @best_rank.distance
+  if is_closer and @is_settled(region.ranges) {
+    if @region(as_change(@values, region.ranges), :short) is some(one) { parts.push(one) }
+  }
+
+  parts
 }
 
-// Measures the sides that aren't given. Returns none if the region is farther than the best, or
-// can't be as fair as it has to be.
-fn Search.region(edit self, take ranges: Ranges, short: Distance?, extra: Distance?) -> Region? {
-  proved require is_inside(ranges, @ruler.sheet.ranges)
-  proved require if short is some(known) {
-    tells(known, :short, @ruler.sheet, ranges.most_generous())
-  }
-
-  proved require if extra is some(known) {
-    tells(known, :extra, @ruler.sheet, ranges.least_generous())
-  }
-
+// Returns none if the ranges have no wanted settings that beat the best. A half shares one corner
+// with its whole, and `side` is the one that its other corner is measured on.
+fn Search.region(edit self, take whole: Ranges, side: Side) -> Region? {
+  proved require is_inside(whole, @ruler.sheet.ranges)
   claim @ruler.sheet == old @ruler.sheet
-  claim if result is some(region) {
-    region.ranges == old ranges and is_measured(@ruler.sheet, region)
+  claim if result is some(region) { is_inside(region.ranges, @ruler.sheet.ranges) }
+  claim if @best is none and has_wanted(@wanted, @ruler.sheet, old whole) {
+    result is some(region) and has_wanted(@wanted, @ruler.sheet, region.ranges)
   }
 
-  claim if result is none { not has_match(@ruler.sheet, old ranges) }
-  claim if result is none and @best is none { not has_fair(@ruler.sheet, old ranges) }
+  ranges = if @wanted is :exact { try @sieve.sift(whole) } else { whole }
+  if @best is not none and @has_better_mirror(ranges) { return none }
+  bound = @bound(ranges)
+  if @best is not none and bound >= @best_rank { return none }
+  if @wanted is :all { return Region { ranges, bound } }
 
-  proof corners_show_a_match(@ruler.sheet, ranges)
-  proof a_match_is_fair(@ruler.sheet, ranges)
-  if @wanted is :exact {
-    return @exact_region(ranges, if short is none { :short } else { :extra })
+  proof corners_show_what_is_wanted(@wanted, @ruler.sheet, ranges)
+  is_off = match side {
+    :short => not @ruler.is_never(:short, ranges.most_generous())
+    :extra => @wanted is :exact and not @ruler.is_never(:extra, ranges.least_generous())
   }
-
-  ceiling = @best_rank.distance
-  short_ceiling = if @wanted is :fair { Distance {} } else { ceiling }
-  least_short = short
-    else try @ruler.measure(ranges.most_generous(), :short, extra else Distance {}, short_ceiling)
-  least_extra = extra else try @ruler.measure(ranges.least_generous(), :extra, least_short, ceiling)
 
   // Units in proportion give equal money equal credits, whatever the counters are.
-  is_skewed = not can_keep_proportions(ranges.coin_units, @proportions)
-  if @wanted is :fair and is_skewed and not @may_be_fair(ranges) { return none }
-
-  bound = @rank(ranges, least_short.plus(least_extra))
-  Region { ranges, short: least_short, extra: least_extra, bound }
-}
-
-// What's left of the ranges that may hold exact settings, if any is. `side` is the one whose corner
-// is new.
-fn Search.exact_region(edit self, take ranges: Ranges, side: Side) -> Region? {
-  rest = try @sieve.sift(ranges)
-  bound = @rank(rest, Distance {})
-  if bound >= @best_rank { return none }
-  if @best is not none and @has_better_mirror(rest) { return none }
-  corner = if side is :short { rest.most_generous() } else { rest.least_generous() }
-  if not @ruler.is_never(side, corner) { return none }
-  if bound.is_skewed and not @may_be_fair(rest) { return none }
-  Region { ranges: rest, short: Distance {}, extra: Distance {}, bound }
-}
-
-// No settings in the ranges that are this far off rank before this.
-fn Search.rank(self, ranges: Ranges, distance: Distance) -> Rank {
-  Rank {
-    distance,
-    is_skewed: not can_keep_proportions(ranges.coin_units, @proportions),
-    values: @dials.map(dial => Int(ranges.get(dial).low)),
-  }
+  if is_off or (bound.is_skewed and not @may_be_fair(ranges)) { return none }
+  Region { ranges, bound }
 }
 
 // Some of the ranges' settings may give equal money equal credits, without shorting anyone.
@@ -393,52 +364,4 @@ fn Search.may_be_fair(edit self, ranges: Ranges) -> Bool {
   settings = most_generous_equal(@values, ranges, @limit) else return false
   proof fair_needs_enough(@ruler.sheet, ranges, settings)
   settings == ranges.most_generous() or @ruler.is_never(:short, settings)
-}
-
-fn in_lowest_terms(values: [Positive]) -> List<Positive> {
-  var divisor = 0
-  for value in values { divisor = divisor.gcd(value) }
-  values.map(value => value / divisor)
-}
-
-fn can_keep_proportions(coin_units: [Range], proportions: [Positive]) -> Bool {
-  var least_scale = 1, greatest_scale = Int.max_value()
-  for coin, range in coin_units {
-    least_scale = max(least_scale, range.low.ceil_div(proportions[coin]))
-    greatest_scale = min(greatest_scale, range.high / proportions[coin])
-  }
-
-  least_scale <= greatest_scale
-}
-
-// The halves that may hold better settings, with the more promising one last.
-fn Search.halves(edit self, region: Region, dial: Dial) -> List<Region> {
-  proved require is_measured(@ruler.sheet, region) and is_open(region.ranges, dial)
-  claim @ruler.sheet == old @ruler.sheet
-  claim every half in result { is_measured(@ruler.sheet, half) }
-  claim if has_match(@ruler.sheet, region.ranges) { holds_match(@ruler.sheet, result) }
-  claim if @best is none and has_fair(@ruler.sheet, region.ranges) {
-    holds_fair(@ruler.sheet, result)
-  }
-
-  Range { low, high } = region.ranges.get(dial)
-  middle = middle_by_ratio(low, high)
-  var lean = region.ranges, generous = region.ranges
-  lean.set(dial, Range { low, high: middle })
-  generous.set(dial, Range { low: middle + 1, high })
-  if dial is :units_per_credit | :bonus_threshold(_) { swap(edit lean, edit generous) }
-
-  // Each half shares one corner with the whole.
-  prove lean.least_generous() == region.ranges.least_generous()
-  prove generous.most_generous() == region.ranges.most_generous()
-  prove is_inside(lean, @ruler.sheet.ranges) and is_inside(generous, @ruler.sheet.ranges)
-  prove every settings: Settings {
-    if region.ranges.allow(settings) { lean.allow(settings) or generous.allow(settings) }
-  }
-
-  var halves = List<Region>()
-  if @region(lean, short: none, extra: region.extra) is some(half) { halves.push(half) }
-  if @region(generous, short: region.short, extra: none) is some(half) { halves.push(half) }
-  halves.sort_with((a, b) => a.bound > b.bound)
-  halves
 }

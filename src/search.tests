@@ -18,6 +18,13 @@ test "finds what trying every setting on every sequence finds" (tiny: Tiny) {
   expect as_machine(settings) == tiny.sheet().closest()
 }
 
+test "finds the same under a limit so high that the amounts are gauged in groups" (tiny: Tiny) {
+  sheet = ModelSheet { ..tiny.sheet(), limit: 70 * tiny.first.value }
+  expect as_machine(closest_settings(read_sheet(sheet.text()), () => false).settings)
+    == sheet.closest()
+  expect_closest_fair(sheet, 1000)
+}
+
 fn expect_first_exact(sheet: ModelSheet, max_queued: Size) {
   found = exact_settings(read_sheet(sheet.text()), () => false, max_queued)
   closest = sheet.closest()

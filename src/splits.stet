@@ -24,7 +24,7 @@ fn coins_with_change(sheet: Sheet) -> List<Bool> {
 }
 
 // Returns none if every setting is fixed.
-fn Search.dial_to_split(self, region: Region) -> Dial? {
+fn Search.dial_to_split(edit self, region: Region) -> Dial? {
   proved require is_inside(region.ranges, @ruler.sheet.ranges)
   claim if result is some(dial) { is_open(region.ranges, dial) }
   claim if result is none {
@@ -32,14 +32,13 @@ fn Search.dial_to_split(self, region: Region) -> Dial? {
   }
 
   ranges = region.ranges
-  var chosen: Dial? = none, greatest = 0.0
+  is_tied = region.bound.distance == @best_rank.distance
+  samples = if @wanted is :all and not is_tied { @sample_units(region) } else { [] }
+  var chosen: Dial? = none, greatest = (0.0, 0.0)
   for dial in @dials {
     if ranges.get(dial).low == ranges.get(dial).high { continue }
-    effect = if @can_wait(region, dial) {
-      0.0
-    } else {
-      @urgency(dial) * effect_on_rate(ranges, dial)
-    }
+    on_rate = if @can_wait(region, dial) { 0.0 } else { effect_on_rate(ranges, dial) }
+    effect = (@effect_on_credits(ranges, dial, samples), @urgency(dial) * on_rate)
 
     if chosen is none or effect > greatest {
       chosen = dial
@@ -48,6 +47,44 @@ fn Search.dial_to_split(self, region: Region) -> Dial? {
   }
 
   chosen
+}
+
+// The units that the closest settings are judged by: those at the prices, and at the limit too once
+// the prices can't decide.
+fn Search.sample_units(edit self, region: Region) -> List<Int> {
+  var samples = List<Int>()
+  for span in @at_prices.units(region.ranges.coin_units) { samples.extend([span.worst, span.best]) }
+  if region.bound.distance.at_prices == @best_rank.distance.at_prices {
+    samples.push(@units_in_reach(region).to_int_clamped(0, Int.max_value()))
+  }
+
+  samples
+}
+
+// Roughly the credits that the samples gain from one end of this dial to the other. A threshold
+// that they reach as often at both ends has no effect, nor do the credits of a bonus that they may
+// not reach. The factors were measured.
+fn Search.effect_on_credits(self, ranges: Ranges, dial: Dial, samples: [Int]) -> F64 {
+  if samples.is_empty() { return 0.0 }
+  Range { low, high } = ranges.get(dial)
+  match dial {
+    :coin_units(coin) if @has_change[coin] => 0.0
+
+    // Until a coin is narrowed, the samples are too far apart to go by.
+    :coin_units(_) if low <= high / 2 => F64.infinity()
+    :coin_units(_) => 6.0 * F64(@at_prices.due) * F64(high - low) / F64(high)
+    :units_per_credit => awards(samples, low) - awards(samples, high)
+    :bonus_threshold(at) =>
+      likely_credits(ranges.bonuses[at]) * (awards(samples, low) - awards(samples, high))
+    :bonus_credits(at) =>
+      4.0 * F64(min(high - low, low + 1)) * awards(samples, ranges.bonuses[at].threshold.high)
+  }
+}
+
+fn awards(samples: [Int], threshold: Int) -> F64 {
+  var count = 0.0
+  for units in samples { count += F64(units / threshold) }
+  count
 }
 
 // Whether equal money can buy equal credits only shows once the coins have narrow ranges. Splitting
@@ -105,8 +142,9 @@ fn effect_on_rate(ranges: Ranges, dial: Dial) -> F64 {
   share * F64(high - low) / F64(high)
 }
 
-// Counts at most one credit above the range's least, or a wide range would drown out the other
-// dials.
-fn bonus_rate(bonus: BonusRanges) -> F64 {
-  min(F64(bonus.credits.high), F64(bonus.credits.low) + 1.0) / F64(bonus.threshold.low)
+fn bonus_rate(bonus: BonusRanges) -> F64 { likely_credits(bonus) / F64(bonus.threshold.low) }
+
+// At most one credit above the range's least, or a wide range would drown out the other dials.
+fn likely_credits(bonus: BonusRanges) -> F64 {
+  min(F64(bonus.credits.high), F64(bonus.credits.low) + 1.0)
 }

@@ -25,27 +25,31 @@ spec fn is_inside(inner: Ranges, outer: Ranges) -> Bool {
   outer.allow(inner.least_generous()) and outer.allow(inner.most_generous())
 }
 
-// The distance is zero just if the settings are never off on this side.
-spec fn tells(gap: Distance, side: Side, sheet: Sheet, settings: Settings) -> Bool {
-  gap.is_valid() and gap.is_zero() == is_never(side, sheet, settings)
+spec fn is_wanted(wanted: Wanted, sheet: Sheet, settings: Settings) -> Bool {
+  match wanted {
+    :all => true
+    :fair => is_fair(sheet, settings)
+    :exact => is_match(sheet, settings)
+  }
 }
 
-spec fn is_measured(sheet: Sheet, region: Region) -> Bool {
-  is_inside(region.ranges, sheet.ranges)
-    and tells(region.short, :short, sheet, region.ranges.most_generous())
-    and tells(region.extra, :extra, sheet, region.ranges.least_generous())
-    and region.bound.distance.is_valid()
-    and region.bound.distance.is_zero() == (region.short.is_zero() and region.extra.is_zero())
+spec fn has_wanted(wanted: Wanted, sheet: Sheet, ranges: Ranges) -> Bool {
+  any settings: Settings {
+    ranges.allow(settings) and is_wanted(wanted, sheet, settings)
+  }
 }
 
-spec fn holds_match(sheet: Sheet, regions: [Region]) -> Bool {
-  any region in regions { has_match(sheet, region.ranges) }
+spec fn holds_wanted(wanted: Wanted, sheet: Sheet, regions: [Region]) -> Bool {
+  any region in regions { has_wanted(wanted, sheet, region.ranges) }
 }
 
-proof fn corners_show_a_match(sheet: Sheet, ranges: Ranges) {
-  claim if has_match(sheet, ranges) {
-    is_never(:short, sheet, ranges.most_generous())
-      and is_never(:extra, sheet, ranges.least_generous())
+proof fn corners_show_what_is_wanted(wanted: Wanted, sheet: Sheet, ranges: Ranges) {
+  claim if wanted is not :all and has_wanted(wanted, sheet, ranges) {
+    has_fair(sheet, ranges) and is_never(:short, sheet, ranges.most_generous())
+  }
+
+  claim if wanted is :exact and has_wanted(wanted, sheet, ranges) {
+    is_never(:extra, sheet, ranges.least_generous())
   }
 
   prove every settings: Settings {
@@ -63,10 +67,6 @@ proof fn corners_show_a_match(sheet: Sheet, ranges: Ranges) {
       cabinet.leaner_never_buys_more(settings, ranges.most_generous(), coins)
     }
   }
-}
-
-spec fn holds_fair(sheet: Sheet, regions: [Region]) -> Bool {
-  any region in regions { has_fair(sheet, region.ranges) }
 }
 
 pub proof fn a_match_is_fair(sheet: Sheet, ranges: Ranges) {

@@ -1,0 +1,88 @@
+// Works out how well the settings in a region could rank.
+part of search
+
+// No wanted settings in the ranges rank before this. If they allow just one choice, it's that one's
+// rank, unless it's farther than the best.
+fn Search.bound(edit self, ranges: Ranges) -> Rank {
+  Rank {
+    distance: if @wanted is :exact { Distance {} } else { @least_distance(ranges) },
+    is_skewed: not can_keep_proportions(ranges.coin_units, @proportions),
+    values: @dials.map(dial => Int(ranges.get(dial).low)),
+  }
+}
+
+// Looks at the prices, then at groups of amounts, and then at every amount, and only goes on while
+// the slower way may make a difference.
+fn Search.least_distance(edit self, ranges: Ranges) -> Distance {
+  ceiling = @best_rank.distance
+  var gauged = Distance { at_prices: @at_prices.least_distance(ranges) }
+  if gauged.at_prices == ceiling.at_prices { gauged.overall = @overall.least_distance(ranges) }
+  if gauged > ceiling { return gauged }
+
+  // The gauge falls short of the best's own distance too, so it's compared with that reading.
+  may_be_as_far = gauged.at_prices == ceiling.at_prices and gauged.overall >= @best_gauged
+  if not may_be_as_far and not @is_settled(ranges) { return gauged }
+
+  short = @ruler.measure(ranges.most_generous(), :short, Distance {}, ceiling) else return farthest
+  extra = @ruler.measure(ranges.least_generous(), :extra, short, ceiling) else return farthest
+  if short.plus(extra) > gauged { short.plus(extra) } else { gauged }
+}
+
+// All that's left to choose is the units of coins that have change, and the thresholds of bonuses
+// that are off. Some of the settings are then no farther off than the corners show.
+fn Search.is_settled(self, ranges: Ranges) -> Bool {
+  @dials.all(
+    dial => ranges.get(dial).low == ranges.get(dial).high or match dial {
+      :coin_units(coin) => @has_change[coin]
+      :bonus_threshold(at) => ranges.bonuses[at].credits.high == 0
+      :units_per_credit | :bonus_credits(_) => false
+    }
+  )
+}
+
+// The least generous counters, with each coin counting as near as it can to the best change for it.
+// If the ranges are settled, none of their settings are closer.
+fn as_change(values: [Positive], ranges: Ranges) -> Ranges {
+  require values.size == ranges.coin_units.size
+  claim is_inside(result, ranges)
+
+  var settings = ranges.least_generous()
+  most = Table(values, settings.coin_units, :most, values.max() else 0)
+  for coin, range in ranges.coin_units {
+    change = most.gain(values[coin]) else panic("a coin pays its own value")
+    settings.coin_units[coin] = change.clamp(range.low, range.high)
+  }
+
+  Ranges.only(settings)
+}
+
+// Bonuses that have the same ranges can trade settings, and the later one then wins the tie with
+// the fewer credits, or else the higher threshold.
+fn Search.has_better_mirror(self, ranges: Ranges) -> Bool {
+  for at in 1..ranges.bonuses.size {
+    if @whole_bonuses[at - 1] != @whole_bonuses[at] { continue }
+    earlier = ranges.bonuses[at - 1]
+    later = ranges.bonuses[at]
+    if (earlier.credits.high, later.threshold.high) < (later.credits.low, earlier.threshold.low) {
+      return true
+    }
+  }
+
+  false
+}
+
+fn in_lowest_terms(values: [Positive]) -> List<Positive> {
+  var divisor = 0
+  for value in values { divisor = divisor.gcd(value) }
+  values.map(value => value / divisor)
+}
+
+fn can_keep_proportions(coin_units: [Range], proportions: [Positive]) -> Bool {
+  var least_scale = 1, greatest_scale = Int.max_value()
+  for coin, range in coin_units {
+    least_scale = max(least_scale, range.low.ceil_div(proportions[coin]))
+    greatest_scale = min(greatest_scale, range.high / proportions[coin])
+  }
+
+  least_scale <= greatest_scale
+}
