@@ -964,3 +964,116 @@ test "if no settings stay exact, a coin may still be undercounted" with scenario
     """
   expect_report("", sheet, 0, report)
 }
+
+test "a coin that can't be counted doesn't take the others down to 0 units" with scenarios {
+  sheet = """
+    currency $
+    coin penny 0.01 units 0..15
+    coin quarter 0.25 units 0..15
+    coin dollar 1.00 units 0..15
+    price 1 for 0.50
+    credit every 1..15
+    limit 20.00
+    """
+  report = """
+    NOT EXACT: no settings in these ranges match the prices. These are the closest.
+
+    Settings
+      penny ($0.01)    0 units
+      quarter ($0.25)  1 unit
+      dollar ($1.00)   4 units
+      credit           every 2 units
+
+    Price card
+      None of these prices can be promised for every mix of coins.
+
+    Too few credits: $0.50 buys 0 credits this way, where the prices ask for 1.
+      insert       paid  units  credits
+      50 x penny  $0.50      0        0
+
+    Equal money, unequal credits: $0.50 buys 0 credits this way,
+      insert       paid  units  credits
+      50 x penny  $0.50      0        0
+    but $0.50 buys 1 credit this way.
+      insert        paid  units  credits
+      2 x quarter  $0.50      2        1
+
+    """
+  expect_report("", sheet, 1, report)
+}
+
+test "nor does it when nothing is fair" with scenarios {
+  sheet = """
+    currency $
+    coin nickel 0.05 units 0..15
+    coin quarter 0.25 units 0..15
+    coin dollar 1.00 units 0..15
+    price 1 for 2.00
+    credit every 1..15
+    limit 20.00
+    """
+  report = """
+    NOT FAIR: no settings in these ranges are fair. These are the closest.
+
+    Settings
+      nickel ($0.05)   0 units
+      quarter ($0.25)  1 unit
+      dollar ($1.00)   4 units
+      credit           every 8 units
+
+    Price card
+      None of these prices can be promised for every mix of coins.
+
+    Too few credits: $2.00 buys 0 credits this way, where the prices ask for 1.
+      insert        paid  units  credits
+      40 x nickel  $2.00      0        0
+
+    Equal money, unequal credits: $2.00 buys 0 credits this way,
+      insert        paid  units  credits
+      40 x nickel  $2.00      0        0
+    but $2.00 buys 1 credit this way.
+      insert       paid  units  credits
+      2 x dollar  $2.00      8        1
+
+    """
+  expect_report("--fair", sheet, 1, report)
+}
+
+test "a token that's past its range doesn't take a bill down with it" with scenarios {
+  sheet = """
+    currency $
+    coin quarter 0.25 units 1..99
+    coin five 5.00 units 1..99
+    token gold 5.00 units 1..15
+    price 1 for 0.25
+    credit every 1..99
+    limit 20.00
+    """
+  report = """
+    NOT EXACT: no settings in these ranges match the prices. These are the closest.
+
+    Settings
+      quarter ($0.25)  1 unit
+      five ($5.00)     20 units
+      gold ($5.00)     15 units
+      credit           every 1 unit
+
+    Price card
+      $0.50  1 credit
+      One token (gold) counts as $5.00.
+      Good for any coins, in any order, up to $20.00.
+
+    Too few credits: $5.00 buys 15 credits this way, where the prices ask for 20.
+      insert     paid  units  credits
+      1 x gold  $5.00     15       15
+
+    Equal money, unequal credits: $5.00 buys 15 credits this way,
+      insert     paid  units  credits
+      1 x gold  $5.00     15       15
+    but $5.00 buys 20 credits this way.
+      insert     paid  units  credits
+      1 x five  $5.00     20       20
+
+    """
+  expect_report("", sheet, 1, report)
+}
