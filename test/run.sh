@@ -75,7 +75,7 @@ expect_exit 1 "$PROGRAM" three_bonuses --time-limit 45s
 expect_text out '1 credit every 50 units'
 
 # Bills that are past their range leave many settings almost equally far off. Each search has to end.
-for coins in '5 10 25 100 500 1000 2000' '20 50 100 200 500 1000 2000'; do
+for coins in '20 50 100 200 500 1000 2000' '5 10 25 100 500 1000 2000'; do
   for prices in '22:500 48:1000 100:2000' '83:2000' '22:500 250:5000'; do
     for top in 99 255; do
       printf 'price 1 for 25\ncredit every 1..%s\nlimit 10000\n' "$top" > bills
