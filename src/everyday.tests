@@ -85,6 +85,26 @@ pub fn with_optional_coins(seed: Int) -> ModelSheet {
   sheet
 }
 
+// A sheet with one coin that can't count what it should, so that the others' units tie over wide
+// ranges. That coin is either too small to count at all, or stops short of its value.
+pub fn with_a_bad_coin(seed: Int) -> ModelSheet {
+  var rng = random.new(seed)
+  values = rng.sample([2, 3, 4, 5, 10], 2)
+  (bad, most_units) = if rng.chance(0.5) { (1, 0) } else { (rng.between(4, 10), rng.between(1, 3)) }
+  price = rng.between(2, 6)
+  var prices: List<(Int, Int)> = [(price, 1)]
+  if rng.chance(0.5) { prices.push((2 * price, 3)) }
+  var ranges = values.map(value => (rng.below(2), min(value + 2, 8))) + [(0, most_units), (1, 4)]
+  if rng.chance(0.3) { ranges += [(0, 1), (2 * price, 2 * price + 1)] }
+  coins = values.map(value => ModelCoin { name: "c{value}", value })
+  ModelSheet {
+    coins: coins + [ModelCoin { name: "bad", value: bad, is_token: true }],
+    prices,
+    ranges,
+    limit: rng.between(22, 30),
+  }
+}
+
 // Like `planted`, with a bonus for each of three price breaks, and one to four coins. The smallest
 // may buy several credits.
 pub fn with_three_bonuses(seed: Int) -> ModelSheet {

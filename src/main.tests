@@ -1,7 +1,7 @@
 // These tests run the real main on a simulated machine.
 import random
 import server/scenarios { CommandResult, run_command, start_command }
-import ./everyday { everyday, on_full_board, planted, with_optional_coins }
+import ./everyday { everyday, on_full_board, planted, with_a_bad_coin, with_optional_coins }
 import ./model { ModelCoin, ModelSheet }
 import ./printed { check_each_coin_report, check_fair_report, check_report }
 import ./tiny { Tiny }
@@ -125,6 +125,11 @@ test "a tiny sheet's printed settings are the closest, and do what's printed" (t
 test "an everyday sheet's printed settings are the closest, and do what's printed" (seed: u32)
     with scenarios {
   with_tool(() => expect_closest(everyday(seed)))
+}
+
+test "beside a bad coin, the printed settings short the others as little as any can" (seed: u32)
+    with scenarios {
+  with_tool(() => expect_closest(with_a_bad_coin(seed)))
 }
 
 test "on a full board, exact settings are found wherever they were planted" (seed: u32)

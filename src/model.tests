@@ -147,6 +147,21 @@ pub fn distinct(take numbers: List<Int>) -> List<Int> {
   numbers
 }
 
+// The credits that players are short in all, if each drops in some of just one kind of coin.
+pub fn ModelSheet.short_alone(self, machine: Machine) -> Int {
+  due = dues(@prices, @limit)
+  var short = 0
+  for at, coin in @coins {
+    most = @limit / coin.value
+    credits = machine.credits_by_unit(most * machine.units[at])
+    for count in 1..=most {
+      short += max(due[count * coin.value] - credits[count * machine.units[at]], 0)
+    }
+  }
+
+  short
+}
+
 // The closer machine by README.md's rule has the lower rank.
 pub fn ModelSheet.rank(self, machine: Machine) -> List<Int> {
   due = dues(@prices, @limit)
@@ -165,6 +180,7 @@ pub fn ModelSheet.rank(self, machine: Machine) -> List<Int> {
       at => machine.units[at] * @coins[0].value == machine.units[0] * @coins[at].value
     )
   rank.push(if is_proportional { 0 } else { 1 })
+  rank.push(@short_alone(machine))
   rank += machine.bonuses.reversed().map(bonus => bonus.0) + [machine.credit]
   rank += machine.bonuses.map(bonus => bonus.1)
   smallest_first = List.filled_by(@coins.size, at => at).sorted_by(at => @coins[at].value)
