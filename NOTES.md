@@ -18,6 +18,7 @@
 12. `--each-coin` changes only the card's table. The verdict, the settings, the card's sentences, the other sections and the exit code are as they are without it.
 13. Every line that my card has without `--each-coin` is still on it, with the same money and credits.
 14. If my ranges allow settings that are exact to ten times my limit, and a sheet can have that limit, I get such settings, unless my time limit stops the search.
+15. No equally close settings, tied on the earlier ties, are less short for players who use one kind of coin.
 
 ## Other rules
 - No counter is ever cleared, whether after an award, after a pause or when a game starts.

@@ -56,7 +56,7 @@ Settings are **exact** if every sequence up to the limit buys just what the best
 
 A cabinet soon passes the limit. So if the same sheet with **ten times the limit** (as rounded down) has exact settings, those are chosen, by that sheet's ties. If it has none, or would be refused, the choice is among the settings that are exact up to the limit itself. The report speaks of your own limit either way. If `--time-limit` runs out, exact settings found so far still exit with 0, and may not stay exact that far. This holds with `--fair` too, but only for EXACT reports.
 
-The **closest** settings are off by the fewest credits at the listed prices, and then over all amounts. Each amount counts what its worst coins are short and what its best coins get extra. Ties go to the settings that short players least, then to units in proportion to money, and then to smaller numbers.
+The **closest** settings are off by the fewest credits at the listed prices, and then over all amounts. Each amount counts what its worst coins are short and what its best coins get extra. Ties go to the settings that short players least, then to units in proportion to money, then to the least short for players who use only one kind of coin, and then to smaller numbers. For that third tie, take one of each coin or token, then two, and so on up to the limit, and add up the credits that each is short.
 
 ## Fair settings
 The closest settings can cheat players. Settings are **fair** if, for every sequence of the coins left on up to the limit, equal money buys equal credits, and never fewer than the prices ask. Only `optional` coins may be off, and the rest must still add up to each amount at which a listed price is judged, which is the least that pays it with every coin on.

@@ -4,11 +4,34 @@ part of search
 // No wanted settings in the ranges rank before this. If they allow just one choice, it's that one's
 // rank, unless it's farther than the best.
 fn Search.bound(edit self, ranges: Ranges) -> Rank {
+  distance = if @wanted is :exact { Distance {} } else { @least_distance(ranges) }
+  scale = greatest_scale(ranges.coin_units, @proportions)
+
+  // This takes a pass over the amounts, so it waits until it can break a tie. Settings that are
+  // never short aren't short alone either.
+  is_needed = distance == @best_rank.distance
+    or (distance < @best_rank.distance and ranges.least_generous() == ranges.most_generous())
   Rank {
-    distance: if @wanted is :exact { Distance {} } else { @least_distance(ranges) },
-    is_skewed: not can_keep_proportions(ranges.coin_units, @proportions),
+    distance,
+    is_skewed: scale is none,
+    short_alone: if distance.short > 0 and is_needed {
+      @least_short_alone(ranges, scale)
+    } else {
+      0
+    },
     values: @dials.map(dial => Int(ranges.get(dial).low)),
   }
+}
+
+// Only the settings that tie with the bound so far matter. They give no more extra than the least
+// generous do, and if any are in proportion, they all are.
+fn Search.least_short_alone(self, ranges: Ranges, scale: Int?) -> i128 {
+  var tied = copy ranges
+  if scale is some(greatest) {
+    for coin, edit range in tied.coin_units { range.high = greatest * @proportions[coin] }
+  }
+
+  alone.least_short(@values, @dues, tied)
 }
 
 // Looks at the prices, then at groups of amounts, and then at every amount, and only goes on while
@@ -77,12 +100,13 @@ fn in_lowest_terms(values: [Positive]) -> List<Positive> {
   values.map(value => value / divisor)
 }
 
-fn can_keep_proportions(coin_units: [Range], proportions: [Positive]) -> Bool {
-  var least_scale = 1, greatest_scale = Int.max_value()
+// The greatest multiple of the proportions that the ranges allow, if they allow any.
+fn greatest_scale(coin_units: [Range], proportions: [Positive]) -> Int? {
+  var least = 1, greatest = Int.max_value()
   for coin, range in coin_units {
-    least_scale = max(least_scale, range.low.ceil_div(proportions[coin]))
-    greatest_scale = min(greatest_scale, range.high / proportions[coin])
+    least = max(least, range.low.ceil_div(proportions[coin]))
+    greatest = min(greatest, range.high / proportions[coin])
   }
 
-  least_scale <= greatest_scale
+  if least <= greatest { greatest } else { none }
 }

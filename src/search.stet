@@ -4,6 +4,7 @@
 // least as much extra as the least generous.
 part bounds, splits, proofs/search
 
+import ./alone
 import ./audit
 import ./cabinet { Settings, bought }
 import ./distance { Distance, Ruler, Side, farthest, is_never }
@@ -12,7 +13,7 @@ import ./gauge { Gauge }
 import ./leftovers { Sieve }
 import ./mixes { Count, Positive, Table }
 import ./payouts { Payouts }
-import ./prices { Offer }
+import ./prices { Offer, credits_due }
 import ./ranges { BonusRanges, Dial, Range, Ranges }
 import ./sheet { Sheet }
 
@@ -23,8 +24,9 @@ pub type Aim = closest | fair
 type Wanted = all | fair | exact
 
 // Of equally close settings, those whose units are in proportion to money come first, since they
-// stay fair past the limit. Then the smaller values do.
-data Rank { distance: Distance, is_skewed: Bool, values: List<Int> }
+// stay fair past the limit. Then come those that are least short for players who use only one kind
+// of coin, and then the smaller values.
+data Rank { distance: Distance, is_skewed: Bool, short_alone: i128, values: List<Int> }
 
 Rank is Ordered
 
@@ -44,6 +46,7 @@ type Search {
   dials: List<Dial>,
   values: List<Positive>,
   offers: List<Offer>,
+  dues: List<Count>,
   top_price: Int,
   limit: Size,
   whole_bonuses: List<BonusRanges>,
@@ -191,13 +194,14 @@ fn Search.new(sheet: Sheet, wanted: Wanted) -> Search {
     dials: dials_in_tie_order(sheet),
     values: sheet.coin_values(),
     offers: sheet.offers,
+    dues: credits_due(sheet.offers, sheet.limit),
     top_price: top_price else panic("a sheet has a price"),
     limit: sheet.limit,
     whole_bonuses: sheet.ranges.bonuses,
     has_change: coins_with_change(sheet),
     proportions: in_lowest_terms(sheet.coin_values()),
     best: none,
-    best_rank: Rank { distance: farthest, is_skewed: true, values: [] },
+    best_rank: Rank { distance: farthest, is_skewed: true, short_alone: 0, values: [] },
     best_gauged: Int.max_value(),
   }
 }

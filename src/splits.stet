@@ -115,13 +115,18 @@ fn Search.can_wait(self, region: Region, dial: Dial) -> Bool {
 }
 
 // About the most units that the region's leanest coins count, for any money that could rule it out.
-// While it may beat the best at the listed prices, no amount past them can.
+// While it may beat the best at the listed prices, no amount past them can. If it only ties with
+// the best, and is short, it's the coins that count most that can win.
 fn Search.units_in_reach(self, region: Region) -> F64 {
   may_win_at_prices = region.bound.distance.at_prices < @best_rank.distance.at_prices
   money = if may_win_at_prices { @top_price } else { @limit }
+  is_tied = region.bound.distance == @best_rank.distance and region.bound.distance.short > 0
   var units = 0.0
   for coin, range in region.ranges.coin_units {
-    units = max(units, F64(range.low) * F64(money) / F64(@values[coin]))
+    units = max(
+      units,
+      F64(if is_tied { range.high } else { range.low }) * F64(money) / F64(@values[coin]),
+    )
   }
 
   units
