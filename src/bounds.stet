@@ -51,16 +51,28 @@ fn Search.least_distance(edit self, ranges: Ranges) -> Distance {
   if short.plus(extra) > gauged { short.plus(extra) } else { gauged }
 }
 
-// All that's left to choose is the units of coins that have change, and the thresholds of bonuses
-// that are off. Some of the settings are then no farther off than the corners show.
+// All that's left to choose is the units of coins that have change, and counters that are off or
+// out of reach. Some of the settings are then no farther off than the corners show.
 fn Search.is_settled(self, ranges: Ranges) -> Bool {
-  @dials.all(
-    dial => ranges.get(dial).low == ranges.get(dial).high or match dial {
+  reach = @leanest_units(ranges, @limit)
+  @dials.all(dial => {
+    ranges.get(dial).low == ranges.get(dial).high or match dial {
       :coin_units(coin) => @has_change[coin]
-      :bonus_threshold(at) => ranges.bonuses[at].credits.high == 0
-      :units_per_credit | :bonus_credits(_) => false
+      :units_per_credit => F64(ranges.units_per_credit.low) > reach
+      :bonus_threshold(at) | :bonus_credits(at) =>
+        ranges.bonuses[at].credits.high == 0 or F64(ranges.bonuses[at].threshold.low) > reach
     }
-  )
+  })
+}
+
+// About the most units that this money counts, with each coin at its lowest.
+fn Search.leanest_units(self, ranges: Ranges, money: Int) -> F64 {
+  var units = 0.0
+  for coin, range in ranges.coin_units {
+    units = max(units, F64(range.low) * F64(money) / F64(@values[coin]))
+  }
+
+  units
 }
 
 // The least generous counters, with each coin counting as near as it can to the best change for it.
@@ -79,14 +91,18 @@ fn as_change(values: [Positive], ranges: Ranges) -> Ranges {
   Ranges.only(settings)
 }
 
-// Bonuses that have the same ranges can trade settings, and the later one then wins the tie with
-// the fewer credits, or else the higher threshold.
-fn Search.has_better_mirror(self, ranges: Ranges) -> Bool {
-  for at in 1..ranges.bonuses.size {
-    if @whole_bonuses[at - 1] != @whole_bonuses[at] { continue }
+// Whether all of these settings lose a tie to others that give just the same credits.
+fn Search.has_better_twin(self, ranges: Ranges) -> Bool {
+  for at, bonus in ranges.bonuses {
+    // A bonus that's off wins with its lowest threshold.
+    whole = @whole_bonuses[at]
+    if bonus.credits.high == 0 and bonus.threshold.low > whole.threshold.low { return true }
+
+    // Two with the same ranges can trade settings. The later one should have the fewer credits, or
+    // else the higher threshold.
+    if at == 0 or @whole_bonuses[at - 1] != whole { continue }
     earlier = ranges.bonuses[at - 1]
-    later = ranges.bonuses[at]
-    if (earlier.credits.high, later.threshold.high) < (later.credits.low, earlier.threshold.low) {
+    if (earlier.credits.high, bonus.threshold.high) < (bonus.credits.low, earlier.threshold.low) {
       return true
     }
   }

@@ -344,7 +344,7 @@ fn Search.region(edit self, take whole: Ranges, side: Side) -> Region? {
   }
 
   ranges = if @wanted is :exact { try @sieve.sift(whole) } else { whole }
-  if @best is not none and @has_better_mirror(ranges) { return none }
+  if @best is not none and @has_better_twin(ranges) { return none }
   bound = @bound(ranges)
   if @best is not none and bound >= @best_rank { return none }
   if @wanted is :all { return Region { ranges, bound } }

@@ -159,3 +159,21 @@ test "room for far larger bonuses than the prices need doesn't multiply the time
   roomy = sheet.replace("bonus 0..9 ", "bonus 0..255 ")
   expect regions_searched(roomy, 2 * regions + 5000) is not none
 }
+
+// Beside a coin that counts nothing, nearly all settings are equally close.
+test "ties for players with one kind of coin are broken in a moment" {
+  (values, top, rest) = each(
+    ([1, 5, 25, 100], 15, "price 1 for 50\nlimit 1000"),
+    ([1, 5, 10, 25, 100, 500], 99, "price 1 for 200\nprice 3 for 500\nlimit 1000"),
+    ([1, 2, 5, 10, 20, 50, 100, 200], 31, "price 1 for 100\nprice 6 for 500\nlimit 1000"),
+    ([25, 100, 500], 255, "price 1 for 100\nprice 11 for 1000\nlimit 5000\ntoken t 1000 units 0"),
+    (
+      [25, 100, 500],
+      999,
+      "price 1 for 50\nprice 5 for 200\nprice 52 for 2000\nlimit 5000\ntoken t 100 units 0..3",
+    ),
+  )
+  coins = values.map(value => "coin c{value} {value} units 0..{top}\n").join("")
+  counters = "credit every 1..{top}\n" + "bonus 0..{top} every 1..{top}\n".repeat(2)
+  expect regions_searched("{coins}{counters}{rest}", 100_000) is not none
+}

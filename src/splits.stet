@@ -32,14 +32,11 @@ fn Search.dial_to_split(edit self, region: Region) -> Dial? {
   }
 
   ranges = region.ranges
-  is_tied = region.bound.distance == @best_rank.distance
-  samples = if @wanted is :all and not is_tied { @sample_units(region) } else { [] }
+  samples = if @wanted is :all { @sample_units(region) } else { [] }
   var chosen: Dial? = none, greatest = (0.0, 0.0)
   for dial in @dials {
     if ranges.get(dial).low == ranges.get(dial).high { continue }
-    on_rate = if @can_wait(region, dial) { 0.0 } else { effect_on_rate(ranges, dial) }
-    effect = (@effect_on_credits(ranges, dial, samples), @urgency(dial) * on_rate)
-
+    effect = (@effect_on_credits(region, dial, samples), @lesser_effect(region, dial))
     if chosen is none or effect > greatest {
       chosen = dial
       greatest = effect
@@ -49,12 +46,26 @@ fn Search.dial_to_split(edit self, region: Region) -> Dial? {
   chosen
 }
 
+// Decides among the dials that have no effect on the samples. In a tie, the coins' units come after
+// the counters, but before a bonus that's out of reach, or they'd be searched again for each of its
+// settings. The smallest coin leads, since it limits what the others can count.
+fn Search.lesser_effect(self, region: Region, dial: Dial) -> F64 {
+  if @is_short_tie(region) {
+    if dial is :coin_units(_) { return F64.epsilon() }
+    if dial is :bonus_threshold(_) and F64(region.ranges.get(dial).low) > @units_in_reach(region) {
+      return 0.0
+    }
+  }
+
+  if @can_wait(region, dial) { 0.0 } else { @urgency(dial) * effect_on_rate(region.ranges, dial) }
+}
+
 // The units that the closest settings are judged by: those at the prices, and at the limit too once
 // the prices can't decide.
 fn Search.sample_units(edit self, region: Region) -> List<Int> {
   var samples = List<Int>()
   for span in @at_prices.units(region.ranges.coin_units) { samples.extend([span.worst, span.best]) }
-  if region.bound.distance.at_prices == @best_rank.distance.at_prices {
+  if not @may_win_at_prices(region) {
     samples.push(@units_in_reach(region).to_int_clamped(0, Int.max_value()))
   }
 
@@ -64,15 +75,17 @@ fn Search.sample_units(edit self, region: Region) -> List<Int> {
 // Roughly the credits that the samples gain from one end of this dial to the other. A threshold
 // that they reach as often at both ends has no effect, nor do the credits of a bonus that they may
 // not reach. The factors were measured.
-fn Search.effect_on_credits(self, ranges: Ranges, dial: Dial, samples: [Int]) -> F64 {
+fn Search.effect_on_credits(self, region: Region, dial: Dial, samples: [Int]) -> F64 {
   if samples.is_empty() { return 0.0 }
+  ranges = region.ranges
+  due = @at_prices.due + if @may_win_at_prices(region) { 0 } else { @dues[@limit] }
   Range { low, high } = ranges.get(dial)
   match dial {
     :coin_units(coin) if @has_change[coin] => 0.0
 
     // Until a coin is narrowed, the samples are too far apart to go by.
     :coin_units(_) if low <= high / 2 => F64.infinity()
-    :coin_units(_) => 6.0 * F64(@at_prices.due) * F64(high - low) / F64(high)
+    :coin_units(_) => 6.0 * F64(due) * F64(high - low) / F64(high)
     :units_per_credit => awards(samples, low) - awards(samples, high)
     :bonus_threshold(at) =>
       likely_credits(ranges.bonuses[at]) * (awards(samples, low) - awards(samples, high))
@@ -115,21 +128,23 @@ fn Search.can_wait(self, region: Region, dial: Dial) -> Bool {
 }
 
 // About the most units that the region's leanest coins count, for any money that could rule it out.
-// While it may beat the best at the listed prices, no amount past them can. If it only ties with
-// the best, and is short, it's the coins that count most that can win.
+// While it may beat the best at the listed prices, no amount past them can.
 fn Search.units_in_reach(self, region: Region) -> F64 {
-  may_win_at_prices = region.bound.distance.at_prices < @best_rank.distance.at_prices
-  money = if may_win_at_prices { @top_price } else { @limit }
-  is_tied = region.bound.distance == @best_rank.distance and region.bound.distance.short > 0
-  var units = 0.0
-  for coin, range in region.ranges.coin_units {
-    units = max(
-      units,
-      F64(if is_tied { range.high } else { range.low }) * F64(money) / F64(@values[coin]),
-    )
-  }
+  money = if @may_win_at_prices(region) { @top_price } else { @limit }
+  units = @leanest_units(region.ranges, money)
 
-  units
+  // But a tie goes to coins that count more, up to where they'd buy more than is due.
+  if not @is_short_tie(region) { return units }
+  max(units, (F64(@dues[@limit]) + 1.0) * F64(region.ranges.units_per_credit.high))
+}
+
+fn Search.may_win_at_prices(self, region: Region) -> Bool {
+  region.bound.distance.at_prices < @best_rank.distance.at_prices
+}
+
+// The region is no closer than the best, but may be less short for players with one kind of coin.
+fn Search.is_short_tie(self, region: Region) -> Bool {
+  region.bound.distance == @best_rank.distance and region.bound.distance.short > 0
 }
 
 // Roughly the share of the credits per coin that's lost from one end of this dial to the other.
