@@ -164,6 +164,26 @@ for value in $(seq 2 41); do echo "coin c$value $value units 1..99 optional"; do
 expect_exit 4 "$PROGRAM" --fair many_optional --time-limit 1s
 expect_text out 'the search ran out of time'
 
+# At the largest limit, a search that's given 1 s has to end with its whole report within 3 s more.
+expect_on_time() {
+  expect_exit 4 timeout 4 "$PROGRAM" --time-limit 1s "$@"
+  expect_text out 'Price card'
+  expect_text out 'this way, where the prices ask for'
+}
+
+write_euros() {
+  printf 'credit every 1..255\nlimit 10000\n'
+  for _ in 1 2; do echo 'bonus 0..255 every 1..255'; done
+  for value in 0.01 0.02 0.05 0.10 0.20 0.50 1 2 5 10 20; do
+    echo "coin c$value $value units 1..255"
+  done
+  for price in "$@"; do echo "price ${price%:*} for ${price#*:}"; done
+}
+
+write_euros 1:0.50 3:1 7:2 > euros
+expect_on_time euros
+expect_on_time --fair euros
+
 expect_exit 2 "$PROGRAM" missing
 expect_text err 'no such file or folder'
 
