@@ -180,9 +180,14 @@ write_euros() {
   for price in "$@"; do echo "price ${price%:*} for ${price#*:}"; done
 }
 
-write_euros 1:0.50 3:1 7:2 > euros
-expect_on_time euros
-expect_on_time --fair euros
+# Each price may have to be weakened for the card, and a high one is slow to judge settings by.
+for prices in '1:0.50 3:1 7:2' '1:0.50 3:1 7:2 20:5 45:10 100:20' '1:0.50 3000:1000 40000:9000'; do
+  write_euros $prices > euros
+  expect_on_time euros
+  expect_on_time --fair euros
+  sed 's/units .*/& optional/' euros > optional_euros
+  expect_on_time --fair --each-coin optional_euros
+done
 
 expect_exit 2 "$PROGRAM" missing
 expect_text err 'no such file or folder'
