@@ -170,12 +170,33 @@ fn with_fewer_credits(payouts: Payouts, card: [Offer], offer: Offer) -> Offer? {
 }
 
 fn at_higher_price(payouts: Payouts, card: [Offer], offer: Offer) -> Offer? {
+  claim if result is some(line) {
+    line.price >= offer.price
+      and line.credits == offer.credits
+      and is_honest(payouts, card + [line])
+  }
+
   var lines = List<Offer>()
-  for price in offer.price + 1..=payouts.limit {
+  for price in max(offer.price + 1, least_price(payouts, offer.credits))..=payouts.limit {
     if payouts.spread(price) is not none { lines.push(Offer { ..offer, price }) }
   }
 
-  lines.get(lines.partition_point(line => not can_promise(payouts, card + [line])))
+  // Each try goes up to the limit, and the card's other lines seldom raise the price much further.
+  var end = 1
+  while end < lines.size and not can_promise(payouts, card + [lines[end - 1]]) { end *= 2 }
+  near = lines[end / 2..min(end, lines.size)]
+  near.get(near.partition_point(line => not can_promise(payouts, card + [line])))
+}
+
+// At any lower price, some amount would pay for these credits more often than it buys them.
+fn least_price(payouts: Payouts, credits: Int) -> Int {
+  var price = 1
+  for money in 1..=payouts.limit {
+    spread = payouts.spread(money) else continue
+    price = max(price, money / (spread.least / credits + 1) + 1)
+  }
+
+  price
 }
 
 // The line has one coin's value, and just the credits that it buys in an empty cabinet.

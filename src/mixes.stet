@@ -47,6 +47,7 @@ pub fn Table.new(costs: [Positive], gains: [Count], goal: Goal, limit: Size) -> 
   claim result.goal == goal and result.limit == limit
 
   var entries: List<Entry?> = [Entry { gain: 0, last: 0 }]
+  entries.reserve(limit)
   while entries.size <= limit {
     entry = next_entry(costs, gains, goal, entries)
     entries.push(entry)
@@ -55,7 +56,7 @@ pub fn Table.new(costs: [Positive], gains: [Count], goal: Goal, limit: Size) -> 
   Table { costs, gains, goal, limit, entries }
 }
 
-fn next_entry(costs: [Positive], gains: [Count], goal: Goal, entries: [Entry?]) -> Entry? {
+inline fn next_entry(costs: [Positive], gains: [Count], goal: Goal, entries: [Entry?]) -> Entry? {
   require costs.size == gains.size
   claim every pick in 0..costs.size {
     covers(goal, result, entry_at(entries, entries.size - costs[pick]), gains[pick])

@@ -1,6 +1,6 @@
 // What a cabinet pays out for each amount, over every sequence of coins up to the limit.
 import ./cabinet { Settings, bought, earned }
-import ./mixes { Positive, Table, total }
+import ./mixes { Count, Positive, Table, total }
 
 pub data Spread { least: Int, most: Int }
 
@@ -10,22 +10,35 @@ pub type Payouts {
   pub readonly limit: Size,
   fewest_units: Table,
   most_units: Table,
+  spreads: List<Spread?>,  // for each amount, since the card goes through them many times
 }
   claim @fewest_units.goal == :least and @most_units.goal == :most
   claim @fewest_units.costs == @values and @most_units.costs == @values
   claim @fewest_units.gains == @settings.coin_units and @most_units.gains == @settings.coin_units
   claim @fewest_units.limit == @limit and @most_units.limit == @limit
+  claim @spreads.size == @limit + 1
+  claim every money, spread in @spreads {
+    is_spread(spread, @settings, @fewest_units.gain_at(money), @most_units.gain_at(money))
+  }
+
+spec fn is_spread(spread: Spread?, settings: Settings, fewest: Count?, most: Count?) -> Bool {
+  (spread is not none) == (fewest is not none and most is not none)
+    and if spread is some(known) {
+      known.least == earned(settings, fewest else 0) and known.most == earned(settings, most else 0)
+    }
+}
 
 pub fn Payouts.new(values: [Positive], settings: Settings, limit: Size) -> Payouts {
   claim result.values == values and result.settings == settings and result.limit == limit
 
-  Payouts {
-    values,
-    settings,
-    limit,
-    fewest_units: Table(values, settings.coin_units, :least, limit),
-    most_units: Table(values, settings.coin_units, :most, limit),
-  }
+  fewest_units = Table(values, settings.coin_units, :least, limit)
+  most_units = Table(values, settings.coin_units, :most, limit)
+  spreads: List<Spread?> = List.filled_by(limit + 1, money => Spread {
+    least: settings.credits_for(try fewest_units.gain(money)),
+    most: settings.credits_for(try most_units.gain(money)),
+  })
+
+  Payouts { values, settings, limit, fewest_units, most_units, spreads }
 }
 
 // The fewest and the most credits that this much money buys, or none if no coins add up to it.
@@ -36,10 +49,7 @@ pub fn Payouts.spread(self, money: Size) -> Spread? {
     spread.least == @least(money) and spread.most == @most(money)
   }
 
-  Spread {
-    least: @settings.credits_for(try @fewest_units.gain(money)),
-    most: @settings.credits_for(try @most_units.gain(money)),
-  }
+  @spreads[money]
 }
 
 pub fn Payouts.worst_coins(self, money: Size) -> List<Size> {

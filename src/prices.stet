@@ -1,5 +1,5 @@
 // What a list of prices leads a player to expect.
-import ./mixes { Count, Positive, Table, total }
+import ./mixes { Count, Positive, total }
 
 pub data Offer { price: Positive, credits: Count }
 
@@ -110,31 +110,28 @@ pub fn credits_due(offers: [Offer], limit: Size) -> List<Count> {
   claim every money, credits in result { honors(offers, money, credits) }
   claim every money, credits in result { affords(offers, money, credits) }
 
-  baskets =
-    Table(offers.map(offer => offer.price), offers.map(offer => offer.credits), :most, limit)
-  var due = List<Count>(), best: Count = 0
-  spec var best_basket = Basket { picks: [] }
+  var due = List<Count>()
+  due.reserve(limit + 1)
   for money in 0..limit + 1 {
     invariant due.size == money
+    invariant every less, credits in due { honors(offers, less, credits) }
+    invariant every less, credits in due { affords(offers, less, credits) }
 
-    invariant basket_price(offers, best_basket) <= money
-    invariant basket_credits(offers, best_basket) == best
-
-    if baskets.gain(money) is some(credits) and credits > best {
-      best = credits
-      spec best_basket = Basket { picks: baskets.some_mix(money) }
-    }
-
-    prove every basket: Basket {
-      if basket_price(offers, basket) <= money { basket_credits(offers, basket) <= best }
-    } by {
-      if basket_price(offers, basket) <= money {
-        mixes.table_bounds_every_mix(baskets, basket.picks)
-      }
-    }
-
+    best = one_more_offer(offers, due)
     due.push(best)
   }
 
   due
+}
+
+// The credits due for the next amount. A best basket is one offer, and a best one for what's left.
+inline fn one_more_offer(offers: [Offer], due: [Count]) -> Count {
+  var best: Count = 0
+  for offer in offers {
+    if offer.price <= due.size {
+      best = max(best, due[due.size - offer.price] + offer.credits)
+    }
+  }
+
+  best
 }

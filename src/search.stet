@@ -85,7 +85,11 @@ pub spec fn has_fair(sheet: Sheet, ranges: Ranges) -> Bool {
 // If the search wasn't complete, there may be closer settings.
 pub data Found { settings: Settings, is_complete: Bool }
 
-// `should_stop` is asked often, from when there are some settings to return.
+// Up to this limit, the first settings take no time to speak of.
+const quick_limit = 10_000
+
+// `should_stop` is asked often: from the start under a high limit, and otherwise from when there
+// are some settings to return.
 pub fn closest_settings(
   sheet: Sheet,
   should_stop: fn() -> Bool,
@@ -95,8 +99,16 @@ pub fn closest_settings(
 
   var search = Search(sheet, :all)
   is_complete = search.run(sheet.ranges, should_stop, max_queued)
-  settings = search.best else panic("no range is empty")
-  Found { settings, is_complete }
+  Found { settings: search.best else first_settings(sheet), is_complete }
+}
+
+// The first settings that a search comes to, judged only by the smaller amounts.
+fn first_settings(sheet: Sheet) -> Settings {
+  claim sheet.ranges.allow(result)
+
+  var search = Search(sheet.up_to(min(sheet.limit, quick_limit)), :all)
+  _ = search.run(sheet.ranges, () => true, 0)
+  search.best else panic("no range is empty")
 }
 
 // If the search wasn't complete, there may be exact settings, or ones that win a tie with these.
@@ -251,7 +263,8 @@ fn Search.run(edit self, ranges: Ranges, should_stop: fn() -> Bool, max_queued: 
     }
 
     if @best is not none and region.bound >= @best_rank { continue }
-    if (@wanted is not :all or @best is not none) and should_stop() { return false }
+    can_stop = @wanted is not :all or @best is not none or @limit > quick_limit
+    if can_stop and should_stop() { return false }
     if @dial_to_split(region) is some(dial) {
       parts = @parts(region, dial)
       spec all_parts = parts

@@ -177,3 +177,15 @@ test "ties for players with one kind of coin are broken in a moment" {
   counters = "credit every 1..{top}\n" + "bonus 0..{top} every 1..{top}\n".repeat(2)
   expect regions_searched("{coins}{counters}{rest}", 100_000) is not none
 }
+
+test "under a high limit, a search that's stopped at once judges settings by the smaller amounts" {
+  coins = "coin one 1 units 1..99\ncoin large 15000 units 5..9\ncredit every 1..99\nlimit 20000\n"
+  found = closest_settings(read_sheet("{coins}price 1 for 2\nprice 9999 for 16000"), () => true)
+  expect not found.is_complete
+  expect found.settings.coin_units == [1, 9] and found.settings.units_per_credit == 2
+}
+
+test "it has settings even if no coin or price is among those amounts" {
+  sheet = read_sheet("coin a 15000 units 1..9\nprice 1 for 14999\ncredit every 1..9\nlimit 20000")
+  expect sheet.ranges.allow(closest_settings(sheet, () => true).settings)
+}

@@ -14,7 +14,7 @@ fn middle_by_ratio(low: Count, high: Count) -> Int {
 // above the limit needs none.
 fn coins_with_change(sheet: Sheet) -> List<Bool> {
   values = sheet.coin_values()
-  most_coins = Table(values, List.filled(values.size, 1), :most, sheet.limit)
+  most_coins = Table(values, List.filled(values.size, 1), :most, values.max() else 0)
   List.filled_by(
     values.size,
     at => values[at] > sheet.limit
