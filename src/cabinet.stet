@@ -102,3 +102,56 @@ proof fn leaner_bonuses_award_less(lean: [Counter], generous: [Counter], units: 
     prove awarded(lean[last], units) <= awarded(generous[last], units)
   }
 }
+
+// No counter that the leftovers of these two numbers of units reach awards more than these credits.
+pub spec fn awards_at_most(settings: Settings, a: Int, b: Int, credits: Int) -> Bool {
+  (if a % settings.units_per_credit + b % settings.units_per_credit >= settings.units_per_credit {
+    1 <= credits
+  })
+    and every bonus in settings.bonuses {
+      if a % bonus.threshold + b % bonus.threshold >= bonus.threshold { bonus.credits <= credits }
+    }
+}
+
+// Units earn together what they earn apart, and an award from each counter that their leftovers
+// reach.
+pub proof fn leftovers_add_awards(settings: Settings, a: Int, b: Int) {
+  require a >= 0 and b >= 0
+  claim awards_at_most(
+    settings,
+    a,
+    b,
+    earned(settings, a + b) - earned(settings, a) - earned(settings, b),
+  )
+
+  leftovers_add_an_award(Counter { threshold: settings.units_per_credit, credits: 1 }, a, b)
+  leftovers_add_bonuses(settings.bonuses, a, b)
+}
+
+proof fn leftovers_add_an_award(counter: Counter, a: Int, b: Int) {
+  require a >= 0 and b >= 0
+
+  spec is_reached = a % counter.threshold + b % counter.threshold >= counter.threshold
+  claim awarded(counter, a + b)
+    == awarded(counter, a) + awarded(counter, b) + if is_reached { counter.credits } else { 0 }
+
+  prove (a + b) / counter.threshold
+    == a / counter.threshold + b / counter.threshold + if is_reached { 1 } else { 0 }
+}
+
+proof fn leftovers_add_bonuses(bonuses: [Counter], a: Int, b: Int) {
+  require a >= 0 and b >= 0
+
+  spec added = bonuses.sum(bonus => awarded(bonus, a + b))
+    - bonuses.sum(bonus => awarded(bonus, a))
+    - bonuses.sum(bonus => awarded(bonus, b))
+  claim added >= 0
+  claim every bonus in bonuses {
+    if a % bonus.threshold + b % bonus.threshold >= bonus.threshold { bonus.credits <= added }
+  }
+
+  if bonuses.size > 0 {
+    leftovers_add_bonuses(bonuses[..bonuses.size - 1], a, b)
+    leftovers_add_an_award(bonuses[bonuses.size - 1], a, b)
+  }
+}

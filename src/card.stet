@@ -182,10 +182,19 @@ fn at_higher_price(payouts: Payouts, card: [Offer], offer: Offer) -> Offer? {
   }
 
   // Each try goes up to the limit, and the card's other lines seldom raise the price much further.
-  var end = 1
-  while end < lines.size and not can_promise(payouts, card + [lines[end - 1]]) { end *= 2 }
-  near = lines[end / 2..min(end, lines.size)]
-  near.get(near.partition_point(line => not can_promise(payouts, card + [line])))
+  // So this binary search starts with small steps. The first that can be promised is from `low` to
+  // `high`.
+  var low = 0, high = lines.size, step = 0
+  while low < high {
+    invariant 0 <= low <= high <= lines.size and step >= 0
+    invariant high == lines.size or is_honest(payouts, card + [lines[high]])
+
+    middle = low + min(step, (high - low) / 2)
+    if can_promise(payouts, card + [lines[middle]]) { high = middle } else { low = middle + 1 }
+    step = 2 * step + 1
+  }
+
+  lines.get(high)
 }
 
 // At any lower price, some amount would pay for these credits more often than it buys them.

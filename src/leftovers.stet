@@ -1,8 +1,11 @@
 // Rules out counters that exact settings can't have. Two lots of coins buy together what they buy
 // apart, and whatever their leftover units earn. So if their leftovers reach a counter's threshold,
 // it can award no more than the prices add for putting those lots together.
-import ./cabinet { Settings }
-import ./mixes { Count, Positive }
+part proofs/leftovers
+
+import ./audit { is_due }
+import ./cabinet { Settings, bought, earned }
+import ./mixes { Count, Positive, total }
 import ./prices { credits_due }
 import ./ranges { BonusRanges, Range, Ranges }
 import ./search { is_match }
@@ -26,6 +29,8 @@ pub type Sieve {
   // For the coin's units and then a threshold, the most credits that a counter can award.
   most_credits: Map<Int, List<Int>>,
 }
+  claim every pair in @lots { is_true(pair, @sheet, @coin) }
+  claim every units, most in @most_credits { is_tabled(most, @lots, units) }
 
 pub fn Sieve.new(sheet: Sheet) -> Sieve {
   claim result.sheet == sheet
@@ -36,8 +41,16 @@ pub fn Sieve.new(sheet: Sheet) -> Sieve {
   dues = credits_due(sheet.offers, max_count * value)
   var lots = List<Lots>()
   for few in 1..max_few + 1 {
+    invariant every pair in lots { is_true(pair, sheet, coin) }
+
     for many in few..max_count - few + 1 {
+      invariant every pair in lots { is_true(pair, sheet, coin) }
+
       added = dues[(few + many) * value] - dues[few * value] - dues[many * value]
+      proof a_lot_earns_its_due(sheet, coin, few, dues[few * value])
+      proof a_lot_earns_its_due(sheet, coin, many, dues[many * value])
+      proof a_lot_earns_its_due(sheet, coin, few + many, dues[(few + many) * value])
+      prove is_true(Lots { few, many, added }, sheet, coin)
       lots.push(Lots { few, many, added })
     }
   }
@@ -56,7 +69,12 @@ pub fn Sieve.new(sheet: Sheet) -> Sieve {
 // Narrows the counters' ranges, once the smallest coin's units are fixed. Returns none if nothing
 // is left of one.
 pub fn Sieve.sift(edit self, take ranges: Ranges) -> Ranges? {
+  proved require ranges.coin_units.size == @sheet.coins.size
   claim @sheet == old @sheet
+  claim every settings: Settings {
+    if result is some(rest) and rest.allow(settings) { (old ranges).allow(settings) }
+  }
+
   claim every settings: Settings {
     if (old ranges).allow(settings) and is_match(@sheet, settings) {
       result is some(rest) and rest.allow(settings)
@@ -70,9 +88,44 @@ pub fn Sieve.sift(edit self, take ranges: Ranges) -> Ranges? {
   }
 
   most = @most_credits.get(units) else panic("it was just added")
+  prove every settings: Settings {
+    if ranges.allow(settings) and is_match(@sheet, settings) { all_fit(settings, most) }
+  } by {
+    if ranges.allow(settings) and is_match(@sheet, settings) {
+      exact_counters_fit(@sheet, @coin, @lots, units, most, settings)
+    }
+  }
+
+  narrowed_ranges(ranges, most)
+}
+
+fn narrowed_ranges(take ranges: Ranges, most_credits: [Int]) -> Ranges? {
+  claim every settings: Settings {
+    if result is some(rest) and rest.allow(settings) { (old ranges).allow(settings) }
+  }
+
+  claim every settings: Settings {
+    if (old ranges).allow(settings) and all_fit(settings, most_credits) {
+      result is some(rest) and rest.allow(settings)
+    }
+  }
+
+  spec whole = ranges
   credit = BonusRanges { threshold: ranges.units_per_credit, credits: Range { low: 1, high: 1 } }
-  ranges.units_per_credit = (try narrowed(credit, most)).threshold
-  for edit bonus in ranges.bonuses { bonus = try narrowed(bonus, most) }
+  ranges.units_per_credit = (try narrowed(credit, most_credits)).threshold
+  for at in 0..ranges.bonuses.size {
+    invariant ranges.bonuses.size == whole.bonuses.size
+    invariant every settings: Settings {
+      if ranges.allow(settings) { whole.allow(settings) }
+    }
+
+    invariant every settings: Settings {
+      if whole.allow(settings) and all_fit(settings, most_credits) { ranges.allow(settings) }
+    }
+
+    ranges.bonuses[at] = try narrowed(ranges.bonuses[at], most_credits)
+  }
+
   ranges
 }
 
@@ -81,8 +134,12 @@ fn Lots.reach(self, threshold: Positive, units: Count) -> Bool {
 }
 
 fn most_credits(lots: [Lots], units: Count, top_threshold: Size) -> List<Int> {
+  claim is_tabled(result, lots, units)
+
   var most: List<Int> = [0]
   for threshold in 1..top_threshold + 1 {
+    invariant most.size == threshold and is_tabled(most, lots, units)
+
     most.push(lots.first_where(pair => pair.reach(threshold, units))?.added else Int.max_value())
   }
 
@@ -91,12 +148,33 @@ fn most_credits(lots: [Lots], units: Count, top_threshold: Size) -> List<Int> {
 
 // The least ranges that hold each threshold with each of the credits that it can award.
 fn narrowed(counter: BonusRanges, most_credits: [Int]) -> BonusRanges? {
-  BonusRanges { threshold: thresholds, credits } = counter
+  claim if result is some(rest) {
+    has(counter, rest.threshold.low, rest.credits.low)
+      and has(counter, rest.threshold.high, rest.credits.high)
+  }
+
+  claim every threshold: Int {
+    every credits: Int {
+      if has(counter, threshold, credits) and fits(threshold, credits, most_credits) {
+        result is some(rest) and has(rest, threshold, credits)
+      }
+    }
+  }
+
+  BonusRanges { threshold: thresholds, credits: awards } = counter
   if thresholds.high >= most_credits.size { return counter }
 
-  var lowest: Positive? = none, highest = thresholds.low, most = credits.low
+  var lowest: Positive? = none, highest = thresholds.low, most = awards.low
   for threshold in thresholds.low..thresholds.high + 1 {
-    if most_credits[threshold] < credits.low { continue }
+    invariant thresholds.low <= highest <= thresholds.high and most >= awards.low
+    invariant if lowest is some(first) { thresholds.low <= first <= highest < threshold }
+    invariant every done in thresholds.low..threshold {
+      if most_credits[done] >= awards.low {
+        lowest is some(first) and first <= done <= highest and most_credits[done] <= most
+      }
+    }
+
+    if most_credits[threshold] < awards.low { continue }
     if lowest is none { lowest = threshold }
     highest = threshold
     most = max(most, most_credits[threshold])
@@ -104,6 +182,6 @@ fn narrowed(counter: BonusRanges, most_credits: [Int]) -> BonusRanges? {
 
   BonusRanges {
     threshold: Range { low: try lowest, high: highest },
-    credits: Range { low: credits.low, high: min(most, credits.high) },
+    credits: Range { low: awards.low, high: min(most, awards.high) },
   }
 }

@@ -126,12 +126,54 @@ pub fn credits_due(offers: [Offer], limit: Size) -> List<Count> {
 
 // The credits due for the next amount. A best basket is one offer, and a best one for what's left.
 inline fn one_more_offer(offers: [Offer], due: [Count]) -> Count {
+  proved require every less, credits in due { honors(offers, less, credits) }
+  proved require every less, credits in due { affords(offers, less, credits) }
+  claim honors(offers, due.size, result) and affords(offers, due.size, result)
+
   var best: Count = 0
-  for offer in offers {
-    if offer.price <= due.size {
-      best = max(best, due[due.size - offer.price] + offer.credits)
-    }
+  proof affords_basket(offers, Basket { picks: [] })
+  proof affords_each_offer(offers)
+  for at, offer in offers {
+    invariant affords(offers, due.size, best)
+    invariant covers_each(offers[..at], due, best)
+
+    if offer.price > due.size { continue }
+    rest = due.size - offer.price
+    proof purchases_add_up(offers, rest, due[rest], offer.price, offer.credits)
+    best = max(best, due[rest] + offer.credits)
+  }
+
+  prove every basket: Basket {
+    if basket_price(offers, basket) <= due.size { basket_credits(offers, basket) <= best }
+  } by {
+    last_offer_bounds(offers, due, best, basket)
   }
 
   best
+}
+
+spec fn covers_each(offers: [Offer], due: [Count], best: Int) -> Bool {
+  every offer in offers {
+    if offer.price <= due.size { due[due.size - offer.price] + offer.credits <= best }
+  }
+}
+
+proof fn last_offer_bounds(offers: [Offer], due: [Count], best: Count, basket: Basket) {
+  require every less, credits in due { honors(offers, less, credits) }
+  require covers_each(offers, due, best)
+  claim basket_price(offers, basket) >= 0
+  claim if basket_price(offers, basket) <= due.size { basket_credits(offers, basket) <= best }
+  decreases basket.picks.size
+
+  if basket.picks.last() is some(last) {
+    rest = Basket { picks: basket.picks[..basket.picks.size - 1] }
+    last_offer_bounds(offers, due, best, rest)
+    if offers.get(last) is some(offer) {
+      prove basket_price(offers, basket) == basket_price(offers, rest) + offer.price
+      prove basket_credits(offers, basket) == basket_credits(offers, rest) + offer.credits
+      prove if basket_price(offers, basket) <= due.size {
+        basket_credits(offers, rest) <= due[due.size - offer.price]
+      }
+    }
+  }
 }

@@ -133,6 +133,10 @@ pub fn exact_settings(
   smallest = sheet.coin_values().min() else panic("a sheet has a coin")
   var limit = min(first_coin_count * smallest, sheet.limit)
   loop {
+    invariant limit <= sheet.limit
+
+    proof a_match_holds_below(sheet, limit)
+    prove if has_match(sheet, sheet.ranges) { has_wanted(:exact, sheet.up_to(limit), sheet.ranges) }
     var search = Search(sheet.up_to(limit), :exact)
     is_complete = search.run(sheet.ranges, should_stop, max_queued)
     settings = search.best else return FoundExact { best: none, is_complete }

@@ -93,3 +93,13 @@ proof fn fair_needs_enough(sheet: Sheet, ranges: Ranges, generous: Settings) {
     }
   }
 }
+
+// Settings that are exact are exact under any lower limit too.
+pub proof fn a_match_holds_below(sheet: Sheet, limit: Size) {
+  require limit <= sheet.limit
+  claim every settings: Settings {
+    if is_match(sheet, settings) { is_match(sheet.up_to(limit), settings) }
+  }
+
+  prove sheet.up_to(limit).coin_values() == sheet.coin_values()
+}
