@@ -187,6 +187,8 @@ fn at_higher_price(payouts: Payouts, card: [Offer], offer: Offer) -> Offer? {
   var low = 0, high = lines.size, step = 0
   while low < high {
     invariant 0 <= low <= high <= lines.size and step >= 0
+
+    // Only a line that was tried is ever returned.
     invariant high == lines.size or is_honest(payouts, card + [lines[high]])
 
     middle = low + min(step, (high - low) / 2)

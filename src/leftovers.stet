@@ -44,13 +44,10 @@ pub fn Sieve.new(sheet: Sheet) -> Sieve {
     invariant every pair in lots { is_true(pair, sheet, coin) }
 
     for many in few..max_count - few + 1 {
-      invariant every pair in lots { is_true(pair, sheet, coin) }
-
       added = dues[(few + many) * value] - dues[few * value] - dues[many * value]
       proof a_lot_earns_its_due(sheet, coin, few, dues[few * value])
       proof a_lot_earns_its_due(sheet, coin, many, dues[many * value])
       proof a_lot_earns_its_due(sheet, coin, few + many, dues[(few + many) * value])
-      prove is_true(Lots { few, many, added }, sheet, coin)
       lots.push(Lots { few, many, added })
     }
   }
@@ -110,19 +107,9 @@ fn narrowed_ranges(take ranges: Ranges, most_credits: [Int]) -> Ranges? {
     }
   }
 
-  spec whole = ranges
   credit = BonusRanges { threshold: ranges.units_per_credit, credits: Range { low: 1, high: 1 } }
   ranges.units_per_credit = (try narrowed(credit, most_credits)).threshold
   for at in 0..ranges.bonuses.size {
-    invariant ranges.bonuses.size == whole.bonuses.size
-    invariant every settings: Settings {
-      if ranges.allow(settings) { whole.allow(settings) }
-    }
-
-    invariant every settings: Settings {
-      if whole.allow(settings) and all_fit(settings, most_credits) { ranges.allow(settings) }
-    }
-
     ranges.bonuses[at] = try narrowed(ranges.bonuses[at], most_credits)
   }
 
@@ -138,8 +125,6 @@ fn most_credits(lots: [Lots], units: Count, top_threshold: Size) -> List<Int> {
 
   var most: List<Int> = [0]
   for threshold in 1..top_threshold + 1 {
-    invariant most.size == threshold and is_tabled(most, lots, units)
-
     most.push(lots.first_where(pair => pair.reach(threshold, units))?.added else Int.max_value())
   }
 

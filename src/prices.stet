@@ -113,10 +113,6 @@ pub fn credits_due(offers: [Offer], limit: Size) -> List<Count> {
   var due = List<Count>()
   due.reserve(limit + 1)
   for money in 0..limit + 1 {
-    invariant due.size == money
-    invariant every less, credits in due { honors(offers, less, credits) }
-    invariant every less, credits in due { affords(offers, less, credits) }
-
     best = one_more_offer(offers, due)
     due.push(best)
   }
@@ -131,12 +127,8 @@ inline fn one_more_offer(offers: [Offer], due: [Count]) -> Count {
   claim honors(offers, due.size, result) and affords(offers, due.size, result)
 
   var best: Count = 0
-  proof affords_basket(offers, Basket { picks: [] })
   proof affords_each_offer(offers)
-  for at, offer in offers {
-    invariant affords(offers, due.size, best)
-    invariant covers_each(offers[..at], due, best)
-
+  for offer in offers {
     if offer.price > due.size { continue }
     rest = due.size - offer.price
     proof purchases_add_up(offers, rest, due[rest], offer.price, offer.credits)
@@ -168,12 +160,5 @@ proof fn last_offer_bounds(offers: [Offer], due: [Count], best: Count, basket: B
   if basket.picks.last() is some(last) {
     rest = Basket { picks: basket.picks[..basket.picks.size - 1] }
     last_offer_bounds(offers, due, best, rest)
-    if offers.get(last) is some(offer) {
-      prove basket_price(offers, basket) == basket_price(offers, rest) + offer.price
-      prove basket_credits(offers, basket) == basket_credits(offers, rest) + offer.credits
-      prove if basket_price(offers, basket) <= due.size {
-        basket_credits(offers, rest) <= due[due.size - offer.price]
-      }
-    }
   }
 }

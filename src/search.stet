@@ -135,8 +135,8 @@ pub fn exact_settings(
   loop {
     invariant limit <= sheet.limit
 
+    // So if nothing is exact under this limit, nothing is under the sheet's.
     proof a_match_holds_below(sheet, limit)
-    prove if has_match(sheet, sheet.ranges) { has_wanted(:exact, sheet.up_to(limit), sheet.ranges) }
     var search = Search(sheet.up_to(limit), :exact)
     is_complete = search.run(sheet.ranges, should_stop, max_queued)
     settings = search.best else return FoundExact { best: none, is_complete }

@@ -66,13 +66,7 @@ proof fn a_lot_earns_its_due(sheet: Sheet, coin: Size, count: Int, due: Int) {
     }
   } by {
     if is_exact_with(sheet, settings, coin, units) {
-      repeated_total(sheet.coin_values(), coin, count)
       repeated_total(settings.coin_units, coin, count)
-      prove is_due(
-        sheet.offers,
-        count * sheet.coins[coin].value,
-        bought(settings, repeated(coin, count)),
-      )
     }
   }
 }

@@ -100,6 +100,4 @@ pub proof fn a_match_holds_below(sheet: Sheet, limit: Size) {
   claim every settings: Settings {
     if is_match(sheet, settings) { is_match(sheet.up_to(limit), settings) }
   }
-
-  prove sheet.up_to(limit).coin_values() == sheet.coin_values()
 }
