@@ -145,3 +145,9 @@ test "an ordinary sheet whose $20 bill is past its range is searched in seconds"
   expect found.is_complete
   expect machine_of(found).bonuses == [(19, 85), (3, 51)]
 }
+
+test "exact settings among vast ranges are found in a moment" {
+  coins = [25, 100].map(value => "coin c{value} {value} units 1..4294967295\n").join("")
+  counters = "credit every 1..4294967295\nbonus 0..9 every 1..4294967295\n"
+  expect is_done_within("{coins}{counters}price 1 for 50\nprice 3 for 100\nlimit 2000", 100_000)
+}

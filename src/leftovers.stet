@@ -18,6 +18,9 @@ data Lots { few: Positive, many: Positive, added: Int }
 const max_few = 4
 const max_many = 64
 
+// As many as eight coins make.
+const min_lots = 16
+
 // Units and thresholds above this are left to the search, which keeps the tables small.
 const max_tabled = 1024
 
@@ -61,6 +64,11 @@ pub fn Sieve.new(sheet: Sheet) -> Sieve {
     top_threshold: min(top_threshold, max_tabled),
     most_credits: Map(),
   }
+}
+
+// Whether it's worth fixing the coin's units early. A low limit leaves too few lots to go by.
+pub fn Sieve.may_help(self, ranges: Ranges) -> Bool {
+  @lots.size >= min_lots and ranges.coin_units[@coin].low <= max_tabled
 }
 
 // Narrows the counters' ranges, once the smallest coin's units are fixed. Returns none if nothing

@@ -57,7 +57,11 @@ fn Search.lesser_effect(self, region: Region, dial: Dial) -> F64 {
     }
   }
 
-  if @can_wait(region, dial) { 0.0 } else { @urgency(dial) * effect_on_rate(region.ranges, dial) }
+  if @can_wait(region, dial) {
+    0.0
+  } else {
+    @urgency(region.ranges, dial) * effect_on_rate(region.ranges, dial)
+  }
 }
 
 // The units that the closest settings are judged by: those at the prices, and at the limit too once
@@ -105,10 +109,10 @@ fn awards(samples: [Int], threshold: Int) -> F64 {
 // mixes are equal, so the ranges of coins that have no change would multiply. Those needn't hurry
 // once there are fair settings to prune by. In a search for exact settings, the sieve waits for one
 // coin alone. The factors were measured.
-fn Search.urgency(self, dial: Dial) -> F64 {
+fn Search.urgency(self, ranges: Ranges, dial: Dial) -> F64 {
   if @wanted is :all or dial is not :coin_units(_) { return 1.0 }
   if @wanted is :exact {
-    if dial == :coin_units(@sieve.coin) and 8 * @values[@sieve.coin] <= @limit { return 256.0 }
+    if dial == :coin_units(@sieve.coin) and @sieve.may_help(ranges) { return 256.0 }
   } else if @best is none or @values.all(value => 4 * value <= @limit) {
     return 16.0
   }
