@@ -1,7 +1,7 @@
 # Notes
 
 ## Open questions
-- **What should `--each-coin` do with a coin whose line would promise too much?** The ticket gives each coin a line, but rule 4 has the card hold for any coins, and the two can clash when the settings aren't exact. On examples/uk.sheet, one £1 buys 3 credits, but "£1.00  3 credits" would promise 6 for a £2 coin that buys 4. Taken here: rule 4 wins, and that coin gets no line. Lines are tried cheapest first, so of two that can't both be honored, the cheaper stays. The alternatives are to show fewer credits than the coin buys, or to reword "Good for any coins".
+None.
 
 ## Rules that must always hold
 1. The order of my coins never changes how many credits I get.
@@ -9,7 +9,7 @@
 3. Settings are called exact only if equal money buys equal credits, the ones that the prices ask for, whichever coins I use, up to the limit.
 4. The price card never promises more than the cabinet gives me, however I combine its lines and whichever accepted coins I use, up to the limit.
 5. Every setting is one that my cabinet's ranges allow. A coin is off only if I marked it `optional` and asked for `--fair`.
-6. If my ranges allow exact settings, I get exact settings, and otherwise the closest, or with `--fair` the best fair ones if there are any. If my own time limit stops that, I'm told, unless the settings so far are exact.
+6. If my ranges allow exact settings, I get exact settings, and otherwise the closest, or with `--fair` the best fair ones if there are any. Speed never costs me that answer. If my own time limit stops that, I'm told, unless the settings so far are exact.
 7. A sequence that's shown as a difference really gives that difference on the cabinet.
 8. Settings called fair never short me, and my money buys the same whichever accepted coins I use, up to the limit.
 9. I'm told that nothing is fair only if that's true, and no more coins are turned off than must be.
@@ -44,5 +44,6 @@
 - A fair card lists every price as asked, names the coins that are off in sheet order, and has no "One token" line for a token that's off.
 - If nothing is fair, the report is on the closest settings with every coin on, begins "NOT FAIR" and exits with 1.
 - `--time-limit` covers the search for fair settings and then, if there are none, the search for the closest. If it cuts either short and the settings aren't exact, the exit code is 4, and the report is on the best fair settings so far, or else the closest so far.
-- With `--each-coin`, each accepted coin or token gets a line with the credits that one of it buys in an empty cabinet, even if that's more than the prices ask or just what the other lines add up to. It gets none if it buys no credit, if its amount is on the card already, if the card has no prices, or if the line would break rule 4.
+- Exact settings are looked for first. If `--time-limit` runs out before there are any settings, the report is on the first that a search for the closest comes to, judged by the amounts up to 10,000 steps.
+- With `--each-coin`, each accepted coin or token gets a line with the credits that one of it buys in an empty cabinet, even if that's more than the prices ask or just what the other lines add up to. It gets none if it buys no credit, if its amount is on the card already, if the card has no prices, or if the line would break rule 4. The report doesn't say that a line was left off.
 - Coins of one value share a line. If they buy different credits, only the fewest can be promised.

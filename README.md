@@ -34,7 +34,22 @@ examples/uk.sheet has no exact settings, and examples/euro.sheet uses two bonuse
 | 5 | With `--fair`: these settings are fair, and none are exact with every coin on |
 | 141 | The output was piped to a program that stopped reading it |
 
-With ranges up to 255, a search usually takes under a second. With three bonuses and prices that the ranges can't match, it can take ten seconds or more, and each further bonus can multiply that. Ranges in the thousands are slow too. `--time-limit 30s` stops the search and prints the best so far. Finding the first settings and writing the report can add a few seconds at the largest limits.
+## How long it takes
+With ranges up to 255, a search usually takes under a second. That includes bills that are past their range on a board with two bonuses, and exact settings for three. Without `--time-limit`, a search always runs to the exact, closest or best fair settings. These kinds of sheet can still be slow, with or without `--fair`. The times are the worst that were measured, on one core, and aren't bounds.
+
+| Sheet | Example | Time |
+|-|-|-|
+| A coin that has to count 0 units | A penny, a quarter and a dollar at 0..31, 1 for 0.75, 16 for 10.00 and two bonuses | 2 s |
+| Three coins that don't make change for each other | 0.45, 0.70 and 1.10, with two bonuses | 5 s |
+| Exact settings for three bonuses, where the smallest coin buys 30 credits or more | Fives and tens, with prices from 1 for 0.40 to 39 for 4.80 | 9 s |
+| Two bonuses and a bill past its range, with a price at 50.00 | A nickel to a twenty, with 1 for 0.25, 100 for 20.00 and 275 for 50.00 | 11 s |
+| Exact settings for three bonuses, with ranges to 999 | 0.50, 1.00 and 2.00, with prices from 1 for 0.10 to 93 for 3.00 | 55 s |
+| No exact settings, and a very high limit | Eleven coins from 0.01 to 20.00 and two bonuses, up to 1000.00 and up to 10000.00 | 10 s and 130 s |
+| Three bonuses and prices that the ranges can't match | A nickel to a twenty, with four prices | 5 s to 240 s |
+
+Each further bonus can multiply those times, and ranges in the thousands are slow too.
+
+`--time-limit 30s` stops the search and prints a whole report on the best so far, which may be far from the closest. With eleven coins and up to six prices at the largest limit, that ends within a second of the time limit. Reading the sheet, the search's last step and writing the report aren't cut short, and they grow with the limit, the coins and the prices. So at the largest limit, 100 coins can overrun by 5 s, and 30 prices that all have to be weakened for the card by 12 s.
 
 ## The sheet
 A sheet is a text file, or `-` for standard input. Its lines can be in any order, and `#` starts a comment. A range is `1..99`, which includes both ends, or one number for a fixed setting.
@@ -112,6 +127,7 @@ An amount that's on the card already keeps its line, and a card with no prices s
 These hold for every sheet, and for every sequence of coins up to its limit. Where coins are off, that means sequences of the coins left on.
 - **The cabinet.** The order of the coins never changes the credits, and no leftover units are lost. Leftover money can be: even exact settings may undercount a coin, if the limit is too low to show it.
 - **The settings.** Each one is within its range. If the ranges allow exact settings, a search that isn't cut short finds some, so "no settings in these ranges match" is true.
+- **Ten times the limit.** If the ranges allow settings that are exact that far, and that limit is allowed, a search that isn't cut short chooses such settings, with or without `--fair`. Deciding whether that limit is allowed is only tested.
 - **The verdict.** It's exact just when every coin is on and every sequence buys what the prices ask, and then equal money buys equal credits.
 - **Fair settings.** With `--fair`, settings that aren't exact are called fair just when equal money buys equal credits, and never fewer than the prices ask. A search that isn't cut short finds fair settings if there are any, so "no settings in these ranges are fair" is true.
 - **The coins that are off.** Only optional coins go off, and only for fair settings with `--fair`. The rest still add up to each amount at which a price is judged. Unless the search is cut short, as few are off as can be.
@@ -127,10 +143,10 @@ The proofs start from the sheet as it was read, and stop at the report's numbers
 
 ## What's only tested
 The tests compare the program with a slow model that shares none of its code, on generated sheets. Tiny ones have up to two coins and odd ranges. Everyday ones have three to five coins, up to two tokens, up to four prices, decimal money and a limit of 20 to 45 steps.
-- **That the settings are the closest, and how ties are broken.** On narrow ranges, the model tries every setting. On ranges of 1..99, it tries every change to one setting, with up to two bonuses.
+- **That the settings are the closest, and how ties are broken.** On narrow ranges, the model tries every setting. On ranges of 1..99, it tries every change to one setting, with up to two bonuses. That includes the tie for players who use one kind of coin, on sheets with a coin that can't count what it should, and which of the settings that stay exact to ten times the limit are chosen.
 - **Which fair settings are chosen,** among those with the fewest coins off: that they give the least away, and how ties are broken. On narrow ranges, the model tries every setting with every choice of coins. That `--fair` prints the usual report for exact settings, and the usual closest ones when nothing is fair, is tested too.
 - **The printed text.** The settings, the coins that are off, the card and what's given away are read back from it, and each printed sequence is replayed, coin by coin, on the printed settings.
 - **The rest of the card:** how far a price is raised, the order of its lines, and that a weakened line which adds nothing is left off.
 - **The rest of `--each-coin`:** that each amount has one line, cheapest first, that the cheaper stays of two lines that can't both be honored, and that the rest of the report and the exit code are the same as without it.
 - **Reading the sheet,** including its money and the other reasons to refuse one, and that a sheet which is accepted doesn't overflow.
-- **That only `--time-limit` cuts a search short,** and how long a search takes.
+- **That only `--time-limit` cuts a search short,** that exact settings found so far are kept when it does, how long a search takes, and how soon after the time limit the report is written.
