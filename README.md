@@ -71,10 +71,10 @@ Settings are **exact** if every sequence up to the limit buys just what the best
 
 A cabinet soon passes the limit. So if the same sheet with **ten times the limit** (as rounded down) has exact settings, those are chosen, by that sheet's ties. If it has none, or would be refused, the choice is among the settings that are exact up to the limit itself. The report speaks of your own limit either way. If `--time-limit` runs out, exact settings found so far still exit with 0, and may not stay exact that far. This holds with `--fair` too, but only for EXACT reports.
 
-The **closest** settings are off by the fewest credits at the listed prices, and then over all amounts. Each amount counts what its worst coins are short and what its best coins get extra. Ties go to the settings that short players least, then to units in proportion to money, then to the least short for players who use only one kind of coin, and then to smaller numbers. For that third tie, take one of each coin or token, then two, and so on up to the limit, and add up the credits that each is short.
+The **closest** settings are off by the fewest credits at the listed prices, and then over all amounts. A price that no coins add up to, such as 0.30 with only quarters, is judged at the next amount that they do. Each amount counts what its worst coins are short and what its best coins get extra. Ties go to the settings that short players least, then to units in proportion to money, then to the least short for players who use only one kind of coin, and then to smaller numbers. For that third tie, take one of each coin or token, then two, and so on up to the limit, and add up the credits that each is short.
 
 ## Fair settings
-The closest settings can cheat players. Settings are **fair** if, for every sequence of the coins left on up to the limit, equal money buys equal credits, and never fewer than the prices ask. Only `optional` coins may be off, and the rest must still add up to each amount at which a listed price is judged, which is the least that pays it with every coin on.
+The closest settings can cheat players: they may give equal money unequal credits, or give up a price altogether. Settings are **fair** if, for every sequence of the coins left on up to the limit, equal money buys equal credits, and never fewer than the prices ask. Only `optional` coins may be off, and the rest must still add up to each amount at which a listed price is judged, which is the least that pays it with every coin on.
 
 If there are exact settings with every coin on, `--fair` changes nothing. Otherwise it chooses among fair settings by:
 1. The fewest coins off.
@@ -125,7 +125,7 @@ An amount that's on the card already keeps its line, and a card with no prices s
 
 ## What's proved
 These hold for every sheet, and for every sequence of coins up to its limit. Where coins are off, that means sequences of the coins left on.
-- **The cabinet.** The order of the coins never changes the credits, and no leftover units are lost. Leftover money can be: even exact settings may undercount a coin, if the limit is too low to show it.
+- **The cabinet.** The order of the coins never changes the credits, and no leftover units are lost. Leftover money can be: even exact or fair settings may undercount a coin, if the limit is too low to show it and the ranges leave no better choice.
 - **The settings.** Each one is within its range. If the ranges allow exact settings, a search that isn't cut short finds some, so "no settings in these ranges match" is true.
 - **Ten times the limit.** If the ranges allow settings that are exact that far, and that limit is allowed, a search that isn't cut short chooses such settings, with or without `--fair`. Deciding whether that limit is allowed is only tested.
 - **The verdict.** It's exact just when every coin is on and every sequence buys what the prices ask, and then equal money buys equal credits.
