@@ -26,7 +26,7 @@ test "no settings of a tiny sheet are closer than the gauge says" (tiny: Tiny) {
   expect_like_model(tiny.sheet())
 }
 
-test "nor are any when the amounts are grouped" (tiny: Tiny) {
+test "no settings are closer than the gauge says when the amounts are grouped" (tiny: Tiny) {
   expect_like_model(ModelSheet { ..tiny.sheet(), limit: 70 * tiny.first.value })
 }
 
