@@ -81,6 +81,22 @@ test "input that can't be used" with scenarios {
   })
 }
 
+test "a price break that's a worse deal than the lower prices is refused" with scenarios {
+  sheet = """
+    coin quarter 0.25 units 1..99
+    price 1 for 0.25
+    price 3 for 1.00
+    credit every 1..99
+    limit 20.00
+    """
+  with_tool(() => {
+    expect run_command("-", input: sheet) == CommandResult {
+      exit_code: 2,
+      stderr: "coinage: line 3: 1.00 already buys 4 credits at the lower prices\n",
+    }
+  })
+}
+
 test "a sheet with huge numbers is refused or reported on, and never overflows" (seed: u32)
     with scenarios {
   var rng = random.new(seed)
@@ -114,4 +130,37 @@ test "a reader that goes away ends the tool with 141" with scenarios {
     process.close_output()
     expect process.wait_for_exit(1m) == 141
   })
+}
+
+test "a sheet's lines can be in any order, with CR LF, comments and a word for its currency"
+    with scenarios {
+  sheet = """
+    # Lines in any order
+    limit 2.030
+    price 3 for 0.200
+    currency KWD
+
+    bonus 0..3 every 1..15  # one counter
+    coin big 0.1 units 1..15
+    price 1 for 0.100
+    coin small 0.05 units 1..15
+    credit every 1..15
+
+    """
+  report = """
+    EXACT: every coin sequence up to KWD 2.000 buys just what the prices ask.
+
+    Settings
+      big (KWD 0.100)    2 units
+      small (KWD 0.050)  1 unit
+      credit             every 2 units
+      bonus 1            1 credit every 4 units
+
+    Price card
+      KWD 0.100  1 credit
+      KWD 0.200  3 credits
+      Good for any coins, in any order, up to KWD 2.000.
+
+    """
+  expect_report("", sheet.replace("\n", "\r\n"), 0, report)
 }

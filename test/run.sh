@@ -192,6 +192,13 @@ done
 expect_exit 2 "$PROGRAM" missing
 expect_text err 'no such file or folder'
 
+# A report that can't be written exits with 3, whatever its verdict would have been.
+to_full_disk() { "$@" > /dev/full; }
+for sheet in no_change board; do
+  expect_exit 3 to_full_disk "$PROGRAM" "$sheet"
+  expect_text err 'the output is incomplete'
+done
+
 expect_exit 0 "$PROGRAM" --help
 expect_text out usage
 expect_text out --each-coin

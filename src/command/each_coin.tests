@@ -258,3 +258,39 @@ test "with --each-coin and --fair, a line shows extra credits, and an off token 
     """
   expect_report("--each-coin --fair", sheet, 5, report)
 }
+
+test "with --each-coin, a coin that buys more than its change gets no line" with scenarios {
+  sheet = """
+    currency $
+    coin quarter 0.25 units 1
+    coin dollar 1.00 units 6
+    price 1 for 0.50
+    credit every 2
+    limit 5.00
+    """
+  report = """
+    NOT EXACT: no settings in these ranges match the prices. These are the closest.
+
+    Settings
+      quarter ($0.25)  1 unit
+      dollar ($1.00)   6 units
+      credit           every 2 units
+
+    Price card
+      $0.50  1 credit
+      Good for any coins, in any order, up to $5.00.
+
+    Equal money, unequal credits: $1.00 buys 2 credits this way,
+      insert        paid  units  credits
+      4 x quarter  $1.00      4        2
+    but $1.00 buys 3 credits this way.
+      insert       paid  units  credits
+      1 x dollar  $1.00      6        3
+
+    Too many credits: $1.00 buys 3 credits this way, where the prices ask for 2.
+      insert       paid  units  credits
+      1 x dollar  $1.00      6        3
+
+    """
+  expect_report("--each-coin", sheet, 1, report)
+}

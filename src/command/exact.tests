@@ -164,3 +164,32 @@ test "if no settings stay exact, a coin may still be undercounted" with scenario
     """
   expect_report("", sheet, 0, report)
 }
+
+test "if ten times the limit is too many steps, settings needn't stay exact" with scenarios {
+  sheet = """
+    currency $
+    coin dollar 1.00 units 1..99
+    coin five 5.00 units 1..99
+    price 1 for 0.9999
+    price 7 for 5.00
+    credit every 1..99
+    bonus 0..9 every 1..99
+    limit 20.00
+    """
+  report = """
+    EXACT: every coin sequence up to $20.0000 buys just what the prices ask.
+
+    Settings
+      dollar ($1.0000)  6 units
+      five ($5.0000)    30 units
+      credit            every 5 units
+      bonus 1           1 credit every 29 units
+
+    Price card
+      $0.9999  1 credit
+      $5.0000  7 credits
+      Good for any coins, in any order, up to $20.0000.
+
+    """
+  expect_report("", sheet, 0, report)
+}

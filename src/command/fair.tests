@@ -49,6 +49,22 @@ test "with --fair, the whole sheet decides what's refused" with scenarios {
   })
 }
 
+test "with --fair, an optional coin above the limit is refused by name" with scenarios {
+  sheet = """
+    coin quarter 0.25 units 1..99
+    coin fifty 50.00 units 1..99 optional
+    price 1 for 0.50
+    credit every 1..99
+    limit 20.00
+    """
+  with_tool(() => {
+    expect run_command("--fair -", input: sheet) == CommandResult {
+      exit_code: 2,
+      stderr: "coinage: line 2: 'fifty' is worth more than the limit, so it can't be tested\n",
+    }
+  })
+}
+
 test "with --fair, a price is given away where it's judged, and an off coin still sets the places"
     with scenarios {
   sheet = "coin two 2 units 2\ncoin odd 4.25 units 0 optional\ncredit every 1\nlimit 6.30\n"
@@ -286,4 +302,36 @@ test "with --fair, nothing is fair" with scenarios {
 
     """
   expect_report("--fair", sheet, 1, report)
+}
+
+test "with --fair, a price that no coins add up to is given away at the next amount"
+    with scenarios {
+  sheet = """
+    currency $
+    coin quarter 0.25 units 1
+    price 1 for 0.30
+    credit every 1..4
+    limit 5.00
+    """
+  report = """
+    FAIR: up to $5.00, equal money buys equal credits, and never fewer than the prices ask.
+
+    Settings
+      quarter ($0.25)  1 unit
+      credit           every 1 unit
+
+    Price card
+      $0.30  1 credit
+      Good for any coins, in any order, up to $5.00.
+
+    Given away
+      At $0.50: 1 credit
+      At most: 4 credits, first at $4.75
+
+    Too many credits: $0.25 buys 1 credit this way, where the prices ask for 0.
+      insert        paid  units  credits
+      1 x quarter  $0.25      1        1
+
+    """
+  expect_report("--fair", sheet, 5, report)
 }
