@@ -1,7 +1,8 @@
 import ./cabinet { Counter, Settings }
 import ./everyday { everyday }
+import ./helpers { settings_of }
 import ./mixes { Count, Positive }
-import ./model { Machine, ModelSheet }
+import ./model { ModelSheet }
 import ./printed { check_card }
 import ./tiny { Tiny }
 
@@ -125,14 +126,6 @@ fn check_every_card(sheet: ModelSheet, max_cards: Size) {
     card = price_card(payouts, offers)
     check_card(sheet, sheet.outcomes(machine), pairs(card))
     expect pairs(with_coin_lines(payouts, card)) == sheet.each_coin_card(machine, pairs(card))
-  }
-}
-
-fn settings_of(machine: Machine) -> Settings {
-  Settings {
-    coin_units: machine.units.map(units => Count(units)),
-    units_per_credit: machine.credit,
-    bonuses: machine.bonuses.map(((credits, threshold)) => Counter { threshold, credits }),
   }
 }
 

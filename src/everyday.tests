@@ -1,5 +1,9 @@
-// Generates sheets like those that manufacturers write: three to five coins, often tokens, and up
-// to four prices. They're drawn from a seed, since generated fields would lean toward tiny sheets.
+// Generates sheets that are larger than tiny ones. They're drawn from a seed, since generated
+// fields would lean toward tiny sheets.
+// - `planted`, `everyday` and `with_optional_coins` are like those that manufacturers write: three
+//   to five coins, often tokens, and up to four prices.
+// - `with_a_bad_coin` has ties over wide ranges, and `with_three_bonuses` has a high limit.
+// - `on_full_board` gives any of them a real board's ranges.
 import random { Rng }
 import ./model { ModelCoin, ModelSheet, MoneyStyle, dues }
 

@@ -1,20 +1,13 @@
 import ./everyday { on_full_board, with_optional_coins, with_three_bonuses }
-import ./model { Machine, ModelSheet }
+import ./helpers { Timer, coin_lines, counter_lines, machine_of }
+import ./model { ModelSheet }
 import ./parse { read_sheet }
 import ./tiny { Tiny }
-
-fn machine_of(found: Found) -> Machine {
-  Machine {
-    units: found.settings.coin_units.map(units => Int(units)),
-    credit: found.settings.units_per_credit,
-    bonuses: found.settings.bonuses.map(bonus => (Int(bonus.credits), Int(bonus.threshold))),
-  }
-}
 
 fn expect_like_model(sheet: ModelSheet) {
   Answer { off, found } = best_settings(read_sheet(sheet.text()), :fair, () => false)
   expect found.is_complete
-  expect (off, machine_of(found))
+  expect (off, machine_of(found.settings))
     == (sheet.fairest() else (sheet.coins.map(_ => false), sheet.closest()))
 }
 
@@ -75,13 +68,9 @@ test "a coin stays on if nothing else makes an amount where a price is judged" {
     == []
 }
 
-// Counts looks at the clock, which measures the search's time on any machine.
 fn found_within(sheet: Str, max_looks: Int, aim: Aim) -> Found {
-  var looks = 0
-  best_settings(read_sheet(sheet), aim, () => {
-    looks += 1
-    looks > max_looks
-  }).found
+  var timer = Timer { max_looks }
+  best_settings(read_sheet(sheet), aim, () => timer.is_up()).found
 }
 
 fn is_done_within(sheet: Str, max_looks: Int, aim: Aim = :fair) -> Bool {
@@ -102,8 +91,8 @@ test "five optional coins, two bonuses and ranges to 99 are searched in a moment
     ([10, 50, 100, 500, 1000], "price 1 for 75\nprice 14 for 1000", 1050),
     ([45, 60, 70, 100, 120], "price 1 for 40\nprice 4 for 60", 120),
   )
-  coins = values.map(value => "coin c{value} {value} units 1..99 optional\n").join("")
-  counters = "credit every 1..99\n" + "bonus 0..99 every 1..99\n".repeat(2)
+  coins = coin_lines(values, "1..99 optional")
+  counters = counter_lines(99, bonus_count: 2, most_credits: 99)
   expect is_done_within("{coins}{counters}{prices}\nlimit {limit}", 50_000)
 }
 
@@ -119,8 +108,8 @@ test "exact settings for three bonuses of up to 255 credits are found in a momen
     ([50, 100], "price 1 for 20\nprice 4 for 60\nprice 15 for 180\nprice 32 for 360"),
     ([25, 100], "price 1 for 10\nprice 12 for 100\nprice 27 for 200\nprice 140 for 1000"),
   )
-  coins = values.map(value => "coin c{value} {value} units 1..255\n").join("")
-  counters = "credit every 1..255\n" + "bonus 0..255 every 1..255\n".repeat(3)
+  coins = coin_lines(values, "1..255")
+  counters = counter_lines(255, bonus_count: 3, most_credits: 255)
   expect is_done_within("{coins}{counters}{prices}\nlimit 10000", 100_000, each(Aim.all))
 }
 
@@ -132,22 +121,22 @@ test "wherever exact settings for three bonuses are planted, they're found in se
   planted = with_three_bonuses(seed)
   sheet = on_full_board(planted, 255, 255)
   found = found_within(sheet.text(), 1_500_000, if seed % 2 == 0 { :closest } else { :fair })
-  expect found.is_complete and sheet.is_exact(machine_of(found))
-  expect sheet.rank(machine_of(found)) <= sheet.rank(planted.closest())
+  expect found.is_complete and sheet.is_exact(machine_of(found.settings))
+  expect sheet.rank(machine_of(found.settings)) <= sheet.rank(planted.closest())
 }
 
 test "an ordinary sheet whose $20 bill is past its range is searched in seconds" {
   values = [5, 10, 25, 100, 500, 1000, 2000]
-  coins = values.map(value => "coin c{value} {value} units 1..255\n").join("")
+  coins = coin_lines(values, "1..255")
   prices = "price 1 for 25\nprice 22 for 500\nprice 48 for 1000\nprice 100 for 2000\n"
-  counters = "credit every 1..255\n" + "bonus 0..255 every 1..255\n".repeat(2)
+  counters = counter_lines(255, bonus_count: 2, most_credits: 255)
   found = found_within("{coins}{counters}{prices}limit 10000", 200_000, each(Aim.all))
   expect found.is_complete
-  expect machine_of(found).bonuses == [(19, 85), (3, 51)]
+  expect machine_of(found.settings).bonuses == [(19, 85), (3, 51)]
 }
 
 test "exact settings among vast ranges are found in a moment" {
-  coins = [25, 100].map(value => "coin c{value} {value} units 1..4294967295\n").join("")
-  counters = "credit every 1..4294967295\nbonus 0..9 every 1..4294967295\n"
+  coins = coin_lines([25, 100], "1..4294967295")
+  counters = counter_lines(4294967295, bonus_count: 1, most_credits: 9)
   expect is_done_within("{coins}{counters}price 1 for 50\nprice 3 for 100\nlimit 2000", 100_000)
 }

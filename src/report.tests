@@ -1,8 +1,8 @@
 import ./everyday { on_full_board, with_optional_coins }
+import ./helpers { Timer }
 import ./parse { read_sheet }
 import ./printed { check_each_coin_report, check_fair_report, check_report }
 
-// Time stands still in a test, so this one runs out after a number of looks at the clock.
 test "wherever a search for fair settings is stopped, its report is true and says so" (
   seed: u32,
   patience: u8,
@@ -10,13 +10,9 @@ test "wherever a search for fair settings is stopped, its report is true and say
   narrow = with_optional_coins(seed)
   written = if each(true, false) { narrow } else { on_full_board(narrow) }
   sheet = read_sheet(written.text())
-  var asked = 0
-  answer = fair.best_settings(sheet, :fair, () => {
-    asked += 1
-    asked > patience
-  })
-
-  expect answer.found.is_complete == (asked <= patience)
+  var timer = Timer { max_looks: patience }
+  answer = fair.best_settings(sheet, :fair, () => timer.is_up())
+  expect answer.found.is_complete != timer.has_run_out()
   if answer.found.is_complete {
     expect answer == fair.best_settings(sheet, :fair, () => false)
     return
@@ -42,17 +38,10 @@ test "the best fair settings so far are kept when time runs out" {
     "coin one 1 units 1..15\ncoin twenty 20 units 1..15 optional\nprice 1 for 2\nprice 3 for 4\n"
       + "credit every 1..15\nlimit 60"
   )
-  var looks = 0
-  whole = fair.best_settings(sheet, :fair, () => {
-    looks += 1
-    false
-  })
-
-  last_look = fair.best_settings(sheet, :fair, () => {
-    looks -= 1
-    looks <= 0
-  })
-
+  var timer = Timer {}
+  whole = fair.best_settings(sheet, :fair, () => timer.is_up())
+  timer = Timer { max_looks: timer.looks - 1 }
+  last_look = fair.best_settings(sheet, :fair, () => timer.is_up())
   expect whole.off == [false, true] and last_look.off == whole.off
   expect Report(sheet, :fair, last_look).verdict() is :fair_so_far
 }
@@ -65,12 +54,8 @@ test "exact settings are kept if time runs out in the search for ones that stay 
   aim = each(Aim.all)
   var thresholds = List<Int>(), patience = 0
   loop {
-    var asked = 0
-    answer = fair.best_settings(sheet, aim, () => {
-      asked += 1
-      asked > patience
-    })
-
+    var timer = Timer { max_looks: patience }
+    answer = fair.best_settings(sheet, aim, () => timer.is_up())
     if Report(sheet, aim, answer).verdict() is :exact {
       thresholds.push(answer.found.settings.bonuses[0].threshold)
     } else {

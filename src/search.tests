@@ -1,26 +1,19 @@
 import ./cabinet { Counter }
 import ./everyday { everyday, on_full_board }
-import ./model { Machine, ModelSheet }
+import ./helpers { Timer, coin_lines, counter_lines, machine_of }
+import ./model { ModelSheet }
 import ./parse { read_sheet }
 import ./tiny { Tiny }
-
-fn as_machine(settings: Settings) -> Machine {
-  Machine {
-    units: settings.coin_units.map(units => Int(units)),
-    credit: settings.units_per_credit,
-    bonuses: settings.bonuses.map(bonus => (Int(bonus.credits), Int(bonus.threshold))),
-  }
-}
 
 test "finds what trying every setting on every sequence finds" (tiny: Tiny) {
   settings =
     closest_settings(read_sheet(tiny.sheet().text()), () => false, each(0, 2, 1000)).settings
-  expect as_machine(settings) == tiny.sheet().closest()
+  expect machine_of(settings) == tiny.sheet().closest()
 }
 
 test "finds the same under a limit so high that the amounts are gauged in groups" (tiny: Tiny) {
   sheet = ModelSheet { ..tiny.sheet(), limit: 70 * tiny.first.value }
-  expect as_machine(closest_settings(read_sheet(sheet.text()), () => false).settings)
+  expect machine_of(closest_settings(read_sheet(sheet.text()), () => false).settings)
     == sheet.closest()
   expect_closest_fair(sheet, 1000)
 }
@@ -29,7 +22,7 @@ fn expect_first_exact(sheet: ModelSheet, max_queued: Size) {
   found = exact_settings(read_sheet(sheet.text()), () => false, max_queued)
   closest = sheet.closest()
   expect found.is_complete
-  expect found.best.map(as_machine) == if sheet.is_exact(closest) { closest } else { none }
+  expect found.best.map(machine_of) == if sheet.is_exact(closest) { closest } else { none }
 }
 
 test "finds the exact settings that trying every setting finds, on a tiny sheet" (tiny: Tiny) {
@@ -55,7 +48,7 @@ test "settings that are only exact for the first few coins are passed over" {
 fn expect_closest_fair(sheet: ModelSheet, max_queued: Size) {
   found = fair_settings(read_sheet(sheet.text()), () => false, max_queued)
   expect found.is_complete
-  expect found.best.map(fair => as_machine(fair.settings)) == sheet.closest_fair()
+  expect found.best.map(fair => machine_of(fair.settings)) == sheet.closest_fair()
 }
 
 test "finds the fair settings that trying every setting finds, on a tiny sheet" (tiny: Tiny) {
@@ -67,12 +60,9 @@ test "finds the fair settings that trying every setting finds, on an everyday sh
 }
 
 fn search(prices: Str, bonus_count: Size) -> Settings {
-  coins = [10, 20, 50, 100].map(value => "coin c{value} {value} units 1..99\n").join("")
-  bonuses = "bonus 0..9 every 1..99\n".repeat(bonus_count)
-  closest_settings(
-    read_sheet("{coins}{bonuses}credit every 1..99\nlimit 1000\n{prices}"),
-    () => false,
-  ).settings
+  coins = coin_lines([10, 20, 50, 100], "1..99")
+  counters = counter_lines(99, bonus_count, most_credits: 9)
+  closest_settings(read_sheet("{coins}{counters}limit 1000\n{prices}"), () => false).settings
 }
 
 test "a bonus that isn't needed is off" {
@@ -104,13 +94,9 @@ test "a search that's stopped only says it's complete if it has the closest" (
   patience: u8,
 ) {
   sheet = read_sheet(tiny.sheet().text())
-  var asked = 0
-  found = closest_settings(sheet, () => {
-    asked += 1
-    asked > patience
-  })
-
-  expect found.is_complete == (asked <= patience)
+  var timer = Timer { max_looks: patience }
+  found = closest_settings(sheet, () => timer.is_up())
+  expect found.is_complete != timer.has_run_out()
   if found.is_complete { expect found == closest_settings(sheet, () => false) }
 }
 
@@ -125,28 +111,24 @@ test "a coin at the limit keeps its leftover value, though fewer units would pas
 // How many regions the search takes, which measures its time on any machine. Returns none if it
 // takes more than `max_regions`.
 fn regions_searched(sheet: Str, max_regions: Int) -> Int? {
-  var regions = 0
-  found = closest_settings(read_sheet(sheet), () => {
-    regions += 1
-    regions > max_regions
-  })
-
-  if found.is_complete { regions } else { none }
+  var timer = Timer { max_looks: max_regions }
+  found = closest_settings(read_sheet(sheet), () => timer.is_up())
+  if found.is_complete { timer.looks } else { none }
 }
 
 test "two bonuses of up to 255 credits are searched in a moment" {
-  coins = [25, 100, 200].map(value => "coin c{value} {value} units 1..255\n").join("")
+  coins = coin_lines([25, 100, 200], "1..255")
   prices = "price 1 for 100\nprice 3 for 200\nprice 5 for 300\nprice 17 for 1000\n"
-  bonuses = "bonus 0..255 every 1..255\n".repeat(2)
-  sheet = "{coins}{prices}{bonuses}credit every 1..255\nlimit 1000"
+  counters = counter_lines(255, bonus_count: 2, most_credits: 255)
+  sheet = "{coins}{prices}{counters}limit 1000"
   expect regions_searched(sheet, 100_000) is not none
 }
 
 test "three bonuses that can't match four prices are searched in a moment" {
-  coins = [10, 50, 100].map(value => "coin c{value} {value} units 1..255\n").join("")
+  coins = coin_lines([10, 50, 100], "1..255")
   prices = "price 1 for 20\nprice 16 for 300\nprice 27 for 500\nprice 56 for 1000\n"
-  bonuses = "bonus 0..9 every 1..255\n".repeat(3)
-  sheet = "{coins}{prices}{bonuses}credit every 1..255\nlimit 2000"
+  counters = counter_lines(255, bonus_count: 3, most_credits: 9)
+  sheet = "{coins}{prices}{counters}limit 2000"
   expect regions_searched(sheet, 100_000) is not none
 }
 
@@ -173,8 +155,8 @@ test "ties for players with one kind of coin are broken in a moment" {
       "price 1 for 50\nprice 5 for 200\nprice 52 for 2000\nlimit 5000\ntoken t 100 units 0..3",
     ),
   )
-  coins = values.map(value => "coin c{value} {value} units 0..{top}\n").join("")
-  counters = "credit every 1..{top}\n" + "bonus 0..{top} every 1..{top}\n".repeat(2)
+  coins = coin_lines(values, "0..{top}")
+  counters = counter_lines(top, bonus_count: 2, most_credits: top)
   expect regions_searched("{coins}{counters}{rest}", 100_000) is not none
 }
 
