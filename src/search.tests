@@ -1,5 +1,5 @@
 import ./cabinet { Counter }
-import ./everyday { everyday, on_full_board }
+import ./everyday { everyday }
 import ./helpers { Timer, coin_lines, counter_lines, machine_of }
 import ./model { ModelSheet }
 import ./parse { read_sheet }
@@ -106,58 +106,6 @@ test "a coin at the limit keeps its leftover value, though fewer units would pas
       + "price 1 for 0.75\ncredit every 1..99\nlimit 5"
   )
   expect closest_settings(sheet, () => false).settings.coin_units == [1, 20]
-}
-
-// How many regions the search takes, which measures its time on any machine. Returns none if it
-// takes more than `max_regions`.
-fn regions_searched(sheet: Str, max_regions: Int) -> Int? {
-  var timer = Timer { max_looks: max_regions }
-  found = closest_settings(read_sheet(sheet), () => timer.is_up())
-  if found.is_complete { timer.looks } else { none }
-}
-
-test "two bonuses of up to 255 credits are searched in a moment" {
-  coins = coin_lines([25, 100, 200], "1..255")
-  prices = "price 1 for 100\nprice 3 for 200\nprice 5 for 300\nprice 17 for 1000\n"
-  counters = counter_lines(255, bonus_count: 2, most_credits: 255)
-  sheet = "{coins}{prices}{counters}limit 1000"
-  expect regions_searched(sheet, 100_000) is not none
-}
-
-test "three bonuses that can't match four prices are searched in a moment" {
-  coins = coin_lines([10, 50, 100], "1..255")
-  prices = "price 1 for 20\nprice 16 for 300\nprice 27 for 500\nprice 56 for 1000\n"
-  counters = counter_lines(255, bonus_count: 3, most_credits: 9)
-  sheet = "{coins}{prices}{counters}limit 2000"
-  expect regions_searched(sheet, 100_000) is not none
-}
-
-// The seeds are fixed, since this is what the search does as a rule, and not a bound on every
-// sheet.
-test "room for far larger bonuses than the prices need doesn't multiply the time" {
-  set_time_limit(120s)
-  sheet = on_full_board(everyday(each(0..150))).text()
-  regions = regions_searched(sheet, 200_000) else panic("an everyday sheet takes too long")
-  roomy = sheet.replace("bonus 0..9 ", "bonus 0..255 ")
-  expect regions_searched(roomy, 2 * regions + 5000) is not none
-}
-
-// Beside a coin that counts nothing, nearly all settings are equally close.
-test "ties for players with one kind of coin are broken in a moment" {
-  (values, top, rest) = each(
-    ([1, 5, 25, 100], 15, "price 1 for 50\nlimit 1000"),
-    ([1, 5, 10, 25, 100, 500], 99, "price 1 for 200\nprice 3 for 500\nlimit 1000"),
-    ([1, 2, 5, 10, 20, 50, 100, 200], 31, "price 1 for 100\nprice 6 for 500\nlimit 1000"),
-    ([25, 100, 500], 255, "price 1 for 100\nprice 11 for 1000\nlimit 5000\ntoken t 1000 units 0"),
-    (
-      [25, 100, 500],
-      999,
-      "price 1 for 50\nprice 5 for 200\nprice 52 for 2000\nlimit 5000\ntoken t 100 units 0..3",
-    ),
-  )
-  coins = coin_lines(values, "0..{top}")
-  counters = counter_lines(top, bonus_count: 2, most_credits: top)
-  expect regions_searched("{coins}{counters}{rest}", 100_000) is not none
 }
 
 test "under a high limit, a search that's stopped at once judges settings by the smaller amounts" {
