@@ -1,39 +1,18 @@
 // Decides whether settings are exact or fair, and finds the coins that show it if they aren't.
-import ./cabinet { bought }
-import ./equality { is_equal }
+import ./cabinet { Settings, bought }
+import ./distance { Ruler }
 import ./mixes { total }
 import ./payouts {
   Payouts, some_coins_buy_least, some_coins_buy_most, spread_covers_every_sequence,
 }
-import ./prices { Offer, affords, credits_due, honors }
+import ./prices { Offer, credits_due, is_due }
+import ./sheet { Sheet }
+import ./terms { is_exact, is_fair }
 
 pub type Difference =
   | short(coins: List<Size>, due: Int)
   | unequal(worse: List<Size>, better: List<Size>)
   | extra(coins: List<Size>, due: Int)
-
-// These are the credits that the offers call for, no fewer and no more.
-pub spec fn is_due(offers: [Offer], money: Int, credits: Int) -> Bool {
-  honors(offers, money, credits) and affords(offers, money, credits)
-}
-
-// Every sequence of coins up to the limit buys just what's due.
-pub spec fn is_exact(payouts: Payouts, offers: [Offer]) -> Bool {
-  every coins: List<Size> {
-    if total(payouts.values, coins) <= payouts.limit {
-      is_due(offers, total(payouts.values, coins), bought(payouts.settings, coins))
-    }
-  }
-}
-
-// Up to the limit, equal money buys equal credits, and never fewer than are due.
-pub spec fn is_fair(payouts: Payouts, offers: [Offer]) -> Bool {
-  is_equal(payouts.values, payouts.settings, payouts.limit) and every coins: List<Size> {
-    if total(payouts.values, coins) <= payouts.limit {
-      honors(offers, total(payouts.values, coins), bought(payouts.settings, coins))
-    }
-  }
-}
 
 pub spec fn is_real(difference: Difference, payouts: Payouts, offers: [Offer]) -> Bool {
   match difference {
@@ -79,12 +58,14 @@ pub spec fn has_no_kind_twice(listed: [Difference]) -> Bool {
 }
 
 // Returns each kind of difference that there is, at the smallest amount that shows it.
-pub fn differences(payouts: Payouts, offers: [Offer]) -> List<Difference> {
-  claim if result.is_empty() { is_exact(payouts, offers) }
-  claim every difference in result { is_real(difference, payouts, offers) }
-  claim lists_smallest(result, payouts, offers)
+pub fn differences(sheet: Sheet, payouts: Payouts) -> List<Difference> {
+  proved require payouts.is_for(sheet)
+  claim if result.is_empty() { is_exact(sheet, payouts.settings) }
+  claim every difference in result { is_real(difference, payouts, sheet.offers) }
+  claim lists_smallest(result, payouts, sheet.offers)
   claim has_no_kind_twice(result)
 
+  offers = sheet.offers
   dues = credits_due(offers, payouts.limit)
   var short: Difference? = none, unequal: Difference? = none, extra: Difference? = none
   for money, due in dues {
@@ -139,10 +120,18 @@ pub fn differences(payouts: Payouts, offers: [Offer]) -> List<Difference> {
   [short, unequal, extra].filter_map(found => found)
 }
 
-pub fn cheats_nobody(payouts: Payouts, offers: [Offer]) -> Bool {
-  claim result == is_fair(payouts, offers)
+pub fn confirms_exact(sheet: Sheet, settings: Settings) -> Bool {
+  claim result == is_exact(sheet, settings)
 
-  dues = credits_due(offers, payouts.limit)
+  var ruler = Ruler(sheet)
+  ruler.confirms_exact(settings)
+}
+
+pub fn confirms_fair(sheet: Sheet, payouts: Payouts) -> Bool {
+  proved require payouts.is_for(sheet)
+  claim result == is_fair(sheet, payouts.settings)
+
+  dues = credits_due(sheet.offers, payouts.limit)
   for money, due in dues {
     spread = payouts.spread(money) else continue
     if spread.least < due or spread.least != spread.most {
@@ -168,18 +157,4 @@ pub fn cheats_nobody(payouts: Payouts, offers: [Offer]) -> Bool {
 // A difference has been found at this amount or a smaller one.
 spec fn is_by(found: Difference?, payouts: Payouts, money: Int) -> Bool {
   found is some(difference) and difference.money(payouts) <= money
-}
-
-// The harm that "exact" rules out, put without the prices.
-pub proof fn equal_money_buys_equal_credits(
-  payouts: Payouts,
-  offers: [Offer],
-  mine: [Size],
-  yours: [Size],
-) {
-  require is_exact(payouts, offers)
-  require mine.size <= Size.max_items() and yours.size <= Size.max_items()
-  require total(payouts.values, mine) == total(payouts.values, yours)
-  require total(payouts.values, mine) <= payouts.limit
-  claim bought(payouts.settings, mine) == bought(payouts.settings, yours)
 }

@@ -1,12 +1,14 @@
 import ./cabinet { Counter, Settings }
+import ./parse { read_sheet }
 
 const quarter = 0
 const dollar = 1
 
 // Audits settings against 1 credit for two quarters and 3 for a dollar.
 fn audit(settings: Settings, limit: Size = 20) -> List<Difference> {
-  offers = [Offer { price: 2, credits: 1 }, Offer { price: 4, credits: 3 }]
-  differences(Payouts([1, 4], settings, limit), offers)
+  coins = "coin quarter 1 units 0..99\ncoin dollar 4 units 0..99\ncredit every 1..99\n"
+  sheet = read_sheet("{coins}price 1 for 2\nprice 3 for 4\nlimit {limit}")
+  differences(sheet, Payouts(sheet.coin_values(), settings, limit))
 }
 
 const bonus = Counter { threshold: 4, credits: 1 }

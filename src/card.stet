@@ -1,11 +1,12 @@
 // Writes a price card that the cabinet is sure to honor.
 part proofs/card
 
-import ./audit
 import ./cabinet { bought }
 import ./mixes { total }
 import ./payouts { Payouts, some_coins_buy_least, spread_covers_every_sequence }
 import ./prices { Basket, Offer, affords, credits_due, honors, matches_each }
+import ./sheet { Sheet }
+import ./terms { is_exact }
 
 // Whatever coins a player drops, up to the limit, they get at least the credits of any combination
 // of the card's lines that their money covers.

@@ -1,11 +1,11 @@
 // Measures how far settings are from a sheet's prices. This is the search's inner loop.
 part proofs/distance
 
-import ./audit { is_due }
 import ./cabinet { Settings, bought, earned }
 import ./mixes { Count, Positive, is_reachable, total }
-import ./prices { affords, credits_due, honors }
+import ./prices { affords, credits_due, honors, is_due }
 import ./sheet { Sheet }
+import ./terms { is_exact }
 
 // Credits given short or extra, summed over amounts. Earlier fields matter more.
 pub data Distance {
@@ -136,12 +136,20 @@ pub fn Ruler.measure(
   distance
 }
 
-pub fn Ruler.is_never(edit self, side: Side, settings: Settings) -> Bool {
+pub fn Ruler.confirms_never(edit self, side: Side, settings: Settings) -> Bool {
   require settings.coin_units.size == @values.size
   claim @sheet == old @sheet
   claim result == is_never(side, @sheet, settings)
 
   @measure(settings, side, Distance {}, Distance {}) is some(distance) and distance == Distance {}
+}
+
+pub fn Ruler.confirms_exact(edit self, settings: Settings) -> Bool {
+  require settings.coin_units.size == @values.size
+  claim @sheet == old @sheet
+  claim result == is_exact(@sheet, settings)
+
+  @confirms_never(:short, settings) and @confirms_never(:extra, settings)
 }
 
 // The greatest signed units for this money, given those for each smaller amount.

@@ -4,17 +4,7 @@ part proofs/equality
 import ./cabinet { Settings, bought, earned }
 import ./mixes { Count, Positive, Table, total }
 import ./ranges { PositiveRange, Ranges }
-
-// Up to the limit, equal money buys equal credits.
-pub spec fn is_equal(values: [Positive], settings: Settings, limit: Int) -> Bool {
-  every mine: List<Size> {
-    every yours: List<Size> {
-      if total(values, mine) == total(values, yours) and total(values, mine) <= limit {
-        bought(settings, mine) == bought(settings, yours)
-      }
-    }
-  }
-}
+import ./terms { is_equal }
 
 // Whatever the settings, some coins count `fewer` units or less, and others of equal value count
 // `more` or above. No counter takes credits back, so one that pays out in between is unequal.

@@ -1,11 +1,13 @@
 // Chooses which optional coins to turn off, so that the rest can have fair settings.
 part proofs/fair
 
+import ./audit
 import ./distance { Distance }
 import ./mixes { is_reachable }
 import ./parse
-import ./search { Aim, Fair, Found, has_fair, has_match, is_fair, is_match }
+import ./search { Aim, Fair, Found }
 import ./sheet { Sheet }
+import ./terms { has_exact, has_fair, is_exact, is_fair }
 
 // The settings are for the coins that are left on.
 pub data Answer { off: List<Bool>, found: Found }
@@ -37,12 +39,12 @@ pub spec fn is_answer(sheet: Sheet, aim: Aim, answer: Answer) -> Bool {
     // Coins only go off for the sake of fair settings.
     and (if off.has(true) { aim is :fair and is_fair(sheet.without(off), found.settings) })
     // Exact settings are found if there are any.
-    and (if found.is_complete and has_match(sheet, sheet.ranges) {
-      not off.has(true) and is_match(sheet, found.settings)
+    and (if found.is_complete and has_exact(sheet, sheet.ranges) {
+      not off.has(true) and is_exact(sheet, found.settings)
     })
     // So are ones that stay exact to ten times the limit, if a sheet can have that limit.
-    and (if found.is_complete and parse.tenfold(sheet) is some(far) and has_match(far, far.ranges) {
-      not off.has(true) and is_match(far, found.settings)
+    and (if found.is_complete and parse.tenfold(sheet) is some(far) and has_exact(far, far.ranges) {
+      not off.has(true) and is_exact(far, found.settings)
     })
     // So are fair ones, and with the fewest coins off.
     and every other: List<Bool> {
@@ -75,10 +77,10 @@ pub fn best_settings(sheet: Sheet, aim: Aim, should_stop: fn() -> Bool) -> Answe
 
   if best is some(choice) {
     found = Found { settings: choice.fair.settings, is_complete }
-    is_exact = not choice.off.has(true) and search.is_exact(sheet, found.settings)
+    is_all_exact = not choice.off.has(true) and audit.confirms_exact(sheet, found.settings)
     return Answer {
       off: choice.off,
-      found: if is_exact { lasting(sheet, found, should_stop) } else { found },
+      found: if is_all_exact { lasting(sheet, found, should_stop) } else { found },
     }
   }
 
@@ -90,15 +92,15 @@ pub fn best_settings(sheet: Sheet, aim: Aim, should_stop: fn() -> Bool) -> Answe
 // A cabinet soon passes the limit, so exact settings give way to any that stay exact to ten times
 // it. If they stay exact themselves, they've already won the same ties.
 fn lasting(sheet: Sheet, exact: Found, should_stop: fn() -> Bool) -> Found {
-  proved require sheet.ranges.allow(exact.settings) and is_match(sheet, exact.settings)
-  claim sheet.ranges.allow(result.settings) and is_match(sheet, result.settings)
-  claim if result.is_complete and parse.tenfold(sheet) is some(far) and has_match(far, far.ranges) {
-    is_match(far, result.settings)
+  proved require sheet.ranges.allow(exact.settings) and is_exact(sheet, exact.settings)
+  claim sheet.ranges.allow(result.settings) and is_exact(sheet, result.settings)
+  claim if result.is_complete and parse.tenfold(sheet) is some(far) and has_exact(far, far.ranges) {
+    is_exact(far, result.settings)
   }
 
   if not exact.is_complete { return exact }
   far = parse.tenfold(sheet) else return exact
-  if search.is_exact(far, exact.settings) { return exact }
+  if audit.confirms_exact(far, exact.settings) { return exact }
   found = search.exact_settings(far, should_stop)
   Found { settings: found.best else exact.settings, is_complete: found.is_complete }
 }
@@ -108,7 +110,7 @@ fn with_exact_settings(sheet: Sheet, should_stop: fn() -> Bool) -> Chosen {
     is_choice(sheet, choice) and is_exact_choice(sheet, choice)
   }
 
-  claim if result.is_complete and has_match(sheet, sheet.ranges) { result.best is not none }
+  claim if result.is_complete and has_exact(sheet, sheet.ranges) { result.best is not none }
 
   off = List.filled(sheet.coins.size, false)
   found = search.exact_settings(sheet, should_stop).as_fair()
@@ -123,13 +125,13 @@ fn with_fewest_off(sheet: Sheet, should_stop: fn() -> Bool) -> Chosen {
     }
   }
 
-  claim if result.is_complete and has_match(sheet, sheet.ranges) {
+  claim if result.is_complete and has_exact(sheet, sheet.ranges) {
     result.best is some(choice) and is_exact_choice(sheet, choice)
   }
 
   spec all_on = List.filled(sheet.coins.size, false)
   proof all_can_be_on(sheet, all_on)
-  proof search.a_match_is_fair(sheet, sheet.ranges)
+  proof terms.exact_is_fair(sheet, sheet.ranges)
   for off_count in 0..sheet.coins.count(coin => coin.is_optional) + 1 {
     // With fewer coins off, nothing is fair.
     invariant every off: List<Bool> {
@@ -155,7 +157,7 @@ fn with_count_off(sheet: Sheet, off_count: Int, should_stop: fn() -> Bool) -> Ch
     }
   }
 
-  claim if result.is_complete and off_count == 0 and has_match(sheet, sheet.ranges) {
+  claim if result.is_complete and off_count == 0 and has_exact(sheet, sheet.ranges) {
     if result.best is some(choice) { is_exact_choice(sheet, choice) }
   }
 
@@ -170,7 +172,7 @@ fn with_count_off(sheet: Sheet, off_count: Int, should_stop: fn() -> Bool) -> Ch
       is_choice(sheet, choice) and count_off(choice.off) == off_count
     }
 
-    invariant if off_count == 0 and has_match(sheet, sheet.ranges) and best is some(choice) {
+    invariant if off_count == 0 and has_exact(sheet, sheet.ranges) and best is some(choice) {
       is_exact_choice(sheet, choice)
     }
 

@@ -1,9 +1,8 @@
 // Counts the credits that settings give beyond what the prices ask.
-import ./audit { is_due }
 import ./cabinet { bought }
 import ./mixes { total }
 import ./payouts { Payouts, some_coins_buy_most, spread_covers_every_sequence }
-import ./prices { Offer, affords, credits_due }
+import ./prices { Offer, affords, credits_due, is_due }
 
 // What an amount's best coins buy beyond its due.
 pub data Extra { money: Size, credits: Int }

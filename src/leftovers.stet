@@ -3,13 +3,12 @@
 // it can award no more than the prices add for putting those lots together.
 part proofs/leftovers
 
-import ./audit { is_due }
 import ./cabinet { Settings, bought, earned }
 import ./mixes { Count, Positive, total }
-import ./prices { credits_due }
+import ./prices { credits_due, is_due }
 import ./ranges { BonusRanges, Range, Ranges }
-import ./search { is_match }
 import ./sheet { Sheet }
+import ./terms { is_exact }
 
 // Two lots of the smallest coin, and how many more credits are due for them together than apart.
 data Lots { few: Positive, many: Positive, added: Int }
@@ -81,7 +80,7 @@ pub fn Sieve.sift(edit self, take ranges: Ranges) -> Ranges? {
   }
 
   claim every settings: Settings {
-    if (old ranges).allow(settings) and is_match(@sheet, settings) {
+    if (old ranges).allow(settings) and is_exact(@sheet, settings) {
       result is some(rest) and rest.allow(settings)
     }
   }
@@ -94,9 +93,9 @@ pub fn Sieve.sift(edit self, take ranges: Ranges) -> Ranges? {
 
   most = @most_credits.get(units) else panic("it was just added")
   prove every settings: Settings {
-    if ranges.allow(settings) and is_match(@sheet, settings) { all_fit(settings, most) }
+    if ranges.allow(settings) and is_exact(@sheet, settings) { all_fit(settings, most) }
   } by {
-    if ranges.allow(settings) and is_match(@sheet, settings) {
+    if ranges.allow(settings) and is_exact(@sheet, settings) {
       exact_counters_fit(@sheet, @coin, @lots, units, most, settings)
     }
   }

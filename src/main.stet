@@ -1,11 +1,11 @@
 import cli
 import io
 import system
-import ./audit
 import ./fair
 import ./parse
 import ./report { Report }
 import ./search { Aim }
+import ./terms { has_exact, is_exact, is_fair }
 
 // Turns prices into coin and bonus settings for an arcade cabinet, and prints a price card.
 // Exits with 0 if the settings are exact, with 5 if they're fair, and with 1 if they're only close.
@@ -33,15 +33,15 @@ fn stop(exit: Exit, message: Str) -> u8 {
 }
 
 spec fn is_verdict(code: u8, made: Report) -> Bool {
-  if audit.is_exact(made.payouts, made.sheet.offers) and not made.off.has(true) {
+  if is_exact(made.accepted, made.payouts.settings) and not made.off.has(true) {
     code == 0
   } else if not made.is_search_complete {
     code == 4
-  } else if search.has_match(made.sheet, made.sheet.ranges) {
+  } else if has_exact(made.sheet, made.sheet.ranges) {
     false
   } else if made.aim is :closest {
     code == 1
-  } else if audit.is_fair(made.payouts, made.sheet.offers) {
+  } else if is_fair(made.accepted, made.payouts.settings) {
     code == 5
   } else {
     code == 1 and every off: List<Bool> { not fair.can_be_fair(made.sheet, off) }

@@ -1,6 +1,7 @@
 // What a cabinet pays out for each amount, over every sequence of coins up to the limit.
 import ./cabinet { Settings, bought, earned }
 import ./mixes { Count, Positive, Table, total }
+import ./sheet { Sheet }
 
 pub data Spread { least: Int, most: Int }
 
@@ -62,6 +63,10 @@ pub fn Payouts.best_coins(self, money: Size) -> List<Size> {
   claim total(@values, result) == money and bought(@settings, result) == @most(money)
 
   @most_units.mix(money)
+}
+
+pub spec fn Payouts.is_for(self, sheet: Sheet) -> Bool {
+  @values == sheet.coin_values() and @limit == sheet.limit
 }
 
 pub spec fn Payouts.is_payable(self, money: Int) -> Bool {

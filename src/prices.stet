@@ -28,6 +28,11 @@ pub spec fn affords(offers: [Offer], money: Int, credits: Int) -> Bool {
   }
 }
 
+// These are the credits that the offers call for, no fewer and no more.
+pub spec fn is_due(offers: [Offer], money: Int, credits: Int) -> Bool {
+  honors(offers, money, credits) and affords(offers, money, credits)
+}
+
 // The offers give at least as much as each of the lines, for its price.
 pub spec fn matches_each(offers: [Offer], lines: [Offer]) -> Bool {
   every line in lines { affords(offers, line.price, line.credits) }

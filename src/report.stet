@@ -6,8 +6,9 @@ import ./fair { Answer }
 import ./giveaway { Extra, Giveaway }
 import ./payouts { Payouts }
 import ./prices { Offer }
-import ./search { Aim, Found, has_match, is_match }
+import ./search { Aim, Found }
 import ./sheet { Sheet }
+import ./terms { has_exact, is_exact, is_fair }
 
 pub type Verdict = exact | closest | out_of_time | fair | fair_so_far | not_fair
 
@@ -33,14 +34,14 @@ pub type Report {
   claim @card.is_empty() or card.is_honest(@payouts, @card)
   claim every line in @card { card.is_asked_or_weaker(line, @sheet.offers) }
   claim every offer in @sheet.offers { card.keeps_what_it_can(@payouts, @card, offer) }
-  claim if audit.is_exact(@payouts, @sheet.offers) or audit.is_fair(@payouts, @sheet.offers) {
+  claim if is_exact(@accepted, @payouts.settings) or is_fair(@accepted, @payouts.settings) {
     every offer in @sheet.offers { @card.has(offer) }
   }
-  claim if @differences.is_empty() { audit.is_exact(@payouts, @sheet.offers) }
+  claim if @differences.is_empty() { is_exact(@accepted, @payouts.settings) }
   claim every difference in @differences { audit.is_real(difference, @payouts, @sheet.offers) }
   claim audit.lists_smallest(@differences, @payouts, @sheet.offers)
   claim audit.has_no_kind_twice(@differences)
-  claim (@giveaway is not none) == (@aim is :fair and audit.is_fair(@payouts, @sheet.offers))
+  claim (@giveaway is not none) == (@aim is :fair and is_fair(@accepted, @payouts.settings))
   claim if @giveaway is some(given) {
     giveaway.is_true(given, @payouts, @sheet.offers)
       and given.at_prices.size == @sheet.offers.size
@@ -58,9 +59,9 @@ pub fn Report.new(sheet: Sheet, aim: Aim, answer: Answer) -> Report {
 
   accepted = sheet.without(answer.off)
   payouts = Payouts(accepted.coin_values(), answer.found.settings, sheet.limit)
-  differences = audit.differences(payouts, sheet.offers)
+  differences = audit.differences(accepted, payouts)
   var given: Giveaway? = none
-  if aim is :fair and audit.cheats_nobody(payouts, sheet.offers) {
+  if aim is :fair and audit.confirms_fair(accepted, payouts) {
     given = giveaway.given_away(payouts, sheet.offers, sheet.judged_amounts())
   }
 
@@ -78,11 +79,11 @@ pub fn Report.new(sheet: Sheet, aim: Aim, answer: Answer) -> Report {
 }
 
 pub fn Report.verdict(self) -> Verdict {
-  claim (result is :exact) == (audit.is_exact(@payouts, @sheet.offers) and not @off.has(true))
+  claim (result is :exact) == (is_exact(@accepted, @payouts.settings) and not @off.has(true))
   claim (result is :fair | :fair_so_far)
-    == (result is not :exact and @aim is :fair and audit.is_fair(@payouts, @sheet.offers))
+    == (result is not :exact and @aim is :fair and is_fair(@accepted, @payouts.settings))
   claim if result is :closest | :fair | :not_fair {
-    @is_search_complete and not has_match(@sheet, @sheet.ranges)
+    @is_search_complete and not has_exact(@sheet, @sheet.ranges)
   }
 
   claim if result is :out_of_time | :fair_so_far { not @is_search_complete }
@@ -170,7 +171,7 @@ fn Report.card_lines(self, shows_each_coin: Bool) -> List<Offer> {
   }
 
   // That never happens with exact settings.
-  claim if shows_each_coin and not @card.is_empty() and audit.is_exact(@payouts, @sheet.offers) {
+  claim if shows_each_coin and not @card.is_empty() and is_exact(@accepted, @payouts.settings) {
     every line: Offer {
       if line.price <= @sheet.limit { not card.lacks_coin_line(@payouts, result, line) }
     }
@@ -179,7 +180,7 @@ fn Report.card_lines(self, shows_each_coin: Bool) -> List<Offer> {
   if not shows_each_coin { return @card }
 
   lines = card.with_coin_lines(@payouts, @card)
-  proof card.exact_settings_honor_each_coin(@payouts, @sheet.offers, lines)
+  proof card.exact_settings_honor_each_coin(@accepted, @payouts, lines)
   lines
 }
 

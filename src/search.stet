@@ -8,14 +8,15 @@ import ./alone
 import ./audit
 import ./cabinet { Settings, bought }
 import ./distance { Distance, Ruler, Side, farthest, is_never }
-import ./equality { is_equal, most_generous_equal }
+import ./equality { most_generous_equal }
 import ./gauge { Gauge }
 import ./leftovers { Sieve }
 import ./mixes { Count, Positive, Table }
 import ./payouts { Payouts }
-import ./prices { Offer, credits_due }
+import ./prices { credits_due }
 import ./ranges { BonusRanges, Dial, Range, Ranges }
 import ./sheet { Sheet }
+import ./terms { has_exact, has_fair, is_exact, is_fair }
 
 // Whether any settings will do, or only fair ones.
 pub type Aim = closest | fair
@@ -45,7 +46,7 @@ type Search {
   overall: Gauge,
   dials: List<Dial>,
   values: List<Positive>,
-  offers: List<Offer>,
+  sheet: Sheet,
   dues: List<Count>,
   top_price: Int,
   limit: Size,
@@ -58,29 +59,11 @@ type Search {
 }
   claim names_every_setting(@dials, @ruler.sheet.ranges)
   claim @values == @ruler.sheet.coin_values()
-  claim @offers == @ruler.sheet.offers and @limit == @ruler.sheet.limit
+  claim @sheet == @ruler.sheet and @limit == @ruler.sheet.limit
   claim @sieve.sheet == @ruler.sheet
   claim if @best is some(settings) {
     @ruler.sheet.ranges.allow(settings) and is_wanted(@wanted, @ruler.sheet, settings)
   }
-
-// Every sequence of coins up to the limit buys just what's due.
-pub spec fn is_match(sheet: Sheet, settings: Settings) -> Bool {
-  is_never(:short, sheet, settings) and is_never(:extra, sheet, settings)
-}
-
-pub spec fn has_match(sheet: Sheet, ranges: Ranges) -> Bool {
-  any settings: Settings { ranges.allow(settings) and is_match(sheet, settings) }
-}
-
-// Up to the limit, equal money buys equal credits, and never fewer than are due.
-pub spec fn is_fair(sheet: Sheet, settings: Settings) -> Bool {
-  is_never(:short, sheet, settings) and is_equal(sheet.coin_values(), settings, sheet.limit)
-}
-
-pub spec fn has_fair(sheet: Sheet, ranges: Ranges) -> Bool {
-  any settings: Settings { ranges.allow(settings) and is_fair(sheet, settings) }
-}
 
 // If the search wasn't complete, there may be closer settings.
 pub data Found { settings: Settings, is_complete: Bool }
@@ -125,10 +108,10 @@ pub fn exact_settings(
   max_queued: Size = 100_000,
 ) -> FoundExact {
   claim if result.best is some(settings) {
-    sheet.ranges.allow(settings) and is_match(sheet, settings)
+    sheet.ranges.allow(settings) and is_exact(sheet, settings)
   }
 
-  claim if result.is_complete and has_match(sheet, sheet.ranges) { result.best is not none }
+  claim if result.is_complete and has_exact(sheet, sheet.ranges) { result.best is not none }
 
   smallest = sheet.coin_values().min() else panic("a sheet has a coin")
   var limit = min(first_coin_count * smallest, sheet.limit)
@@ -136,21 +119,14 @@ pub fn exact_settings(
     invariant limit <= sheet.limit
 
     // So if nothing is exact under this limit, nothing is under the sheet's.
-    proof a_match_holds_below(sheet, limit)
+    proof terms.exact_holds_below(sheet, limit)
     var search = Search(sheet.up_to(limit), :exact)
     is_complete = search.run(sheet.ranges, should_stop, max_queued)
     settings = search.best else return FoundExact { best: none, is_complete }
-    if is_exact(sheet, settings) { return FoundExact { best: settings, is_complete } }
+    if audit.confirms_exact(sheet, settings) { return FoundExact { best: settings, is_complete } }
     if not is_complete { return FoundExact { best: none, is_complete } }
     limit = min(4 * limit, sheet.limit)
   }
-}
-
-pub fn is_exact(sheet: Sheet, settings: Settings) -> Bool {
-  claim result == is_match(sheet, settings)
-
-  var ruler = Ruler(sheet)
-  ruler.is_never(:short, settings) and ruler.is_never(:extra, settings)
 }
 
 pub data Fair { settings: Settings, extra: Distance }
@@ -170,8 +146,8 @@ pub fn fair_settings(
   }
 
   claim if result.is_complete and has_fair(sheet, sheet.ranges) { result.best is not none }
-  claim if result.is_complete and has_match(sheet, sheet.ranges) {
-    result.best is some(fair) and is_match(sheet, fair.settings)
+  claim if result.is_complete and has_exact(sheet, sheet.ranges) {
+    result.best is some(fair) and is_exact(sheet, fair.settings)
   }
 
   // Exact settings are the closest fair ones, and are far quicker to find by themselves.
@@ -209,7 +185,7 @@ fn Search.new(sheet: Sheet, wanted: Wanted) -> Search {
     ruler,
     dials: dials_in_tie_order(sheet),
     values: sheet.coin_values(),
-    offers: sheet.offers,
+    sheet,
     dues: credits_due(sheet.offers, sheet.limit),
     top_price: top_price else panic("a sheet has a price"),
     limit: sheet.limit,
@@ -310,8 +286,8 @@ fn Search.wants(edit self, settings: Settings) -> Bool {
 
   match @wanted {
     :all => true
-    :fair => audit.cheats_nobody(Payouts(@values, settings, @limit), @offers)
-    :exact => @ruler.is_never(:short, settings) and @ruler.is_never(:extra, settings)
+    :fair => audit.confirms_fair(@sheet, Payouts(@values, settings, @limit))
+    :exact => @ruler.confirms_exact(settings)
   }
 }
 
@@ -368,8 +344,8 @@ fn Search.region(edit self, take whole: Ranges, side: Side) -> Region? {
 
   proof corners_show_what_is_wanted(@wanted, @ruler.sheet, ranges)
   is_off = match side {
-    :short => not @ruler.is_never(:short, ranges.most_generous())
-    :extra => @wanted is :exact and not @ruler.is_never(:extra, ranges.least_generous())
+    :short => not @ruler.confirms_never(:short, ranges.most_generous())
+    :extra => @wanted is :exact and not @ruler.confirms_never(:extra, ranges.least_generous())
   }
 
   // Units in proportion give equal money equal credits, whatever the counters are.
@@ -384,5 +360,5 @@ fn Search.may_be_fair(edit self, ranges: Ranges) -> Bool {
 
   settings = most_generous_equal(@values, ranges, @limit) else return false
   proof fair_needs_enough(@ruler.sheet, ranges, settings)
-  settings == ranges.most_generous() or @ruler.is_never(:short, settings)
+  settings == ranges.most_generous() or @ruler.confirms_never(:short, settings)
 }

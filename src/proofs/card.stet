@@ -109,8 +109,11 @@ proof fn stays_settled(payouts: Payouts, fewer: [Offer], more: [Offer], line: Of
 }
 
 // With exact settings, a coin buys just what the prices add up to.
-pub proof fn exact_settings_honor_each_coin(payouts: Payouts, offers: [Offer], card: [Offer]) {
-  spec is_exact_card = audit.is_exact(payouts, offers)
+pub proof fn exact_settings_honor_each_coin(sheet: Sheet, payouts: Payouts, card: [Offer]) {
+  require payouts.is_for(sheet)
+
+  spec offers = sheet.offers
+  spec is_exact_card = is_exact(sheet, payouts.settings)
     and is_honest(payouts, card)
     and every offer in offers { card.has(offer) }
   claim if is_exact_card {

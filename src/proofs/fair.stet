@@ -8,7 +8,7 @@ spec fn is_choice(sheet: Sheet, choice: Choice) -> Bool {
 }
 
 spec fn is_exact_choice(sheet: Sheet, choice: Choice) -> Bool {
-  not choice.off.has(true) and is_match(sheet, choice.fair.settings)
+  not choice.off.has(true) and is_exact(sheet, choice.fair.settings)
 }
 
 spec fn is_start(sheet: Sheet, start: [Bool]) -> Bool {

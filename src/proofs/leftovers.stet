@@ -2,7 +2,7 @@
 part of leftovers
 
 spec fn is_exact_with(sheet: Sheet, settings: Settings, coin: Int, units: Int) -> Bool {
-  is_match(sheet, settings)
+  is_exact(sheet, settings)
     and settings.coin_units.size == sheet.coins.size
     and settings.coin_units.get(coin) == units
 }

@@ -29,7 +29,7 @@ spec fn is_wanted(wanted: Wanted, sheet: Sheet, settings: Settings) -> Bool {
   match wanted {
     :all => true
     :fair => is_fair(sheet, settings)
-    :exact => is_match(sheet, settings)
+    :exact => is_exact(sheet, settings)
   }
 }
 
@@ -69,10 +69,6 @@ proof fn corners_show_what_is_wanted(wanted: Wanted, sheet: Sheet, ranges: Range
   }
 }
 
-pub proof fn a_match_is_fair(sheet: Sheet, ranges: Ranges) {
-  claim if has_match(sheet, ranges) { has_fair(sheet, ranges) }
-}
-
 // Settings that give at least as much as any fair ones aren't short either.
 proof fn fair_needs_enough(sheet: Sheet, ranges: Ranges, generous: Settings) {
   require every settings: Settings {
@@ -91,13 +87,5 @@ proof fn fair_needs_enough(sheet: Sheet, ranges: Ranges, generous: Settings) {
     if ranges.allow(settings) and is_fair(sheet, settings) {
       cabinet.leaner_never_buys_more(settings, generous, coins)
     }
-  }
-}
-
-// Settings that are exact are exact under any lower limit too.
-pub proof fn a_match_holds_below(sheet: Sheet, limit: Size) {
-  require limit <= sheet.limit
-  claim every settings: Settings {
-    if is_match(sheet, settings) { is_match(sheet.up_to(limit), settings) }
   }
 }
