@@ -2,13 +2,10 @@
 part proofs/equality
 
 import ./cabinet { Settings, bought, earned }
-import ./mixes { Count, Positive, Table, total }
+import ./mixes { Positive, total }
 import ./ranges { PositiveRange, Ranges }
+import ./spans { Span, Spans }
 import ./terms { is_equal }
-
-// Whatever the settings, some coins count `fewer` units or less, and others of equal value count
-// `more` or above. No counter takes credits back, so one that pays out in between is unequal.
-data Gap { fewer: Count, more: Count }
 
 // Giving up on a vast range only leaves the search to split it, and keeps one call short.
 const max_thresholds_tried = 256
@@ -49,7 +46,9 @@ pub fn most_generous_equal(values: [Positive], ranges: Ranges, limit: Size) -> S
   settings
 }
 
-fn find_gaps(values: [Positive], ranges: Ranges, limit: Size) -> List<Gap> {
+// A gap is a span whose best coins are ahead of its worst. No counter takes credits back, so one
+// that pays out within a gap gives equal money unequal credits.
+fn find_gaps(values: [Positive], ranges: Ranges, limit: Size) -> List<Span> {
   require values.size == ranges.coin_units.size
   claim every settings: Settings {
     if ranges.allow(settings) and is_equal(values, settings, limit) {
@@ -57,18 +56,15 @@ fn find_gaps(values: [Positive], ranges: Ranges, limit: Size) -> List<Gap> {
     }
   }
 
-  worst = Table(values, ranges.most_generous().coin_units, :least, limit)
-  best = Table(values, ranges.least_generous().coin_units, :most, limit)
-  var gaps = List<Gap>()
+  spans = Spans(values, ranges.coin_units, limit)
+  var gaps = List<Span>()
   for money in 0..limit + 1 {
-    fewer = worst.gain(money) else continue
-    more = best.gain(money) else continue
-    if fewer >= more { continue }
-    gap = Gap { fewer, more }
+    gap = spans.at(money) else continue
+    if gap.worst >= gap.best { continue }
     prove every settings: Settings {
       if ranges.allow(settings) and is_equal(values, settings, limit) { is_level(settings, gap) }
     } by {
-      gap_is_level(worst, best, settings, money, gap)
+      gap_is_level(spans, settings, money, gap)
     }
 
     gaps.push(gap)
@@ -78,17 +74,17 @@ fn find_gaps(values: [Positive], ranges: Ranges, limit: Size) -> List<Gap> {
 }
 
 // Skips the thresholds that have a multiple within a gap. Returns none if they all do.
-fn lowest_threshold(thresholds: PositiveRange, gaps: [Gap]) -> Positive? {
+fn lowest_threshold(thresholds: PositiveRange, gaps: [Span]) -> Positive? {
   claim every threshold in thresholds.low..thresholds.high + 1 {
     if is_safe(threshold, gaps) { result is some(lowest) and lowest <= threshold }
   }
 
   var lowest: Positive = thresholds.low
   for _ in 0..max_thresholds_tried {
-    gap = gaps.first_where(gap => gap.fewer / lowest < gap.more / lowest) else break
+    gap = gaps.first_where(gap => gap.worst / lowest < gap.best / lowest) else break
 
     // The same multiple of each threshold up to this one is within the gap too.
-    last = gap.more / (gap.fewer / lowest + 1)
+    last = gap.best / (gap.worst / lowest + 1)
     prove every threshold in lowest..last + 1 { not is_safe(threshold, gaps) } by {
       multiple_is_within(gap, lowest, threshold)
     }

@@ -2,22 +2,21 @@
 // going through them each time. Credits are a sum over the counters, so it's enough to know how
 // often a threshold is reached in each group of amounts, and that can be kept.
 import ./distance { Payment }
-import ./mixes { Positive, Table }
+import ./mixes { Positive }
 import ./ranges { Range, Ranges }
+import ./spans { Span, Spans }
 
 // Within a group, what's short at one amount and extra at another cancel out, so more groups give a
 // better bound, and take longer.
 const max_groups = 64
 
-// What's kept is dropped once it has this many spans, which keeps memory in hand.
+// What's kept is dropped once it has this many spans and tallies, which keeps memory in hand.
 const max_kept = 3_000_000
 
 data Group { start: Size, end: Size, due: Int }
 
-// Whatever the settings are within their ranges, an amount's worst coins come to `worst` or fewer,
-// and its best coins to `best` or more. Those are units, awards or credits, for one amount or
-// summed over a group.
-pub data Span {
+// The awards or the credits that a group's spans come to, at their worst and at their best.
+data Tally {
   worst: Int = 0,
   best: Int = 0,
   between: Int = 0,  // The best coins are at least this far ahead of the worst.
@@ -25,8 +24,8 @@ pub data Span {
 
 // What's known for some ranges of the coins' units.
 data Counted {
-  units: List<Span>,             // for each amount
-  awards: Map<Int, List<Span>>,  // for a threshold, and then for each group
+  units: List<Span>,              // for each amount
+  awards: Map<Int, List<Tally>>,  // for a threshold, and then for each group
 }
 
 pub type Gauge {
@@ -35,7 +34,7 @@ pub type Gauge {
   groups: List<Group>,
   pub readonly due: Int,  // for all of the amounts
   kept: Map<List<Range>, Counted> = Map(),
-  kept_spans: Int = 0,
+  kept_size: Int = 0,
 }
 
 // The payments are in order of money.
@@ -62,18 +61,18 @@ pub fn Gauge.least_distance(edit self, ranges: Ranges) -> Int {
   @keep(ranges.coin_units)
   edit counted = @kept.get(ranges.coin_units) else panic("it was just kept")
   known_thresholds = counted.awards.size
-  var credits = List.filled(@groups.size, Span {})
+  var credits = List.filled(@groups.size, Tally {})
   counted.add(edit credits, @groups, ranges.units_per_credit, Range { low: 1, high: 1 })
   for bonus in ranges.bonuses {
     counted.add(edit credits, @groups, bonus.threshold, bonus.credits)
   }
 
-  @kept_spans += (counted.awards.size - known_thresholds) * @groups.size
+  @kept_size += (counted.awards.size - known_thresholds) * @groups.size
 
   // If there are credits between the worst coins and the best, they can't both buy what's due.
   var distance = 0
   for at, group in @groups {
-    Span { worst, best, between } = credits[at]
+    Tally { worst, best, between } = credits[at]
     distance += max(max(group.due - worst, 0) + max(best - group.due, 0), between)
   }
 
@@ -81,27 +80,20 @@ pub fn Gauge.least_distance(edit self, ranges: Ranges) -> Int {
 }
 
 fn Gauge.keep(edit self, coin_units: List<Range>) {
-  if @kept_spans > max_kept {
+  if @kept_size > max_kept {
     @kept.clear()
-    @kept_spans = 0
+    @kept_size = 0
   }
 
   if @kept.has(coin_units) { return }
-  top = @amounts.last() else 0
-  fewest = Table(@values, coin_units.map(range => range.high), :least, top)
-  most = Table(@values, coin_units.map(range => range.low), :most, top)
-  units = @amounts.map(money => {
-    worst: Int = fewest.gain(money) else panic("the amount can be paid")
-    best: Int = most.gain(money) else panic("the amount can be paid")
-    Span { worst, best, between: max(best - worst, 0) }
-  })
-
+  spans = Spans(@values, coin_units, @amounts.last() else 0)
+  units = @amounts.map(money => spans.at(money) else panic("the amount can be paid"))
   @kept[coin_units] = Counted { units, awards: Map() }
-  @kept_spans += @amounts.size + coin_units.size
+  @kept_size += @amounts.size + coin_units.size
 }
 
 // Adds one counter's credits to those of each group.
-fn Counted.add(edit self, edit sums: [Span], groups: [Group], thresholds: Range, credits: Range) {
+fn Counted.add(edit self, edit sums: [Tally], groups: [Group], thresholds: Range, credits: Range) {
   if credits.high == 0 { return }
   for threshold in [thresholds.low, thresholds.high] {
     if not @awards.has(threshold) { @awards[threshold] = count_awards(@units, groups, threshold) }
@@ -116,13 +108,13 @@ fn Counted.add(edit self, edit sums: [Span], groups: [Group], thresholds: Range,
   }
 }
 
-fn count_awards(units: [Span], groups: [Group], threshold: Int) -> List<Span> {
+fn count_awards(units: [Span], groups: [Group], threshold: Int) -> List<Tally> {
   groups.map(group => {
-    var awards = Span {}
+    var awards = Tally {}
     for span in units[group.start..group.end] {
       awards.worst += span.worst / threshold
       awards.best += span.best / threshold
-      awards.between += span.between / threshold
+      awards.between += max(span.best - span.worst, 0) / threshold
     }
 
     awards

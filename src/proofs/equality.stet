@@ -1,31 +1,35 @@
 // Why settings that give equal money equal credits have no counter that pays out within a gap.
 part of equality
 
-spec fn is_safe(threshold: Positive, gaps: [Gap]) -> Bool {
-  every gap in gaps { gap.fewer / threshold >= gap.more / threshold }
+spec fn is_safe(threshold: Positive, gaps: [Span]) -> Bool {
+  every gap in gaps { gap.worst / threshold >= gap.best / threshold }
 }
 
-spec fn is_level(settings: Settings, gap: Gap) -> Bool {
-  gap.fewer < gap.more and earned(settings, gap.fewer) == earned(settings, gap.more)
+spec fn is_level(settings: Settings, gap: Span) -> Bool {
+  gap.worst < gap.best and earned(settings, gap.worst) == earned(settings, gap.best)
 }
 
-proof fn gap_is_level(worst: Table, best: Table, settings: Settings, money: Int, gap: Gap) {
+proof fn gap_is_level(spans: Spans, settings: Settings, money: Int, gap: Span) {
+  spec worst = spans.worst
+  spec best = spans.best
+
   require worst.costs == best.costs and 0 <= money <= worst.limit
-  require worst.gain_at(money) == gap.fewer and best.gain_at(money) == gap.more
-  require gap.fewer < gap.more and settings.coin_units.size == worst.costs.size
+  require worst.gain_at(money) == gap.worst and best.gain_at(money) == gap.best
+  require gap.worst < gap.best and settings.coin_units.size == worst.costs.size
   require every at, units in settings.coin_units { best.gains[at] <= units <= worst.gains[at] }
   require is_equal(worst.costs, settings, worst.limit)
+
   claim is_level(settings, gap)
 
   worse = worst.some_mix(money)
   better = best.some_mix(money)
   prove bought(settings, worse) == bought(settings, better)
-  cabinet.more_units_never_earn_less(settings, total(settings.coin_units, worse), gap.fewer)
-  cabinet.more_units_never_earn_less(settings, gap.fewer, gap.more)
-  cabinet.more_units_never_earn_less(settings, gap.more, total(settings.coin_units, better))
+  cabinet.more_units_never_earn_less(settings, total(settings.coin_units, worse), gap.worst)
+  cabinet.more_units_never_earn_less(settings, gap.worst, gap.best)
+  cabinet.more_units_never_earn_less(settings, gap.best, total(settings.coin_units, better))
 }
 
-proof fn multiple_is_within(gap: Gap, lowest: Positive, threshold: Positive) {
-  require lowest <= threshold <= gap.more / (gap.fewer / lowest + 1)
-  claim gap.fewer / threshold < gap.more / threshold
+proof fn multiple_is_within(gap: Span, lowest: Positive, threshold: Positive) {
+  require lowest <= threshold <= gap.best / (gap.worst / lowest + 1)
+  claim gap.worst / threshold < gap.best / threshold
 }
