@@ -3,7 +3,7 @@
 // often a threshold is reached in each group of amounts, and that can be kept.
 import ./distance { Payment }
 import ./mixes { Positive }
-import ./ranges { Range, Ranges }
+import ./ranges { CounterRanges, Range, Ranges }
 import ./spans { Span, Spans }
 
 // Within a group, what's short at one amount and extra at another cancel out, so more groups give a
@@ -62,11 +62,8 @@ pub fn Gauge.least_distance(edit self, ranges: Ranges) -> Int {
   edit counted = @kept.get(ranges.coin_units) else panic("it was just kept")
   known_thresholds = counted.awards.size
   var credits = List.filled(@groups.size, Tally {})
-  counted.add(edit credits, @groups, ranges.units_per_credit, Range { low: 1, high: 1 })
-  for bonus in ranges.bonuses {
-    counted.add(edit credits, @groups, bonus.threshold, bonus.credits)
-  }
-
+  counted.add(edit credits, @groups, ranges.credit_counter())
+  for bonus in ranges.bonuses { counted.add(edit credits, @groups, bonus) }
   @kept_size += (counted.awards.size - known_thresholds) * @groups.size
 
   // If there are credits between the worst coins and the best, they can't both buy what's due.
@@ -93,7 +90,8 @@ fn Gauge.keep(edit self, coin_units: List<Range>) {
 }
 
 // Adds one counter's credits to those of each group.
-fn Counted.add(edit self, edit sums: [Tally], groups: [Group], thresholds: Range, credits: Range) {
+fn Counted.add(edit self, edit sums: [Tally], groups: [Group], counter: CounterRanges) {
+  CounterRanges { threshold: thresholds, credits } = counter
   if credits.high == 0 { return }
   for threshold in [thresholds.low, thresholds.high] {
     if not @awards.has(threshold) { @awards[threshold] = count_awards(@units, groups, threshold) }

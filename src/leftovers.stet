@@ -6,7 +6,7 @@ part proofs/leftovers
 import ./cabinet { Settings, bought, earned }
 import ./mixes { Count, Positive, total }
 import ./prices { credits_due, is_due }
-import ./ranges { BonusRanges, Range, Ranges }
+import ./ranges { CounterRanges, Range, Ranges }
 import ./sheet { Sheet }
 import ./terms { is_exact }
 
@@ -114,8 +114,7 @@ fn narrowed_ranges(take ranges: Ranges, most_credits: [Int]) -> Ranges? {
     }
   }
 
-  credit = BonusRanges { threshold: ranges.units_per_credit, credits: Range { low: 1, high: 1 } }
-  ranges.units_per_credit = (try narrowed(credit, most_credits)).threshold
+  ranges.units_per_credit = (try narrowed(ranges.credit_counter(), most_credits)).threshold
   for at in 0..ranges.bonuses.size {
     ranges.bonuses[at] = try narrowed(ranges.bonuses[at], most_credits)
   }
@@ -139,7 +138,7 @@ fn most_credits(lots: [Lots], units: Count, top_threshold: Size) -> List<Int> {
 }
 
 // The least ranges that hold each threshold with each of the credits that it can award.
-fn narrowed(counter: BonusRanges, most_credits: [Int]) -> BonusRanges? {
+fn narrowed(counter: CounterRanges, most_credits: [Int]) -> CounterRanges? {
   claim if result is some(rest) {
     has(counter, rest.threshold.low, rest.credits.low)
       and has(counter, rest.threshold.high, rest.credits.high)
@@ -153,7 +152,7 @@ fn narrowed(counter: BonusRanges, most_credits: [Int]) -> BonusRanges? {
     }
   }
 
-  BonusRanges { threshold: thresholds, credits: awards } = counter
+  CounterRanges { threshold: thresholds, credits: awards } = counter
   if thresholds.high >= most_credits.size { return counter }
 
   var lowest: Positive? = none, highest = thresholds.low, most = awards.low
@@ -172,7 +171,7 @@ fn narrowed(counter: BonusRanges, most_credits: [Int]) -> BonusRanges? {
     most = max(most, most_credits[threshold])
   }
 
-  BonusRanges {
+  CounterRanges {
     threshold: Range { low: try lowest, high: highest },
     credits: Range { low: awards.low, high: min(most, awards.high) },
   }

@@ -12,14 +12,15 @@ test "only thresholds that the prices leave room for are kept, with the credits 
   // adds a credit to one more, and two add 2 credits to two more.
   rest = sifted("3", "credit every 5..20\nbonus 1..9 every 7..30") else panic("some are left")
   expect rest.units_per_credit == Range { low: 6, high: 12 }
-  expect rest.bonuses
-    == [BonusRanges { threshold: Range { low: 12, high: 12 }, credits: Range { low: 1, high: 2 } }]
+  expect rest.bonuses == [
+    CounterRanges { threshold: Range { low: 12, high: 12 }, credits: Range { low: 1, high: 2 } },
+  ]
   expect sifted("3", "credit every 7..11") is none
 }
 
 test "a bonus that can award nothing is off, whatever its threshold" {
   expect sifted("3", "credit every 6\nbonus 0..9 every 7..11")?.bonuses
-    == [BonusRanges { threshold: Range { low: 7, high: 11 }, credits: Range { low: 0, high: 0 } }]
+    == [CounterRanges { threshold: Range { low: 7, high: 11 }, credits: Range { low: 0, high: 0 } }]
 }
 
 test "nothing is ruled out while the coin's units are open, or among vast numbers" {

@@ -2,7 +2,7 @@
 import ./mixes { Count, Positive, is_reachable }
 import ./money { Amount, Currency }
 import ./prices { Offer }
-import ./ranges { BonusRanges, PositiveRange, Range, Ranges }
+import ./ranges { CounterRanges, PositiveRange, Range, Ranges }
 import ./sheet { Coin, Sheet }
 
 // Several tables have an entry for each step up to the limit, so this keeps memory in hand.
@@ -38,7 +38,7 @@ data Draft {
   coins: List<CoinLine> = [],
   prices: List<PriceLine> = [],
   units_per_credit: PositiveRange? = none,
-  bonuses: List<BonusRanges> = [],
+  bonuses: List<CounterRanges> = [],
   limit: Amount? = none,
 }
 
@@ -113,7 +113,7 @@ fn Draft.add(edit self, line: Int, words: [Str]) {
     (:price, [credits, "for", price]) =>
       @prices.push(PriceLine { line, credits: read_credits(credits), price: read_amount(price) })
     (:credit, ["every", threshold]) => @units_per_credit = read_threshold(threshold)
-    (:bonus, [credits, "every", threshold]) => @bonuses.push(BonusRanges {
+    (:bonus, [credits, "every", threshold]) => @bonuses.push(CounterRanges {
       credits: read_range(credits),
       threshold: read_threshold(threshold),
     })

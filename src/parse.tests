@@ -27,7 +27,7 @@ test "a sheet with every kind of line" {
     coin_units: [Range { low: 1, high: 9 }, Range { low: 4, high: 4 }],
     units_per_credit: Range { low: 1, high: 9 },
     bonuses: [
-      BonusRanges { credits: Range { low: 0, high: 2 }, threshold: Range { low: 3, high: 8 } },
+      CounterRanges { credits: Range { low: 0, high: 2 }, threshold: Range { low: 3, high: 8 } },
     ],
   }
 }

@@ -4,18 +4,18 @@ import ./mixes { Count }
 
 pub data Range { low: Count, high: Count } where low <= high
 pub type PositiveRange = Range where it.low >= 1
-pub data BonusRanges { threshold: PositiveRange, credits: Range }
+pub data CounterRanges { threshold: PositiveRange, credits: Range }
 
 pub data Ranges {
   coin_units: List<Range>,
   units_per_credit: PositiveRange,
-  bonuses: List<BonusRanges>,
+  bonuses: List<CounterRanges>,
 }
 
 fn Range.has(self, value: Int) -> Bool { @low <= value <= @high }
 
-fn BonusRanges.allow(self, bonus: Counter) -> Bool {
-  @threshold.has(bonus.threshold) and @credits.has(bonus.credits)
+fn CounterRanges.allow(self, counter: Counter) -> Bool {
+  @threshold.has(counter.threshold) and @credits.has(counter.credits)
 }
 
 pub fn Ranges.allow(self, settings: Settings) -> Bool {
@@ -24,6 +24,12 @@ pub fn Ranges.allow(self, settings: Settings) -> Bool {
     and @units_per_credit.has(settings.units_per_credit)
     and @coin_units.size.all_below(at => @coin_units[at].has(settings.coin_units[at]))
     and @bonuses.size.all_below(at => @bonuses[at].allow(settings.bonuses[at]))
+}
+
+// The credit counter counts units just as a bonus counter does, and always awards one credit. So
+// whatever is worked out for a bonus can be worked out for it too.
+pub fn Ranges.credit_counter(self) -> CounterRanges {
+  CounterRanges { threshold: @units_per_credit, credits: Range { low: 1, high: 1 } }
 }
 
 // No allowed settings give more credits than these, for any coins.
@@ -67,7 +73,7 @@ pub fn Ranges.only(settings: Settings) -> Ranges {
   Ranges {
     coin_units: settings.coin_units.map(units => Range { low: units, high: units }),
     units_per_credit: Range { low: settings.units_per_credit, high: settings.units_per_credit },
-    bonuses: settings.bonuses.map(bonus => BonusRanges {
+    bonuses: settings.bonuses.map(bonus => CounterRanges {
       threshold: Range { low: bonus.threshold, high: bonus.threshold },
       credits: Range { low: bonus.credits, high: bonus.credits },
     }),

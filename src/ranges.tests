@@ -3,7 +3,7 @@ test "settings are allowed only if each one is in its range" {
   ranges = Ranges {
     coin_units: [range],
     units_per_credit: range,
-    bonuses: [BonusRanges { threshold: range, credits: range }],
+    bonuses: [CounterRanges { threshold: range, credits: range }],
   }
 
   values = [each(1..=4), each(1..=4), each(1..=4), each(1..=4)]

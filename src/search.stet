@@ -14,7 +14,7 @@ import ./leftovers { Sieve }
 import ./mixes { Count, Positive, Table }
 import ./payouts { Payouts }
 import ./prices { credits_due }
-import ./ranges { BonusRanges, Dial, Range, Ranges }
+import ./ranges { CounterRanges, Dial, Range, Ranges }
 import ./sheet { Sheet }
 import ./terms { has_exact, has_fair, is_exact, is_fair }
 
@@ -50,7 +50,7 @@ type Search {
   dues: List<Count>,
   top_price: Int,
   limit: Size,
-  whole_bonuses: List<BonusRanges>,
+  whole_bonuses: List<CounterRanges>,
   has_change: List<Bool>,
   proportions: List<Positive>,
   best: Settings?,

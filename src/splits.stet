@@ -166,9 +166,9 @@ fn effect_on_rate(ranges: Ranges, dial: Dial) -> F64 {
   share * F64(high - low) / F64(high)
 }
 
-fn bonus_rate(bonus: BonusRanges) -> F64 { likely_credits(bonus) / F64(bonus.threshold.low) }
+fn bonus_rate(bonus: CounterRanges) -> F64 { likely_credits(bonus) / F64(bonus.threshold.low) }
 
 // At most one credit above the range's least, or a wide range would drown out the other dials.
-fn likely_credits(bonus: BonusRanges) -> F64 {
+fn likely_credits(bonus: CounterRanges) -> F64 {
   min(F64(bonus.credits.high), F64(bonus.credits.low) + 1.0)
 }

@@ -38,7 +38,7 @@ spec fn all_fit(settings: Settings, most_credits: [Int]) -> Bool {
     and every bonus in settings.bonuses { fits(bonus.threshold, bonus.credits, most_credits) }
 }
 
-spec fn has(counter: BonusRanges, threshold: Int, credits: Int) -> Bool {
+spec fn has(counter: CounterRanges, threshold: Int, credits: Int) -> Bool {
   counter.threshold.low <= threshold <= counter.threshold.high
     and counter.credits.low <= credits <= counter.credits.high
 }
