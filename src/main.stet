@@ -1,7 +1,8 @@
 import cli
 import io
 import system
-import ./fair
+import ./answer { best_settings }
+import ./coins_off { can_be_fair }
 import ./parse
 import ./report { Report }
 import ./search { Aim }
@@ -44,7 +45,7 @@ spec fn is_verdict(code: u8, made: Report) -> Bool {
   } else if is_fair(made.accepted, made.payouts.settings) {
     code == 5
   } else {
-    code == 1 and every off: List<Bool> { not fair.can_be_fair(made.sheet, off) }
+    code == 1 and every off: List<Bool> { not can_be_fair(made.sheet, off) }
   }
 }
 
@@ -52,7 +53,7 @@ fn main() -> u8 {
   // A report is about the sheet that was read, and the settings that were found for it.
   claim before Report.new(judged, reported_aim, reported) {
     any parse.read_sheet(_) returned given { given == judged }
-      and any fair.best_settings(searched, searched_aim, _) returned found {
+      and any best_settings(searched, searched_aim, _) returned found {
         searched == judged and searched_aim == reported_aim and found == reported
       }
   }
@@ -86,12 +87,12 @@ fn main() -> u8 {
 
   started = Clock.monotonic()
   aim: Aim = if options.fair { :fair } else { :closest }
-  answer = fair.best_settings(
+  found = best_settings(
     sheet,
     aim,
     () => options.time_limit is some(limit) and Clock.monotonic() - started >= limit,
   )
-  report = Report(sheet, aim, answer)
+  report = Report(sheet, aim, found)
   io.with_stdout(add => add(report.text(options.each_coin))) catch e {
     return stop(:output_lost, "the output is incomplete: {e}")
   }

@@ -1,8 +1,9 @@
 // Words the verdict, the settings, the price card, what's given away and any differences.
 import unicode { Align }
+import ./answer { Answer, is_answer }
 import ./audit { Difference }
 import ./card
-import ./fair { Answer }
+import ./coins_off { can_be_fair }
 import ./giveaway { Extra, Giveaway }
 import ./payouts { Payouts }
 import ./prices { Offer }
@@ -26,7 +27,7 @@ pub type Report {
 }
   claim @off.size == @sheet.coins.size and @accepted == @sheet.without(@off)
   claim @accepted.ranges.allow(@payouts.settings)
-  claim fair.is_answer(@sheet, @aim, Answer {
+  claim is_answer(@sheet, @aim, Answer {
     off: @off,
     found: Found { settings: @payouts.settings, is_complete: @is_search_complete },
   })
@@ -52,7 +53,7 @@ pub type Report {
 
 // Judges the settings afresh, however they were found.
 pub fn Report.new(sheet: Sheet, aim: Aim, answer: Answer) -> Report {
-  proved require fair.is_answer(sheet, aim, answer)
+  proved require is_answer(sheet, aim, answer)
   claim result.sheet == sheet and result.aim == aim and result.off == answer.off
   claim result.payouts.settings == answer.found.settings
   claim result.is_search_complete == answer.found.is_complete
@@ -89,7 +90,7 @@ pub fn Report.verdict(self) -> Verdict {
   claim if result is :out_of_time | :fair_so_far { not @is_search_complete }
   claim if result is :closest { @aim is :closest }
   claim if result is :not_fair {
-    @aim is :fair and every off: List<Bool> { not fair.can_be_fair(@sheet, off) }
+    @aim is :fair and every off: List<Bool> { not can_be_fair(@sheet, off) }
   }
 
   claim if result is :closest | :out_of_time | :not_fair {

@@ -1,3 +1,4 @@
+import ./answer { best_settings }
 import ./everyday { on_full_board, with_optional_coins }
 import ./helpers { Timer }
 import ./parse { read_sheet }
@@ -11,10 +12,10 @@ test "wherever a search for fair settings is stopped, its report is true and say
   written = if each(true, false) { narrow } else { on_full_board(narrow) }
   sheet = read_sheet(written.text())
   var timer = Timer { max_looks: patience }
-  answer = fair.best_settings(sheet, :fair, () => timer.is_up())
+  answer = best_settings(sheet, :fair, () => timer.is_up())
   expect answer.found.is_complete != timer.has_run_out()
   if answer.found.is_complete {
-    expect answer == fair.best_settings(sheet, :fair, () => false)
+    expect answer == best_settings(sheet, :fair, () => false)
     return
   }
 
@@ -39,9 +40,9 @@ test "the best fair settings so far are kept when time runs out" {
       + "credit every 1..15\nlimit 60"
   )
   var timer = Timer {}
-  whole = fair.best_settings(sheet, :fair, () => timer.is_up())
+  whole = best_settings(sheet, :fair, () => timer.is_up())
   timer = Timer { max_looks: timer.looks - 1 }
-  last_look = fair.best_settings(sheet, :fair, () => timer.is_up())
+  last_look = best_settings(sheet, :fair, () => timer.is_up())
   expect whole.off == [false, true] and last_look.off == whole.off
   expect Report(sheet, :fair, last_look).verdict() is :fair_so_far
 }
@@ -55,7 +56,7 @@ test "exact settings are kept if time runs out in the search for ones that stay 
   var thresholds = List<Int>(), patience = 0
   loop {
     var timer = Timer { max_looks: patience }
-    answer = fair.best_settings(sheet, aim, () => timer.is_up())
+    answer = best_settings(sheet, aim, () => timer.is_up())
     if Report(sheet, aim, answer).verdict() is :exact {
       thresholds.push(answer.found.settings.bonuses[0].threshold)
     } else {

@@ -2,7 +2,7 @@
 // is split have to keep these within their bounds. test/run.sh has the tests by the real clock.
 // Seeds are fixed, since this is what a search does as a rule, and not a bound on every sheet.
 import ./everyday { everyday, on_full_board, with_optional_coins, with_three_bonuses }
-import ./fair { best_settings }
+import ./answer { best_settings }
 import ./helpers { Timer, coin_lines, counter_lines, machine_of }
 import ./parse { read_sheet }
 import ./search { Aim, Found, closest_settings }

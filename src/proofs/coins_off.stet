@@ -1,15 +1,5 @@
 // Why every way to turn coins off is tried.
-part of fair
-
-spec fn is_choice(sheet: Sheet, choice: Choice) -> Bool {
-  can_turn_off(sheet, choice.off)
-    and sheet.without(choice.off).ranges.allow(choice.fair.settings)
-    and is_fair(sheet.without(choice.off), choice.fair.settings)
-}
-
-spec fn is_exact_choice(sheet: Sheet, choice: Choice) -> Bool {
-  not choice.off.has(true) and is_exact(sheet, choice.fair.settings)
-}
+part of coins_off
 
 spec fn is_start(sheet: Sheet, start: [Bool]) -> Bool {
   start.size <= sheet.coins.size
@@ -20,15 +10,15 @@ spec fn begins(start: [Bool], off: [Bool]) -> Bool {
   start.size <= off.size and off[..start.size] == start
 }
 
-proof fn all_can_be_on(sheet: Sheet, off: [Bool]) {
+pub proof fn all_can_be_on(sheet: Sheet, off: [Bool]) {
   require off.size == sheet.coins.size and every is_off in off { not is_off }
   claim sheet.without(off) == sheet and can_turn_off(sheet, off) and count_off(off) == 0
 }
 
-// A way to be fair that begins like this has room for its other coins, and goes on by a next step.
+// A way that begins like this has room for its other coins, and goes on by a next step.
 proof fn where_a_start_leads(sheet: Sheet, start: [Bool]) {
   claim every way: List<Bool> {
-    if can_be_fair(sheet, way) and begins(start, way) {
+    if can_turn_off(sheet, way) and begins(start, way) {
       0
           <= count_off(way) - count_off(start)
           <= sheet.coins[start.size..].count(coin => coin.is_optional)

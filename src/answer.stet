@@ -1,9 +1,6 @@
-// Chooses which optional coins to turn off, so that the rest can have fair settings.
-part proofs/fair
-
+// The main job: runs the searches, and chooses the settings to report on.
 import ./audit
-import ./distance { Distance }
-import ./mixes { is_reachable }
+import ./coins_off { Cost, Ways, can_be_fair, can_turn_off, count_off }
 import ./parse
 import ./search { Aim, Fair, Found }
 import ./sheet { Sheet }
@@ -11,26 +8,6 @@ import ./terms { has_exact, has_fair, is_exact, is_fair }
 
 // The settings are for the coins that are left on.
 pub data Answer { off: List<Bool>, found: Found }
-
-// Only optional coins are off, and the rest add up to each amount at which a price is judged.
-pub spec fn can_turn_off(sheet: Sheet, off: [Bool]) -> Bool {
-  off.size == sheet.coins.size
-    and (every at, is_off in off { not is_off or sheet.coins[at].is_optional })
-    and every offer in sheet.offers {
-      every money in 0..sheet.limit + 1 {
-        if sheet.judges_at(offer.price, money) {
-          is_reachable(sheet.without(off).coin_values(), money)
-        }
-      }
-    }
-}
-
-// These coins can be off, and the rest then have some fair settings.
-pub spec fn can_be_fair(sheet: Sheet, off: [Bool]) -> Bool {
-  can_turn_off(sheet, off) and has_fair(sheet.without(off), sheet.without(off).ranges)
-}
-
-pub spec fn count_off(off: [Bool]) -> Int { off.count(is_off => is_off) }
 
 pub spec fn is_answer(sheet: Sheet, aim: Aim, answer: Answer) -> Bool {
   Answer { off, found } = answer
@@ -58,12 +35,6 @@ data Choice { off: List<Bool>, fair: Fair }
 
 // If the search wasn't complete, there may be a choice, or a better one.
 data Chosen { best: Choice?, is_complete: Bool }
-
-// Of choices that turn off as many coins, the lowest is the best. The last two fields are about the
-// coins that are off, from the most valuable.
-data Rank { extra: Distance, values: List<Int>, places_from_end: List<Int> }
-
-Rank is Ordered
 
 // The best fair settings, if they're the aim and some are found. Otherwise the closest, with every
 // coin on. Exact settings are the best of both kinds.
@@ -130,7 +101,7 @@ fn with_fewest_off(sheet: Sheet, should_stop: fn() -> Bool) -> Chosen {
   }
 
   spec all_on = List.filled(sheet.coins.size, false)
-  proof all_can_be_on(sheet, all_on)
+  proof coins_off.all_can_be_on(sheet, all_on)
   proof terms.exact_is_fair(sheet, sheet.ranges)
   for off_count in 0..sheet.coins.count(coin => coin.is_optional) + 1 {
     // With fewer coins off, nothing is fair.
@@ -162,77 +133,33 @@ fn with_count_off(sheet: Sheet, off_count: Int, should_stop: fn() -> Bool) -> Ch
   }
 
   judged = sheet.judged_amounts()
-  var best: Choice? = none
-
-  // Each of these says which of the first few coins are off.
-  var starts: List<List<Bool>> = [[]]
-  loop {
-    invariant every start in starts { is_start(sheet, start) }
-    invariant if best is some(choice) {
-      is_choice(sheet, choice) and count_off(choice.off) == off_count
-    }
-
-    invariant if off_count == 0 and has_exact(sheet, sheet.ranges) and best is some(choice) {
-      is_exact_choice(sheet, choice)
-    }
-
-    // No way to be fair is dropped until one has been found.
-    invariant best is not none or every way: List<Bool> {
-      if can_be_fair(sheet, way) and count_off(way) == off_count {
-        any start in starts { begins(start, way) }
-      }
-    }
-
-    off = starts.pop() else return Chosen { best, is_complete: true }
-    proof where_a_start_leads(sheet, off)
-    more_off = off_count - off.count(is_off => is_off)
-    if more_off < 0 or more_off > sheet.coins[off.size..].count(coin => coin.is_optional) {
-      continue
-    }
-
-    if sheet.coins.get(off.size) is some(next) {
-      if next.is_optional { starts.push(off + [true]) }
-      starts.push(off + [false])
-      continue
-    }
-
+  var ways = Ways(sheet, off_count), best: Choice? = none, least: Cost? = none
+  while ways.next() is some(off) {
     if should_stop() { return Chosen { best, is_complete: false } }
+    if not coins_off.keeps_each_price(sheet, off, judged) { continue }
+
     accepted = sheet.without(off)
-    if not pays_each(accepted, judged) {
-      prove not can_turn_off(sheet, off)
-      continue
-    }
-
-    prove can_turn_off(sheet, off)
-
     found = search.fair_settings(accepted, should_stop)
     if found.best is some(fair) {
-      choice = Choice { off, fair }
-      if best is not some(rival) or choice.rank(sheet) < rival.rank(sheet) { best = choice }
+      cost = Cost(sheet, off, fair.extra)
+      if least is not some(rival) or cost < rival {
+        best = Choice { off, fair }
+        least = cost
+      }
     }
 
     if not found.is_complete { return Chosen { best, is_complete: false } }
   }
+
+  Chosen { best, is_complete: true }
 }
 
-fn pays_each(sheet: Sheet, amounts: [Size]) -> Bool {
-  proved require every amount in amounts { 1 <= amount <= sheet.limit }
-  claim result == every amount in amounts { is_reachable(sheet.coin_values(), amount) }
-
-  payable = sheet.payable_amounts()
-  amounts.all(amount => payable.has(amount))
+spec fn is_choice(sheet: Sheet, choice: Choice) -> Bool {
+  can_turn_off(sheet, choice.off)
+    and sheet.without(choice.off).ranges.allow(choice.fair.settings)
+    and is_fair(sheet.without(choice.off), choice.fair.settings)
 }
 
-fn Choice.rank(self, sheet: Sheet) -> Rank {
-  var coins = List<(Int, Int)>()
-  for at, coin in sheet.coins {
-    if @off[at] { coins.push((coin.value, sheet.coins.size - at)) }
-  }
-
-  coins.sort_by(((value, place)) => (-value, place))
-  Rank {
-    extra: @fair.extra,
-    values: coins.map(((value, _)) => value),
-    places_from_end: coins.map(((_, place)) => place),
-  }
+spec fn is_exact_choice(sheet: Sheet, choice: Choice) -> Bool {
+  not choice.off.has(true) and is_exact(sheet, choice.fair.settings)
 }
