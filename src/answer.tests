@@ -5,9 +5,9 @@ import ./parse { read_sheet }
 import ./tiny { Tiny }
 
 fn expect_like_model(sheet: ModelSheet) {
-  Answer { off, found } = best_settings(read_sheet(sheet.text()), :fair, () => false)
+  found = best_settings(read_sheet(sheet.text()), :fair, () => false)
   expect found.is_complete
-  expect (off, machine_of(found.settings))
+  expect (found.best.off, machine_of(found.best.settings))
     == (sheet.fairest() else (sheet.coins.map(_ => false), sheet.closest()))
 }
 
@@ -27,7 +27,7 @@ fn turned_off(coins: [(Str, Int, Str)], rest: Str) -> List<Text> {
     "coin {name} {value} units {units} {if name == "kept" { "" } else { "optional" }}\n"
   })
 
-  off = best_settings(read_sheet(lines.join("") + rest), :fair, () => false).off
+  off = best_settings(read_sheet(lines.join("") + rest), :fair, () => false).best.off
   List.filled_by(coins.size, at => at).filter(at => off[at]).map(at => "{coins[at].0}")
 }
 

@@ -1,11 +1,10 @@
 import cli
 import io
 import system
-import ./answer { best_settings }
+import ./answer { Aim, best_settings }
 import ./coins_off { can_be_fair }
 import ./parse
 import ./report { Report }
-import ./search { Aim }
 import ./terms { has_exact, is_exact, is_fair }
 
 // Turns prices into coin and bonus settings for an arcade cabinet, and prints a price card.

@@ -1,13 +1,13 @@
 // Words the verdict, the settings, the price card, what's given away and any differences.
 import unicode { Align }
-import ./answer { Answer, is_answer }
+import ./answer { Aim, Choice, is_answer }
 import ./audit { Difference }
 import ./card
 import ./coins_off { can_be_fair }
 import ./giveaway { Extra, Giveaway }
 import ./payouts { Payouts }
 import ./prices { Offer }
-import ./search { Aim, Found }
+import ./search { Found }
 import ./sheet { Sheet }
 import ./terms { has_exact, is_exact, is_fair }
 
@@ -27,9 +27,9 @@ pub type Report {
 }
   claim @off.size == @sheet.coins.size and @accepted == @sheet.without(@off)
   claim @accepted.ranges.allow(@payouts.settings)
-  claim is_answer(@sheet, @aim, Answer {
-    off: @off,
-    found: Found { settings: @payouts.settings, is_complete: @is_search_complete },
+  claim is_answer(@sheet, @aim, Found {
+    best: Choice { off: @off, settings: @payouts.settings },
+    is_complete: @is_search_complete,
   })
   claim @payouts.values == @accepted.coin_values() and @payouts.limit == @sheet.limit
   claim @card.is_empty() or card.is_honest(@payouts, @card)
@@ -52,14 +52,14 @@ pub type Report {
   }
 
 // Judges the settings afresh, however they were found.
-pub fn Report.new(sheet: Sheet, aim: Aim, answer: Answer) -> Report {
-  proved require is_answer(sheet, aim, answer)
-  claim result.sheet == sheet and result.aim == aim and result.off == answer.off
-  claim result.payouts.settings == answer.found.settings
-  claim result.is_search_complete == answer.found.is_complete
+pub fn Report.new(sheet: Sheet, aim: Aim, found: Found<Choice>) -> Report {
+  proved require is_answer(sheet, aim, found)
+  claim result.sheet == sheet and result.aim == aim and result.off == found.best.off
+  claim result.payouts.settings == found.best.settings
+  claim result.is_search_complete == found.is_complete
 
-  accepted = sheet.without(answer.off)
-  payouts = Payouts(accepted.coin_values(), answer.found.settings, sheet.limit)
+  accepted = sheet.without(found.best.off)
+  payouts = Payouts(accepted.coin_values(), found.best.settings, sheet.limit)
   differences = audit.differences(accepted, payouts)
   var given: Giveaway? = none
   if aim is :fair and audit.confirms_fair(accepted, payouts) {
@@ -69,13 +69,13 @@ pub fn Report.new(sheet: Sheet, aim: Aim, answer: Answer) -> Report {
   Report {
     sheet,
     aim,
-    off: answer.off,
+    off: found.best.off,
     accepted,
     card: card.price_card(payouts, sheet.offers),
     differences,
     giveaway: given,
     payouts,
-    is_search_complete: answer.found.is_complete,
+    is_search_complete: found.is_complete,
   }
 }
 

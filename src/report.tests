@@ -1,4 +1,4 @@
-import ./answer { best_settings }
+import ./answer { Aim, best_settings }
 import ./everyday { on_full_board, with_optional_coins }
 import ./helpers { Timer }
 import ./parse { read_sheet }
@@ -13,8 +13,8 @@ test "wherever a search for fair settings is stopped, its report is true and say
   sheet = read_sheet(written.text())
   var timer = Timer { max_looks: patience }
   answer = best_settings(sheet, :fair, () => timer.is_up())
-  expect answer.found.is_complete != timer.has_run_out()
-  if answer.found.is_complete {
+  expect answer.is_complete != timer.has_run_out()
+  if answer.is_complete {
     expect answer == best_settings(sheet, :fair, () => false)
     return
   }
@@ -43,7 +43,7 @@ test "the best fair settings so far are kept when time runs out" {
   whole = best_settings(sheet, :fair, () => timer.is_up())
   timer = Timer { max_looks: timer.looks - 1 }
   last_look = best_settings(sheet, :fair, () => timer.is_up())
-  expect whole.off == [false, true] and last_look.off == whole.off
+  expect whole.best.off == [false, true] and last_look.best.off == whole.best.off
   expect Report(sheet, :fair, last_look).verdict() is :fair_so_far
 }
 
@@ -58,12 +58,12 @@ test "exact settings are kept if time runs out in the search for ones that stay 
     var timer = Timer { max_looks: patience }
     answer = best_settings(sheet, aim, () => timer.is_up())
     if Report(sheet, aim, answer).verdict() is :exact {
-      thresholds.push(answer.found.settings.bonuses[0].threshold)
+      thresholds.push(answer.best.settings.bonuses[0].threshold)
     } else {
       expect thresholds.is_empty()
     }
 
-    if answer.found.is_complete { break }
+    if answer.is_complete { break }
     patience += 20
   }
 

@@ -18,18 +18,15 @@ import ./ranges { CounterRanges, Dial, Range, Ranges }
 import ./sheet { Sheet }
 import ./terms { has_exact, has_fair, is_exact, is_fair }
 
-// Whether any settings will do, or only fair ones.
-pub type Aim = closest | fair
-
 // The settings that one search chooses among.
 type Wanted = all | fair | exact
 
 // Of equally close settings, those whose units are in proportion to money come first, since they
 // stay fair past the limit. Then come those that are least short for players who use only one kind
 // of coin, and then the smaller values.
-data Rank { distance: Distance, is_skewed: Bool, short_alone: i128, values: List<Int> }
+pub data Rank { distance: Distance, is_skewed: Bool, short_alone: i128, values: List<Int> }
 
-Rank is Ordered
+pub Rank is Ordered
 
 data Region {
   ranges: Ranges,
@@ -65,8 +62,10 @@ type Search {
     @ruler.sheet.ranges.allow(settings) and is_wanted(@wanted, @ruler.sheet, settings)
   }
 
-// If the search wasn't complete, there may be closer settings.
-pub data Found { settings: Settings, is_complete: Bool }
+// The best that a search has found. If it wasn't complete, there may be better.
+pub data Found<T> { best: T, is_complete: Bool }
+
+pub data Ranked { settings: Settings, rank: Rank }
 
 // Up to this limit, the first settings take no time to speak of.
 const quick_limit = 10_000
@@ -77,12 +76,12 @@ pub fn closest_settings(
   sheet: Sheet,
   should_stop: fn() -> Bool,
   max_queued: Size = 100_000,
-) -> Found {
-  claim sheet.ranges.allow(result.settings)
+) -> Found<Settings> {
+  claim sheet.ranges.allow(result.best)
 
   var search = Search(sheet, :all)
   is_complete = search.run(sheet.ranges, should_stop, max_queued)
-  Found { settings: search.best else first_settings(sheet), is_complete }
+  Found { best: search.best else first_settings(sheet), is_complete }
 }
 
 // The first settings that a search comes to, judged only by the smaller amounts.
@@ -94,9 +93,6 @@ fn first_settings(sheet: Sheet) -> Settings {
   search.best else panic("no range is empty")
 }
 
-// If the search wasn't complete, there may be exact settings, or ones that win a tie with these.
-pub data FoundExact { best: Settings?, is_complete: Bool }
-
 // A search is quicker under a low limit, and the settings that it finds there usually stay exact.
 // So the limit starts at this many of the smallest coin, and only rises if they don't.
 const first_coin_count = 64
@@ -106,9 +102,9 @@ pub fn exact_settings(
   sheet: Sheet,
   should_stop: fn() -> Bool,
   max_queued: Size = 100_000,
-) -> FoundExact {
-  claim if result.best is some(settings) {
-    sheet.ranges.allow(settings) and is_exact(sheet, settings)
+) -> Found<Ranked?> {
+  claim if result.best is some(exact) {
+    sheet.ranges.allow(exact.settings) and is_exact(sheet, exact.settings)
   }
 
   claim if result.is_complete and has_exact(sheet, sheet.ranges) { result.best is not none }
@@ -122,17 +118,15 @@ pub fn exact_settings(
     proof terms.exact_holds_below(sheet, limit)
     var search = Search(sheet.up_to(limit), :exact)
     is_complete = search.run(sheet.ranges, should_stop, max_queued)
-    settings = search.best else return FoundExact { best: none, is_complete }
-    if audit.confirms_exact(sheet, settings) { return FoundExact { best: settings, is_complete } }
-    if not is_complete { return FoundExact { best: none, is_complete } }
+    settings = search.best else return Found { best: none, is_complete }
+    if audit.confirms_exact(sheet, settings) {
+      return Found { best: Ranked { settings, rank: search.best_rank }, is_complete }
+    }
+
+    if not is_complete { return Found { best: none, is_complete } }
     limit = min(4 * limit, sheet.limit)
   }
 }
-
-pub data Fair { settings: Settings, extra: Distance }
-
-// If the search wasn't complete, there may be fair settings, or better ones.
-pub data FoundFair { best: Fair?, is_complete: Bool }
 
 // The closest of the fair settings, with all of the sheet's coins on. There may be none, so
 // `should_stop` is asked from the start.
@@ -140,29 +134,17 @@ pub fn fair_settings(
   sheet: Sheet,
   should_stop: fn() -> Bool,
   max_queued: Size = 100_000,
-) -> FoundFair {
+) -> Found<Ranked?> {
   claim if result.best is some(fair) {
     sheet.ranges.allow(fair.settings) and is_fair(sheet, fair.settings)
   }
 
   claim if result.is_complete and has_fair(sheet, sheet.ranges) { result.best is not none }
-  claim if result.is_complete and has_exact(sheet, sheet.ranges) {
-    result.best is some(fair) and is_exact(sheet, fair.settings)
-  }
-
-  // Exact settings are the closest fair ones, and are far quicker to find by themselves.
-  exact = exact_settings(sheet, should_stop, max_queued)
-  if exact.best is not none or not exact.is_complete { return exact.as_fair() }
 
   var search = Search(sheet, :fair)
   is_complete = search.run(sheet.ranges, should_stop, max_queued)
-  best = search.best.map(settings => Fair { settings, extra: search.best_rank.distance })
-  FoundFair { best, is_complete }
-}
-
-pub fn FoundExact.as_fair(self) -> FoundFair {
-  best = @best.map(settings => Fair { settings, extra: Distance {} })
-  FoundFair { best, is_complete: @is_complete }
+  best = search.best.map(settings => Ranked { settings, rank: search.best_rank })
+  Found { best, is_complete }
 }
 
 fn Search.new(sheet: Sheet, wanted: Wanted) -> Search {

@@ -6,15 +6,13 @@ import ./parse { read_sheet }
 import ./tiny { Tiny }
 
 test "finds what trying every setting on every sequence finds" (tiny: Tiny) {
-  settings =
-    closest_settings(read_sheet(tiny.sheet().text()), () => false, each(0, 2, 1000)).settings
+  settings = closest_settings(read_sheet(tiny.sheet().text()), () => false, each(0, 2, 1000)).best
   expect machine_of(settings) == tiny.sheet().closest()
 }
 
 test "finds the same under a limit so high that the amounts are gauged in groups" (tiny: Tiny) {
   sheet = ModelSheet { ..tiny.sheet(), limit: 70 * tiny.first.value }
-  expect machine_of(closest_settings(read_sheet(sheet.text()), () => false).settings)
-    == sheet.closest()
+  expect machine_of(closest_settings(read_sheet(sheet.text()), () => false).best) == sheet.closest()
   expect_closest_fair(sheet, 1000)
 }
 
@@ -22,7 +20,8 @@ fn expect_first_exact(sheet: ModelSheet, max_queued: Size) {
   found = exact_settings(read_sheet(sheet.text()), () => false, max_queued)
   closest = sheet.closest()
   expect found.is_complete
-  expect found.best.map(machine_of) == if sheet.is_exact(closest) { closest } else { none }
+  expect found.best.map(exact => machine_of(exact.settings))
+    == if sheet.is_exact(closest) { closest } else { none }
 }
 
 test "finds the exact settings that trying every setting finds, on a tiny sheet" (tiny: Tiny) {
@@ -35,7 +34,7 @@ test "finds the exact settings that trying every setting finds, on an everyday s
 
 fn exact(lines: Str) -> Settings? {
   sheet = "coin one 1 units 1\nprice 1 for 2\ncredit every 1..9\nlimit 2000\n{lines}"
-  exact_settings(read_sheet(sheet), () => false).best
+  exact_settings(read_sheet(sheet), () => false).best?.settings
 }
 
 test "settings that are only exact for the first few coins are passed over" {
@@ -62,7 +61,7 @@ test "finds the fair settings that trying every setting finds, on an everyday sh
 fn search(prices: Str, bonus_count: Size) -> Settings {
   coins = coin_lines([10, 20, 50, 100], "1..99")
   counters = counter_lines(99, bonus_count, most_credits: 9)
-  closest_settings(read_sheet("{coins}{counters}limit 1000\n{prices}"), () => false).settings
+  closest_settings(read_sheet("{coins}{counters}limit 1000\n{prices}"), () => false).best
 }
 
 test "a bonus that isn't needed is off" {
@@ -105,17 +104,17 @@ test "a coin at the limit keeps its leftover value, though fewer units would pas
     "coin quarter 0.25 units 1..99\ncoin five 5 units 1..99\n"
       + "price 1 for 0.75\ncredit every 1..99\nlimit 5"
   )
-  expect closest_settings(sheet, () => false).settings.coin_units == [1, 20]
+  expect closest_settings(sheet, () => false).best.coin_units == [1, 20]
 }
 
 test "under a high limit, a search that's stopped at once judges settings by the smaller amounts" {
   coins = "coin one 1 units 1..99\ncoin large 15000 units 5..9\ncredit every 1..99\nlimit 20000\n"
   found = closest_settings(read_sheet("{coins}price 1 for 2\nprice 9999 for 16000"), () => true)
   expect not found.is_complete
-  expect found.settings.coin_units == [1, 9] and found.settings.units_per_credit == 2
+  expect found.best.coin_units == [1, 9] and found.best.units_per_credit == 2
 }
 
 test "it has settings even if no coin or price is among those amounts" {
   sheet = read_sheet("coin a 15000 units 1..9\nprice 1 for 14999\ncredit every 1..9\nlimit 20000")
-  expect sheet.ranges.allow(closest_settings(sheet, () => true).settings)
+  expect sheet.ranges.allow(closest_settings(sheet, () => true).best)
 }

@@ -2,14 +2,14 @@
 // is split have to keep these within their bounds. test/run.sh has the tests by the real clock.
 // Seeds are fixed, since this is what a search does as a rule, and not a bound on every sheet.
 import ./everyday { everyday, on_full_board, with_optional_coins, with_three_bonuses }
-import ./answer { best_settings }
+import ./answer { Aim, Choice, best_settings }
 import ./helpers { Timer, coin_lines, counter_lines, machine_of }
 import ./parse { read_sheet }
-import ./search { Aim, Found, closest_settings }
+import ./search { Found, closest_settings }
 
-fn found_within(sheet: Str, max_looks: Int, aim: Aim) -> Found {
+fn found_within(sheet: Str, max_looks: Int, aim: Aim) -> Found<Choice> {
   var timer = Timer { max_looks }
-  best_settings(read_sheet(sheet), aim, () => timer.is_up()).found
+  best_settings(read_sheet(sheet), aim, () => timer.is_up())
 }
 
 fn is_done_within(sheet: Str, max_looks: Int, aim: Aim = :fair) -> Bool {
@@ -43,8 +43,8 @@ test "wherever exact settings for three bonuses are planted, they're found in se
   planted = with_three_bonuses(seed)
   sheet = on_full_board(planted, 255, 255)
   found = found_within(sheet.text(), 1_500_000, if seed % 2 == 0 { :closest } else { :fair })
-  expect found.is_complete and sheet.is_exact(machine_of(found.settings))
-  expect sheet.rank(machine_of(found.settings)) <= sheet.rank(planted.closest())
+  expect found.is_complete and sheet.is_exact(machine_of(found.best.settings))
+  expect sheet.rank(machine_of(found.best.settings)) <= sheet.rank(planted.closest())
 }
 
 test "exact settings among vast ranges are found in a moment" {
@@ -130,5 +130,5 @@ test "an ordinary sheet whose $20 bill is past its range is searched in seconds"
   counters = counter_lines(255, bonus_count: 2, most_credits: 255)
   found = found_within("{coins}{counters}{prices}limit 10000", 200_000, each(Aim.all))
   expect found.is_complete
-  expect machine_of(found.settings).bonuses == [(19, 85), (3, 51)]
+  expect machine_of(found.best.settings).bonuses == [(19, 85), (3, 51)]
 }

@@ -57,10 +57,6 @@ pub proof fn equal_money_buys_equal_credits(
   claim bought(settings, mine) == bought(settings, yours)
 }
 
-pub proof fn exact_is_fair(sheet: Sheet, ranges: Ranges) {
-  claim if has_exact(sheet, ranges) { has_fair(sheet, ranges) }
-}
-
 // Settings that are exact are exact under any lower limit too.
 pub proof fn exact_holds_below(sheet: Sheet, limit: Size) {
   require limit <= sheet.limit
