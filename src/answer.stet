@@ -7,7 +7,8 @@ import ./audit
 import ./cabinet { Settings }
 import ./coins_off { Cost, Ways, can_be_fair, can_turn_off, count_off }
 import ./parse
-import ./search { Found, Ranked, closest_settings, exact_settings, fair_settings }
+import ./ranks { Ranked }
+import ./search { Found, closest_settings, exact_settings, fair_settings }
 import ./sheet { Sheet }
 import ./terms { has_exact, is_exact, is_fair }
 

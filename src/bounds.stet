@@ -5,33 +5,19 @@ part of search
 // rank, unless it's farther than the best.
 fn Search.bound(edit self, ranges: Ranges) -> Rank {
   distance = if @wanted is :exact { Distance {} } else { @least_distance(ranges) }
-  scale = greatest_scale(ranges.coin_units, @proportions)
+  var bound = @ties.bound(ranges, distance)
 
   // This takes a pass over the amounts, so it waits until it can break a tie. Settings that are
   // never short aren't short alone either.
   is_needed = distance == @best_rank.distance
     or (distance < @best_rank.distance and ranges.least_generous() == ranges.most_generous())
-  Rank {
-    distance,
-    is_skewed: scale is none,
-    short_alone: if distance.short > 0 and is_needed {
-      @least_short_alone(ranges, scale)
-    } else {
-      0
-    },
-    values: @dials.map(dial => Int(ranges.get(dial).low)),
-  }
-}
-
-// Only the settings that tie with the bound so far matter. They give no more extra than the least
-// generous do, and if any are in proportion, they all are.
-fn Search.least_short_alone(self, ranges: Ranges, scale: Int?) -> i128 {
-  var tied = copy ranges
-  if scale is some(greatest) {
-    for coin, edit range in tied.coin_units { range.high = greatest * @proportions[coin] }
+  if distance.short > 0 and is_needed {
+    // Only the settings that tie with the bound so far matter. They give no more extra than the
+    // least generous do, and if any are in proportion, they all are.
+    bound.short_alone = alone.least_short(@values, @dues, @ties.up_to_proportion(ranges))
   }
 
-  alone.least_short(@values, @dues, tied)
+  bound
 }
 
 // Looks at the prices, then at groups of amounts, and then at every amount, and only goes on while
@@ -55,7 +41,7 @@ fn Search.least_distance(edit self, ranges: Ranges) -> Distance {
 // out of reach. Some of the settings are then no farther off than the corners show.
 fn Search.is_settled(self, ranges: Ranges) -> Bool {
   reach = @leanest_units(ranges, @limit)
-  @dials.all(dial => {
+  @ties.dials.all(dial => {
     ranges.get(dial).low == ranges.get(dial).high or match dial {
       :coin_units(coin) => @has_change[coin]
       :units_per_credit => F64(ranges.units_per_credit.low) > reach
@@ -89,40 +75,4 @@ fn as_change(values: [Positive], ranges: Ranges) -> Ranges {
   }
 
   Ranges.only(settings)
-}
-
-// Whether all of these settings lose a tie to others that give just the same credits.
-fn Search.has_better_twin(self, ranges: Ranges) -> Bool {
-  for at, bonus in ranges.bonuses {
-    // A bonus that's off wins with its lowest threshold.
-    whole = @whole_bonuses[at]
-    if bonus.credits.high == 0 and bonus.threshold.low > whole.threshold.low { return true }
-
-    // Two with the same ranges can trade settings. The later one should have the fewer credits, or
-    // else the higher threshold.
-    if at == 0 or @whole_bonuses[at - 1] != whole { continue }
-    earlier = ranges.bonuses[at - 1]
-    if (earlier.credits.high, bonus.threshold.high) < (bonus.credits.low, earlier.threshold.low) {
-      return true
-    }
-  }
-
-  false
-}
-
-fn in_lowest_terms(values: [Positive]) -> List<Positive> {
-  var divisor = 0
-  for value in values { divisor = divisor.gcd(value) }
-  values.map(value => value / divisor)
-}
-
-// The greatest multiple of the proportions that the ranges allow, if they allow any.
-fn greatest_scale(coin_units: [Range], proportions: [Positive]) -> Int? {
-  var least = 1, greatest = Int.max_value()
-  for coin, range in coin_units {
-    least = max(least, range.low.ceil_div(proportions[coin]))
-    greatest = min(greatest, range.high / proportions[coin])
-  }
-
-  if least <= greatest { greatest } else { none }
 }

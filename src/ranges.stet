@@ -100,3 +100,27 @@ pub fn Ranges.set(edit self, dial: Dial, range: Range) {
     :bonus_credits(at) => @bonuses[at].credits = range
   }
 }
+
+pub spec fn names_every_setting(dials: [Dial], ranges: Ranges) -> Bool {
+  dials.has(:units_per_credit)
+    and (every at in 0..ranges.coin_units.size { dials.has(:coin_units(at)) })
+    and every at in 0..ranges.bonuses.size {
+      dials.has(:bonus_threshold(at)) and dials.has(:bonus_credits(at))
+    }
+}
+
+// The dial names a setting that has more than one value left.
+pub spec fn is_open(ranges: Ranges, dial: Dial) -> Bool {
+  match dial {
+    :coin_units(at) => ranges.coin_units.get(at) is some(range) and range.low < range.high
+    :units_per_credit => ranges.units_per_credit.low < ranges.units_per_credit.high
+    :bonus_threshold(at) =>
+      ranges.bonuses.get(at) is some(bonus) and bonus.threshold.low < bonus.threshold.high
+    :bonus_credits(at) =>
+      ranges.bonuses.get(at) is some(bonus) and bonus.credits.low < bonus.credits.high
+  }
+}
+
+pub spec fn is_inside(inner: Ranges, outer: Ranges) -> Bool {
+  outer.allow(inner.least_generous()) and outer.allow(inner.most_generous())
+}

@@ -14,19 +14,13 @@ import ./leftovers { Sieve }
 import ./mixes { Count, Positive, Table }
 import ./payouts { Payouts }
 import ./prices { credits_due }
-import ./ranges { CounterRanges, Dial, Range, Ranges }
+import ./ranges { Dial, Range, Ranges, is_inside, is_open }
+import ./ranks { Rank, Ranked, Ties }
 import ./sheet { Sheet }
 import ./terms { has_exact, has_fair, is_exact, is_fair }
 
 // The settings that one search chooses among.
 type Wanted = all | fair | exact
-
-// Of equally close settings, those whose units are in proportion to money come first, since they
-// stay fair past the limit. Then come those that are least short for players who use only one kind
-// of coin, and then the smaller values.
-pub data Rank { distance: Distance, is_skewed: Bool, short_alone: i128, values: List<Int> }
-
-pub Rank is Ordered
 
 data Region {
   ranges: Ranges,
@@ -41,20 +35,18 @@ type Search {
   sieve: Sieve,
   at_prices: Gauge,
   overall: Gauge,
-  dials: List<Dial>,
+  ties: Ties,
   values: List<Positive>,
   sheet: Sheet,
   dues: List<Count>,
   top_price: Int,
   limit: Size,
-  whole_bonuses: List<CounterRanges>,
   has_change: List<Bool>,
-  proportions: List<Positive>,
   best: Settings?,
   best_rank: Rank,
   best_gauged: Int,  // how far off the overall gauge takes the best to be
 }
-  claim names_every_setting(@dials, @ruler.sheet.ranges)
+  claim @ties.sheet == @ruler.sheet
   claim @values == @ruler.sheet.coin_values()
   claim @sheet == @ruler.sheet and @limit == @ruler.sheet.limit
   claim @sieve.sheet == @ruler.sheet
@@ -64,8 +56,6 @@ type Search {
 
 // The best that a search has found. If it wasn't complete, there may be better.
 pub data Found<T> { best: T, is_complete: Bool }
-
-pub data Ranked { settings: Settings, rank: Rank }
 
 // Up to this limit, the first settings take no time to speak of.
 const quick_limit = 10_000
@@ -88,7 +78,8 @@ pub fn closest_settings(
 fn first_settings(sheet: Sheet) -> Settings {
   claim sheet.ranges.allow(result)
 
-  var search = Search(sheet.up_to(min(sheet.limit, quick_limit)), :all)
+  lower = sheet.up_to(min(sheet.limit, quick_limit))
+  var search = Search(lower, :all)
   _ = search.run(sheet.ranges, () => true, 0)
   search.best else panic("no range is empty")
 }
@@ -116,7 +107,8 @@ pub fn exact_settings(
 
     // So if nothing is exact under this limit, nothing is under the sheet's.
     proof terms.exact_holds_below(sheet, limit)
-    var search = Search(sheet.up_to(limit), :exact)
+    lower = sheet.up_to(limit)
+    var search = Search(lower, :exact)
     is_complete = search.run(sheet.ranges, should_stop, max_queued)
     settings = search.best else return Found { best: none, is_complete }
     if audit.confirms_exact(sheet, settings) {
@@ -165,33 +157,17 @@ fn Search.new(sheet: Sheet, wanted: Wanted) -> Search {
     at_prices: Gauge(sheet.coin_values(), judged),
     overall: Gauge(sheet.coin_values(), ruler.payments),
     ruler,
-    dials: dials_in_tie_order(sheet),
+    ties: Ties(sheet),
     values: sheet.coin_values(),
     sheet,
     dues: credits_due(sheet.offers, sheet.limit),
     top_price: top_price else panic("a sheet has a price"),
     limit: sheet.limit,
-    whole_bonuses: sheet.ranges.bonuses,
     has_change: coins_with_change(sheet),
-    proportions: in_lowest_terms(sheet.coin_values()),
     best: none,
     best_rank: Rank { distance: farthest, is_skewed: true, short_alone: 0, values: [] },
     best_gauged: Int.max_value(),
   }
-}
-
-// Bonuses come first, from the last, so that one is only switched on if it helps.
-fn dials_in_tie_order(sheet: Sheet) -> List<Dial> {
-  claim names_every_setting(result, sheet.ranges)
-
-  bonus_count = sheet.ranges.bonuses.size
-  var dials = List<Dial>()
-  for at in reverse 0..bonus_count { dials.push(:bonus_credits(at)) }
-  dials.push(:units_per_credit)
-  for at in 0..bonus_count { dials.push(:bonus_threshold(at)) }
-  coins = List.filled_by(sheet.coins.size, at => at).sorted_by(at => sheet.coins[at].value)
-  for at in coins { dials.push(:coin_units(at)) }
-  dials
 }
 
 // Takes the most promising region, and follows its better halves down, which soon gives good
@@ -319,7 +295,7 @@ fn Search.region(edit self, take whole: Ranges, side: Side) -> Region? {
   }
 
   ranges = if @wanted is :exact { try @sieve.sift(whole) } else { whole }
-  if @best is not none and @has_better_twin(ranges) { return none }
+  if @best is not none and @ties.has_better_twin(ranges) { return none }
   bound = @bound(ranges)
   if @best is not none and bound >= @best_rank { return none }
   if @wanted is :all { return Region { ranges, bound } }

@@ -28,13 +28,13 @@ fn Search.dial_to_split(edit self, region: Region) -> Dial? {
   proved require is_inside(region.ranges, @ruler.sheet.ranges)
   claim if result is some(dial) { is_open(region.ranges, dial) }
   claim if result is none {
-    every dial in @dials { not is_open(region.ranges, dial) }
+    every dial in @ties.dials { not is_open(region.ranges, dial) }
   }
 
   ranges = region.ranges
   samples = if @wanted is :all { @sample_units(region) } else { [] }
   var chosen: Dial? = none, greatest = (0.0, 0.0)
-  for dial in @dials {
+  for dial in @ties.dials {
     if ranges.get(dial).low == ranges.get(dial).high { continue }
     effect = (@effect_on_credits(region, dial, samples), @lesser_effect(region, dial))
     if chosen is none or effect > greatest {
@@ -166,9 +166,11 @@ fn effect_on_rate(ranges: Ranges, dial: Dial) -> F64 {
   share * F64(high - low) / F64(high)
 }
 
-fn bonus_rate(bonus: CounterRanges) -> F64 { likely_credits(bonus) / F64(bonus.threshold.low) }
+fn bonus_rate(bonus: ranges.CounterRanges) -> F64 {
+  likely_credits(bonus) / F64(bonus.threshold.low)
+}
 
 // At most one credit above the range's least, or a wide range would drown out the other dials.
-fn likely_credits(bonus: CounterRanges) -> F64 {
+fn likely_credits(bonus: ranges.CounterRanges) -> F64 {
   min(F64(bonus.credits.high), F64(bonus.credits.low) + 1.0)
 }
