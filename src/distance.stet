@@ -57,7 +57,7 @@ pub data Payment { money: Size, due: Count, prices_reached: Count }
 
 pub type Ruler {
   pub readonly sheet: ProofOnly<Sheet>,
-  values: List<Positive>,
+  pub readonly values: List<Positive>,
   pub readonly payments: List<Payment>,
   // Scratch space: the units for each amount, or none if it can't be paid.
   units: List<Int?>,

@@ -14,6 +14,8 @@ pub data Ranges {
 
 fn Range.has(self, value: Int) -> Bool { @low <= value <= @high }
 
+pub fn Range.is_fixed(self) -> Bool { @low == @high }
+
 fn CounterRanges.allow(self, counter: Counter) -> Bool {
   @threshold.has(counter.threshold) and @credits.has(counter.credits)
 }

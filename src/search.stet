@@ -2,16 +2,17 @@
 // can't beat the best so far, or that are sure to have none of the fair or exact settings that it
 // wants. Within a region, all settings are at least as short as the most generous ones, and give at
 // least as much extra as the least generous.
-part bounds, splits, proofs/search
+part splits, proofs/search
 
 import ./alone
 import ./audit
+import ./bounds { Bounds }
 import ./cabinet { Settings, bought }
+import ./change { as_change }
 import ./distance { Distance, Ruler, Side, farthest, is_never }
 import ./equality { most_generous_equal }
-import ./gauge { Gauge }
 import ./leftovers { Sieve }
-import ./mixes { Count, Positive, Table }
+import ./mixes { Count, Positive }
 import ./payouts { Payouts }
 import ./prices { credits_due }
 import ./ranges { Dial, Range, Ranges, is_inside, is_open }
@@ -33,18 +34,15 @@ type Search {
   wanted: Wanted,
   ruler: Ruler,
   sieve: Sieve,
-  at_prices: Gauge,
-  overall: Gauge,
+  bounds: Bounds,
   ties: Ties,
   values: List<Positive>,
   sheet: Sheet,
   dues: List<Count>,
   top_price: Int,
   limit: Size,
-  has_change: List<Bool>,
   best: Settings?,
   best_rank: Rank,
-  best_gauged: Int,  // how far off the overall gauge takes the best to be
 }
   claim @ties.sheet == @ruler.sheet
   claim @values == @ruler.sheet.coin_values()
@@ -150,12 +148,10 @@ fn Search.new(sheet: Sheet, wanted: Wanted) -> Search {
   }
 
   ruler = Ruler(sheet)
-  judged = ruler.payments.flat_map(payment => List.filled(payment.prices_reached, payment))
   Search {
     wanted,
     sieve: Sieve(sheet),
-    at_prices: Gauge(sheet.coin_values(), judged),
-    overall: Gauge(sheet.coin_values(), ruler.payments),
+    bounds: Bounds(sheet, ruler),
     ruler,
     ties: Ties(sheet),
     values: sheet.coin_values(),
@@ -163,10 +159,8 @@ fn Search.new(sheet: Sheet, wanted: Wanted) -> Search {
     dues: credits_due(sheet.offers, sheet.limit),
     top_price: top_price else panic("a sheet has a price"),
     limit: sheet.limit,
-    has_change: coins_with_change(sheet),
     best: none,
     best_rank: Rank { distance: farthest, is_skewed: true, short_alone: 0, values: [] },
-    best_gauged: Int.max_value(),
   }
 }
 
@@ -232,7 +226,7 @@ fn Search.run(edit self, ranges: Ranges, should_stop: fn() -> Bool, max_queued: 
       if not @wants(settings) { continue }
       @best = settings
       @best_rank = region.bound
-      if @wanted is not :exact { @best_gauged = @overall.least_distance(region.ranges) }
+      if @wanted is not :exact { @bounds.note_best(region.ranges) }
     }
   }
 }
@@ -277,7 +271,7 @@ fn Search.parts(edit self, region: Region, dial: Dial) -> List<Region> {
   parts.sort_with((a, b) => a.bound > b.bound)
 
   is_closer = @wanted is :all and region.bound.distance < @best_rank.distance
-  if is_closer and @is_settled(region.ranges) {
+  if is_closer and @bounds.is_tight(region.ranges) {
     if @region(as_change(@values, region.ranges), :short) is some(one) { parts.push(one) }
   }
 
@@ -319,4 +313,28 @@ fn Search.may_be_fair(edit self, ranges: Ranges) -> Bool {
   settings = most_generous_equal(@values, ranges, @limit) else return false
   proof fair_needs_enough(@ruler.sheet, ranges, settings)
   settings == ranges.most_generous() or @ruler.confirms_never(:short, settings)
+}
+
+// No wanted settings in the ranges rank before this. If they allow just one choice, it's that one's
+// rank, unless it's farther than the best.
+fn Search.bound(edit self, ranges: Ranges) -> Rank {
+  distance = if @wanted is :exact {
+    Distance {}
+  } else {
+    @bounds.least_distance(edit @ruler, ranges, @best_rank.distance)
+  }
+
+  var bound = @ties.bound(ranges, distance)
+
+  // This takes a pass over the amounts, so it waits until it can break a tie. Settings that are
+  // never short aren't short alone either.
+  is_needed = distance == @best_rank.distance
+    or (distance < @best_rank.distance and ranges.least_generous() == ranges.most_generous())
+  if distance.short > 0 and is_needed {
+    // Only the settings that tie with the bound so far matter. They give no more extra than the
+    // least generous do, and if any are in proportion, they all are.
+    bound.short_alone = alone.least_short(@values, @dues, @ties.up_to_proportion(ranges))
+  }
+
+  bound
 }

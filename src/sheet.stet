@@ -78,6 +78,16 @@ pub fn Sheet.judged_amounts(self) -> List<Size> {
   amounts
 }
 
+// About the most units that this money counts, with each coin at the lowest of these ranges.
+pub fn Sheet.leanest_units(self, ranges: Ranges, money: Int) -> F64 {
+  var units = 0.0
+  for coin, range in ranges.coin_units {
+    units = max(units, F64(range.low) * F64(money) / F64(@coins[coin].value))
+  }
+
+  units
+}
+
 // The same sheet with another limit, which needn't reach each coin and price.
 pub fn Sheet.up_to(self, limit: Size) -> Sheet { Sheet { ..self, limit } }
 

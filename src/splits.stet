@@ -10,19 +10,6 @@ fn middle_by_ratio(low: Count, high: Count) -> Int {
   (((F64(low) + 1.0) * (F64(high) + 1.0)).sqrt() - 1.0).to_int_clamped(low, high - 1)
 }
 
-// For each coin, whether the coins before it in order of value can make change for it. One that's
-// above the limit needs none.
-fn coins_with_change(sheet: Sheet) -> List<Bool> {
-  values = sheet.coin_values()
-  most_coins = Table(values, List.filled(values.size, 1), :most, values.max() else 0)
-  List.filled_by(
-    values.size,
-    at => values[at] > sheet.limit
-      or most_coins.gain(values[at]) != 1
-      or values[..at].has(values[at]),
-  )
-}
-
 // Returns none if every setting is fixed.
 fn Search.dial_to_split(edit self, region: Region) -> Dial? {
   proved require is_inside(region.ranges, @ruler.sheet.ranges)
@@ -68,7 +55,10 @@ fn Search.lesser_effect(self, region: Region, dial: Dial) -> F64 {
 // the prices can't decide.
 fn Search.sample_units(edit self, region: Region) -> List<Int> {
   var samples = List<Int>()
-  for span in @at_prices.units(region.ranges.coin_units) { samples.extend([span.worst, span.best]) }
+  for span in @bounds.units_at_prices(region.ranges.coin_units) {
+    samples.extend([span.worst, span.best])
+  }
+
   if not @may_win_at_prices(region) {
     samples.push(@units_in_reach(region).to_int_clamped(0, Int.max_value()))
   }
@@ -82,10 +72,10 @@ fn Search.sample_units(edit self, region: Region) -> List<Int> {
 fn Search.effect_on_credits(self, region: Region, dial: Dial, samples: [Int]) -> F64 {
   if samples.is_empty() { return 0.0 }
   ranges = region.ranges
-  due = @at_prices.due + if @may_win_at_prices(region) { 0 } else { @dues[@limit] }
+  due = @bounds.due_at_prices() + if @may_win_at_prices(region) { 0 } else { @dues[@limit] }
   Range { low, high } = ranges.get(dial)
   match dial {
-    :coin_units(coin) if @has_change[coin] => 0.0
+    :coin_units(coin) if @bounds.has_change[coin] => 0.0
 
     // Until a coin is narrowed, the samples are too far apart to go by.
     :coin_units(_) if low <= high / 2 => F64.infinity()
@@ -117,7 +107,7 @@ fn Search.urgency(self, ranges: Ranges, dial: Dial) -> F64 {
     return 16.0
   }
 
-  8.0 / F64(@has_change.count(has_change => not has_change)).powi(2)
+  8.0 / F64(@bounds.has_change.count(has_change => not has_change)).powi(2)
 }
 
 // Some dials are best left until the rest is fixed. A coin that has change can then usually just
@@ -125,7 +115,7 @@ fn Search.urgency(self, ranges: Ranges, dial: Dial) -> F64 {
 // for it, so splitting them would only multiply the regions.
 fn Search.can_wait(self, region: Region, dial: Dial) -> Bool {
   match dial {
-    :coin_units(coin) => @has_change[coin]
+    :coin_units(coin) => @bounds.has_change[coin]
     :bonus_credits(at) => F64(region.ranges.bonuses[at].threshold.high) > @units_in_reach(region)
     :units_per_credit | :bonus_threshold(_) => false
   }
@@ -135,7 +125,7 @@ fn Search.can_wait(self, region: Region, dial: Dial) -> Bool {
 // While it may beat the best at the listed prices, no amount past them can.
 fn Search.units_in_reach(self, region: Region) -> F64 {
   money = if @may_win_at_prices(region) { @top_price } else { @limit }
-  units = @leanest_units(region.ranges, money)
+  units = @sheet.leanest_units(region.ranges, money)
 
   // But a tie goes to coins that count more, up to where they'd buy more than is due.
   if not @is_short_tie(region) { return units }
