@@ -123,6 +123,9 @@ pub spec fn is_open(ranges: Ranges, dial: Dial) -> Bool {
   }
 }
 
+// The ranges allow just one choice of settings.
+pub spec fn Ranges.is_fixed(self) -> Bool { @least_generous() == @most_generous() }
+
 pub spec fn is_inside(inner: Ranges, outer: Ranges) -> Bool {
   outer.allow(inner.least_generous()) and outer.allow(inner.most_generous())
 }

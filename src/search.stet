@@ -2,7 +2,7 @@
 // can't beat the best so far, or that are sure to have none of the fair or exact settings that it
 // wants. Within a region, all settings are at least as short as the most generous ones, and give at
 // least as much extra as the least generous.
-part splits, proofs/search
+part proofs/search
 
 import ./alone
 import ./audit
@@ -18,6 +18,7 @@ import ./prices { credits_due }
 import ./ranges { Dial, Range, Ranges, is_inside, is_open }
 import ./ranks { Rank, Ranked, Ties }
 import ./sheet { Sheet }
+import ./splits { likely_credits }
 import ./terms { has_exact, has_fair, is_exact, is_fair }
 
 // The settings that one search chooses among.
@@ -253,18 +254,7 @@ fn Search.parts(edit self, region: Region, dial: Dial) -> List<Region> {
     holds_wanted(@wanted, @ruler.sheet, result)
   }
 
-  Range { low, high } = region.ranges.get(dial)
-  middle = middle_by_ratio(low, high)
-  var lean = region.ranges, generous = region.ranges
-  lean.set(dial, Range { low, high: middle })
-  generous.set(dial, Range { low: middle + 1, high })
-  if dial is :units_per_credit | :bonus_threshold(_) { swap(edit lean, edit generous) }
-
-  prove is_inside(lean, @ruler.sheet.ranges) and is_inside(generous, @ruler.sheet.ranges)
-  prove every settings: Settings {
-    if region.ranges.allow(settings) { lean.allow(settings) or generous.allow(settings) }
-  }
-
+  (lean, generous) = splits.halves(region.ranges, dial)
   var parts = List<Region>()
   if @region(lean, :short) is some(half) { parts.push(half) }
   if @region(generous, :extra) is some(half) { parts.push(half) }
@@ -337,4 +327,112 @@ fn Search.bound(edit self, ranges: Ranges) -> Rank {
   }
 
   bound
+}
+
+// Returns none if every setting is fixed.
+fn Search.dial_to_split(edit self, region: Region) -> Dial? {
+  proved require is_inside(region.ranges, @ruler.sheet.ranges)
+  claim if result is some(dial) { is_open(region.ranges, dial) }
+  claim if result is none { region.ranges.is_fixed() }
+
+  samples = if @wanted is :all { @sample_units(region) } else { [] }
+  splits.most_effective(
+    @ties,
+    region.ranges,
+    dial => (@effect_on_credits(region, dial, samples), @lesser_effect(region, dial)),
+  )
+}
+
+// Decides among the dials that have no effect on the samples. In a tie, the coins' units come after
+// the counters, but before a bonus that's out of reach, or they'd be searched again for each of its
+// settings. The smallest coin leads, since it limits what the others can count.
+fn Search.lesser_effect(self, region: Region, dial: Dial) -> F64 {
+  if @is_short_tie(region) {
+    if dial is :coin_units(_) { return F64.epsilon() }
+    if dial is :bonus_threshold(_) and F64(region.ranges.get(dial).low) > @units_in_reach(region) {
+      return 0.0
+    }
+  }
+
+  @urgency(region.ranges, dial)
+    * splits.rough_effect(region.ranges, dial, @bounds.has_change, @units_in_reach(region))
+}
+
+// The units that the closest settings are judged by: those at the prices, and at the limit too once
+// the prices can't decide.
+fn Search.sample_units(edit self, region: Region) -> List<Int> {
+  var samples = List<Int>()
+  for span in @bounds.units_at_prices(region.ranges.coin_units) {
+    samples.extend([span.worst, span.best])
+  }
+
+  if not @may_win_at_prices(region) {
+    samples.push(@units_in_reach(region).to_int_clamped(0, Int.max_value()))
+  }
+
+  samples
+}
+
+// Roughly the credits that the samples gain from one end of this dial to the other. A threshold
+// that they reach as often at both ends has no effect, nor do the credits of a bonus that they may
+// not reach. The factors were measured.
+fn Search.effect_on_credits(self, region: Region, dial: Dial, samples: [Int]) -> F64 {
+  if samples.is_empty() { return 0.0 }
+  ranges = region.ranges
+  due = @bounds.due_at_prices() + if @may_win_at_prices(region) { 0 } else { @dues[@limit] }
+  Range { low, high } = ranges.get(dial)
+  match dial {
+    :coin_units(coin) if @bounds.has_change[coin] => 0.0
+
+    // Until a coin is narrowed, the samples are too far apart to go by.
+    :coin_units(_) if low <= high / 2 => F64.infinity()
+    :coin_units(_) => 6.0 * F64(due) * F64(high - low) / F64(high)
+    :units_per_credit => awards(samples, low) - awards(samples, high)
+    :bonus_threshold(at) =>
+      likely_credits(ranges.bonuses[at]) * (awards(samples, low) - awards(samples, high))
+    :bonus_credits(at) =>
+      4.0 * F64(min(high - low, low + 1)) * awards(samples, ranges.bonuses[at].threshold.high)
+  }
+}
+
+fn awards(samples: [Int], threshold: Int) -> F64 {
+  var count = 0.0
+  for units in samples { count += F64(units / threshold) }
+  count
+}
+
+// Whether equal money can buy equal credits only shows once the coins have narrow ranges. Splitting
+// the counters before them would rule out the same units again for each. But under a low limit, few
+// mixes are equal, so the ranges of coins that have no change would multiply. Those needn't hurry
+// once there are fair settings to prune by. In a search for exact settings, the sieve waits for one
+// coin alone. The factors were measured.
+fn Search.urgency(self, ranges: Ranges, dial: Dial) -> F64 {
+  if @wanted is :all or dial is not :coin_units(_) { return 1.0 }
+  if @wanted is :exact {
+    if dial == :coin_units(@sieve.coin) and @sieve.may_help(ranges) { return 256.0 }
+  } else if @best is none or @values.all(value => 4 * value <= @limit) {
+    return 16.0
+  }
+
+  splits.coin_weight(@bounds.has_change)
+}
+
+// About the most units that the region's leanest coins count, for any money that could rule it out.
+// While it may beat the best at the listed prices, no amount past them can.
+fn Search.units_in_reach(self, region: Region) -> F64 {
+  money = if @may_win_at_prices(region) { @top_price } else { @limit }
+  units = @sheet.leanest_units(region.ranges, money)
+
+  // But a tie goes to coins that count more, up to where they'd buy more than is due.
+  if not @is_short_tie(region) { return units }
+  max(units, (F64(@dues[@limit]) + 1.0) * F64(region.ranges.units_per_credit.high))
+}
+
+fn Search.may_win_at_prices(self, region: Region) -> Bool {
+  region.bound.distance.at_prices < @best_rank.distance.at_prices
+}
+
+// The region is no closer than the best, but may be less short for players with one kind of coin.
+fn Search.is_short_tie(self, region: Region) -> Bool {
+  region.bound.distance == @best_rank.distance and region.bound.distance.short > 0
 }
