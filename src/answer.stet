@@ -6,9 +6,11 @@
 import ./audit
 import ./cabinet { Settings }
 import ./coins_off { Cost, Ways, can_be_fair, can_turn_off, count_off }
+import ./fair { fair_settings }
 import ./parse
 import ./ranks { Ranked }
-import ./search { Found, closest_settings, exact_settings, fair_settings }
+import ./regions { Found }
+import ./search { closest_settings, exact_settings }
 import ./sheet { Sheet }
 import ./terms { has_exact, is_exact, is_fair }
 

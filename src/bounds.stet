@@ -1,5 +1,6 @@
 // Works out how close the settings in some ranges could be. They're all at least as short as the
 // most generous ones, and give at least as much extra as the least generous. Those are the corners.
+import ./cabinet { Settings }
 import ./change { coins_with_change }
 import ./distance { Distance, Ruler, farthest }
 import ./gauge { Gauge }
@@ -27,9 +28,9 @@ pub fn Bounds.new(sheet: Sheet, ruler: Ruler) -> Bounds {
   }
 }
 
-// Call this with each new best, whose ranges allow just its settings.
-pub fn Bounds.note_best(edit self, ranges: Ranges) {
-  @best_gauged = @overall.least_distance(ranges)
+// Call this with each new best.
+pub fn Bounds.note_best(edit self, settings: Settings) {
+  @best_gauged = @overall.least_distance(Ranges.only(settings))
 }
 
 // No settings in the ranges are closer than this. If they allow just one choice, it's that one's

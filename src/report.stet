@@ -7,7 +7,7 @@ import ./coins_off { can_be_fair }
 import ./giveaway { Extra, Giveaway }
 import ./payouts { Payouts }
 import ./prices { Offer }
-import ./search { Found }
+import ./regions { Found }
 import ./sheet { Sheet }
 import ./terms { has_exact, is_exact, is_fair }
 

@@ -10,26 +10,19 @@ import ./bounds { Bounds }
 import ./cabinet { Settings, bought }
 import ./change { as_change }
 import ./distance { Distance, Ruler, Side, farthest, is_never }
-import ./equality { most_generous_equal }
+import ./fair { may_be_fair }
 import ./leftovers { Sieve }
 import ./mixes { Count, Positive }
-import ./payouts { Payouts }
 import ./prices { credits_due }
 import ./ranges { Dial, Range, Ranges, is_inside, is_open }
 import ./ranks { Rank, Ranked, Ties }
+import ./regions { Found, Region, is_more_promising }
 import ./sheet { Sheet }
 import ./splits { likely_credits }
-import ./terms { has_exact, has_fair, is_exact, is_fair }
+import ./terms { has_exact, has_fair, is_exact }
 
 // The settings that one search chooses among.
-type Wanted = all | fair | exact
-
-data Region {
-  ranges: Ranges,
-  bound: Rank,  // No settings in the region rank before this.
-}
-
-fn is_more_promising(a: Region, b: Region) -> Bool { a.bound < b.bound }
+type Wanted = all | exact
 
 type Search {
   wanted: Wanted,
@@ -52,9 +45,6 @@ type Search {
   claim if @best is some(settings) {
     @ruler.sheet.ranges.allow(settings) and is_wanted(@wanted, @ruler.sheet, settings)
   }
-
-// The best that a search has found. If it wasn't complete, there may be better.
-pub data Found<T> { best: T, is_complete: Bool }
 
 // Up to this limit, the first settings take no time to speak of.
 const quick_limit = 10_000
@@ -119,32 +109,11 @@ pub fn exact_settings(
   }
 }
 
-// The closest of the fair settings, with all of the sheet's coins on. There may be none, so
-// `should_stop` is asked from the start.
-pub fn fair_settings(
-  sheet: Sheet,
-  should_stop: fn() -> Bool,
-  max_queued: Size = 100_000,
-) -> Found<Ranked?> {
-  claim if result.best is some(fair) {
-    sheet.ranges.allow(fair.settings) and is_fair(sheet, fair.settings)
-  }
-
-  claim if result.is_complete and has_fair(sheet, sheet.ranges) { result.best is not none }
-
-  var search = Search(sheet, :fair)
-  is_complete = search.run(sheet.ranges, should_stop, max_queued)
-  best = search.best.map(settings => Ranked { settings, rank: search.best_rank })
-  Found { best, is_complete }
-}
-
 fn Search.new(sheet: Sheet, wanted: Wanted) -> Search {
   claim result.ruler.sheet == sheet and result.wanted == wanted
 
-  // Fair settings can be far from the prices, so it pays to know just which bonuses reach this one.
   top_price: Int? = match wanted {
     :all => sheet.offers.last()?.price
-    :fair => sheet.judged_amounts().last()
     :exact => sheet.limit
   }
 
@@ -227,7 +196,7 @@ fn Search.run(edit self, ranges: Ranges, should_stop: fn() -> Bool, max_queued: 
       if not @wants(settings) { continue }
       @best = settings
       @best_rank = region.bound
-      if @wanted is not :exact { @bounds.note_best(region.ranges) }
+      if @wanted is not :exact { @bounds.note_best(settings) }
     }
   }
 }
@@ -239,7 +208,6 @@ fn Search.wants(edit self, settings: Settings) -> Bool {
 
   match @wanted {
     :all => true
-    :fair => audit.confirms_fair(@sheet, Payouts(@values, settings, @limit))
     :exact => @ruler.confirms_exact(settings)
   }
 }
@@ -291,18 +259,8 @@ fn Search.region(edit self, take whole: Ranges, side: Side) -> Region? {
   }
 
   // Units in proportion give equal money equal credits, whatever the counters are.
-  if is_off or (bound.is_skewed and not @may_be_fair(ranges)) { return none }
+  if is_off or (bound.is_skewed and not may_be_fair(@sheet, edit @ruler, ranges)) { return none }
   Region { ranges, bound }
-}
-
-// Some of the ranges' settings may give equal money equal credits, without shorting anyone.
-fn Search.may_be_fair(edit self, ranges: Ranges) -> Bool {
-  claim @ruler.sheet == old @ruler.sheet
-  claim if has_fair(@ruler.sheet, ranges) { result }
-
-  settings = most_generous_equal(@values, ranges, @limit) else return false
-  proof fair_needs_enough(@ruler.sheet, ranges, settings)
-  settings == ranges.most_generous() or @ruler.confirms_never(:short, settings)
 }
 
 // No wanted settings in the ranges rank before this. If they allow just one choice, it's that one's
@@ -408,12 +366,7 @@ fn awards(samples: [Int], threshold: Int) -> F64 {
 // coin alone. The factors were measured.
 fn Search.urgency(self, ranges: Ranges, dial: Dial) -> F64 {
   if @wanted is :all or dial is not :coin_units(_) { return 1.0 }
-  if @wanted is :exact {
-    if dial == :coin_units(@sieve.coin) and @sieve.may_help(ranges) { return 256.0 }
-  } else if @best is none or @values.all(value => 4 * value <= @limit) {
-    return 16.0
-  }
-
+  if dial == :coin_units(@sieve.coin) and @sieve.may_help(ranges) { return 256.0 }
   splits.coin_weight(@bounds.has_change)
 }
 

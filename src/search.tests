@@ -13,7 +13,6 @@ test "finds what trying every setting on every sequence finds" (tiny: Tiny) {
 test "finds the same under a limit so high that the amounts are gauged in groups" (tiny: Tiny) {
   sheet = ModelSheet { ..tiny.sheet(), limit: 70 * tiny.first.value }
   expect machine_of(closest_settings(read_sheet(sheet.text()), () => false).best) == sheet.closest()
-  expect_closest_fair(sheet, 1000)
 }
 
 fn expect_first_exact(sheet: ModelSheet, max_queued: Size) {
@@ -42,20 +41,6 @@ test "settings that are only exact for the first few coins are passed over" {
     == [Counter { threshold: 250, credits: 1 }]
   expect exact("coin large 1000 units 1..1000")?.coin_units == [1, 1000]
   expect exact("coin large 1000 units 1..999") is none
-}
-
-fn expect_closest_fair(sheet: ModelSheet, max_queued: Size) {
-  found = fair_settings(read_sheet(sheet.text()), () => false, max_queued)
-  expect found.is_complete
-  expect found.best.map(fair => machine_of(fair.settings)) == sheet.closest_fair()
-}
-
-test "finds the fair settings that trying every setting finds, on a tiny sheet" (tiny: Tiny) {
-  expect_closest_fair(tiny.sheet(), each(0, 2, 1000))
-}
-
-test "finds the fair settings that trying every setting finds, on an everyday sheet" (seed: u32) {
-  expect_closest_fair(everyday(seed), 1000)
 }
 
 fn search(prices: Str, bonus_count: Size) -> Settings {

@@ -5,7 +5,8 @@ import ./everyday { everyday, on_full_board, with_optional_coins, with_three_bon
 import ./answer { Aim, Choice, best_settings }
 import ./helpers { Timer, coin_lines, counter_lines, machine_of }
 import ./parse { read_sheet }
-import ./search { Found, closest_settings }
+import ./regions { Found }
+import ./search { closest_settings }
 
 fn found_within(sheet: Str, max_looks: Int, aim: Aim) -> Found<Choice> {
   var timer = Timer { max_looks }

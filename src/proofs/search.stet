@@ -4,7 +4,6 @@ part of search
 spec fn is_wanted(wanted: Wanted, sheet: Sheet, settings: Settings) -> Bool {
   match wanted {
     :all => true
-    :fair => is_fair(sheet, settings)
     :exact => is_exact(sheet, settings)
   }
 }
@@ -41,27 +40,6 @@ proof fn corners_show_what_is_wanted(wanted: Wanted, sheet: Sheet, ranges: Range
       // Any allowed settings lie between the two corners.
       cabinet.leaner_never_buys_more(ranges.least_generous(), settings, coins)
       cabinet.leaner_never_buys_more(settings, ranges.most_generous(), coins)
-    }
-  }
-}
-
-// Settings that give at least as much as any fair ones aren't short either.
-proof fn fair_needs_enough(sheet: Sheet, ranges: Ranges, generous: Settings) {
-  require every settings: Settings {
-    if ranges.allow(settings) and is_fair(sheet, settings) { cabinet.is_leaner(settings, generous) }
-  }
-
-  claim if has_fair(sheet, ranges) { is_never(:short, sheet, generous) }
-
-  prove every settings: Settings {
-    every coins: List<Size> {
-      if ranges.allow(settings) and is_fair(sheet, settings) {
-        bought(settings, coins) <= bought(generous, coins)
-      }
-    }
-  } by {
-    if ranges.allow(settings) and is_fair(sheet, settings) {
-      cabinet.leaner_never_buys_more(settings, generous, coins)
     }
   }
 }
