@@ -6,11 +6,12 @@
 import ./audit
 import ./cabinet { Settings }
 import ./coins_off { Cost, Ways, can_be_fair, can_turn_off, count_off }
+import ./exact { exact_settings }
 import ./fair { fair_settings }
 import ./parse
 import ./ranks { Ranked }
 import ./regions { Found }
-import ./search { closest_settings, exact_settings }
+import ./search { closest_settings }
 import ./sheet { Sheet }
 import ./terms { has_exact, is_exact, is_fair }
 

@@ -10,7 +10,6 @@ import ./bounds { Bounds }
 import ./cabinet { Settings, bought }
 import ./change { as_change }
 import ./distance { Distance, Ruler, Side, farthest, is_never }
-import ./fair { may_be_fair }
 import ./leftovers { Sieve }
 import ./mixes { Count, Positive }
 import ./prices { credits_due }
@@ -73,42 +72,6 @@ fn first_settings(sheet: Sheet) -> Settings {
   search.best else panic("no range is empty")
 }
 
-// A search is quicker under a low limit, and the settings that it finds there usually stay exact.
-// So the limit starts at this many of the smallest coin, and only rises if they don't.
-const first_coin_count = 64
-
-// `should_stop` is asked from the start.
-pub fn exact_settings(
-  sheet: Sheet,
-  should_stop: fn() -> Bool,
-  max_queued: Size = 100_000,
-) -> Found<Ranked?> {
-  claim if result.best is some(exact) {
-    sheet.ranges.allow(exact.settings) and is_exact(sheet, exact.settings)
-  }
-
-  claim if result.is_complete and has_exact(sheet, sheet.ranges) { result.best is not none }
-
-  smallest = sheet.coin_values().min() else panic("a sheet has a coin")
-  var limit = min(first_coin_count * smallest, sheet.limit)
-  loop {
-    invariant limit <= sheet.limit
-
-    // So if nothing is exact under this limit, nothing is under the sheet's.
-    proof terms.exact_holds_below(sheet, limit)
-    lower = sheet.up_to(limit)
-    var search = Search(lower, :exact)
-    is_complete = search.run(sheet.ranges, should_stop, max_queued)
-    settings = search.best else return Found { best: none, is_complete }
-    if audit.confirms_exact(sheet, settings) {
-      return Found { best: Ranked { settings, rank: search.best_rank }, is_complete }
-    }
-
-    if not is_complete { return Found { best: none, is_complete } }
-    limit = min(4 * limit, sheet.limit)
-  }
-}
-
 fn Search.new(sheet: Sheet, wanted: Wanted) -> Search {
   claim result.ruler.sheet == sheet and result.wanted == wanted
 
@@ -144,7 +107,7 @@ fn Search.run(edit self, ranges: Ranges, should_stop: fn() -> Bool, max_queued: 
   claim if result and has_wanted(@wanted, @ruler.sheet, ranges) { @best is not none }
 
   spec sheet = @ruler.sheet
-  var stack: List<Region> = [@region(ranges, :short) else return true]
+  var stack: List<Region> = [@region(ranges) else return true]
   var queue = Heap<Region>()
   loop {
     invariant @ruler.sheet == sheet and @wanted == old @wanted
@@ -224,21 +187,20 @@ fn Search.parts(edit self, region: Region, dial: Dial) -> List<Region> {
 
   (lean, generous) = splits.halves(region.ranges, dial)
   var parts = List<Region>()
-  if @region(lean, :short) is some(half) { parts.push(half) }
-  if @region(generous, :extra) is some(half) { parts.push(half) }
+  if @region(lean) is some(half) { parts.push(half) }
+  if @region(generous) is some(half) { parts.push(half) }
   parts.sort_with((a, b) => a.bound > b.bound)
 
   is_closer = @wanted is :all and region.bound.distance < @best_rank.distance
   if is_closer and @bounds.is_tight(region.ranges) {
-    if @region(as_change(@values, region.ranges), :short) is some(one) { parts.push(one) }
+    if @region(as_change(@values, region.ranges)) is some(one) { parts.push(one) }
   }
 
   parts
 }
 
-// Returns none if the ranges have no wanted settings that beat the best. A half shares one corner
-// with its whole, and `side` is the one that its other corner is measured on.
-fn Search.region(edit self, take whole: Ranges, side: Side) -> Region? {
+// Returns none if the ranges have no wanted settings that beat the best.
+fn Search.region(edit self, take whole: Ranges) -> Region? {
   proved require is_inside(whole, @ruler.sheet.ranges)
   claim @ruler.sheet == old @ruler.sheet
   claim if result is some(region) { is_inside(region.ranges, @ruler.sheet.ranges) }
@@ -250,16 +212,6 @@ fn Search.region(edit self, take whole: Ranges, side: Side) -> Region? {
   if @best is not none and @ties.has_better_twin(ranges) { return none }
   bound = @bound(ranges)
   if @best is not none and bound >= @best_rank { return none }
-  if @wanted is :all { return Region { ranges, bound } }
-
-  proof corners_show_what_is_wanted(@wanted, @ruler.sheet, ranges)
-  is_off = match side {
-    :short => not @ruler.confirms_never(:short, ranges.most_generous())
-    :extra => @wanted is :exact and not @ruler.confirms_never(:extra, ranges.least_generous())
-  }
-
-  // Units in proportion give equal money equal credits, whatever the counters are.
-  if is_off or (bound.is_skewed and not may_be_fair(@sheet, edit @ruler, ranges)) { return none }
   Region { ranges, bound }
 }
 
