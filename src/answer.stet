@@ -5,13 +5,13 @@
 // 3. The closest settings, with every coin on.
 import ./audit
 import ./cabinet { Settings }
+import ./closest { closest_settings }
 import ./coins_off { Cost, Ways, can_be_fair, can_turn_off, count_off }
 import ./exact { exact_settings }
 import ./fair { fair_settings }
 import ./parse
 import ./ranks { Ranked }
 import ./regions { Found }
-import ./search { closest_settings }
 import ./sheet { Sheet }
 import ./terms { has_exact, is_exact, is_fair }
 

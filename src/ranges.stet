@@ -82,6 +82,9 @@ pub fn Ranges.only(settings: Settings) -> Ranges {
   }
 }
 
+// The ranges allow just one choice of settings.
+pub fn Ranges.is_fixed(self) -> Bool { @least_generous() == @most_generous() }
+
 // Names one setting.
 pub type Dial = coin_units(Size) | units_per_credit | bonus_threshold(Size) | bonus_credits(Size)
 
@@ -122,9 +125,6 @@ pub spec fn is_open(ranges: Ranges, dial: Dial) -> Bool {
       ranges.bonuses.get(at) is some(bonus) and bonus.credits.low < bonus.credits.high
   }
 }
-
-// The ranges allow just one choice of settings.
-pub spec fn Ranges.is_fixed(self) -> Bool { @least_generous() == @most_generous() }
 
 pub spec fn is_inside(inner: Ranges, outer: Ranges) -> Bool {
   outer.allow(inner.least_generous()) and outer.allow(inner.most_generous())

@@ -138,7 +138,7 @@ pub fn run<S: Search>(
   Found { best, is_complete: true }
 }
 
-pub fn is_more_promising(a: Region, b: Region) -> Bool { a.bound < b.bound }
+fn is_more_promising(a: Region, b: Region) -> Bool { a.bound < b.bound }
 
 // The halves that are left, with the more promising last.
 pub fn in_order(take lean: Region?, take generous: Region?) -> List<Region> {

@@ -1,12 +1,12 @@
 // How long the searches take, counted in looks at the clock. The factors that choose where a region
 // is split have to keep these within their bounds. test/run.sh has the tests by the real clock.
 // Seeds are fixed, since this is what a search does as a rule, and not a bound on every sheet.
+import ./closest { closest_settings }
 import ./everyday { everyday, on_full_board, with_optional_coins, with_three_bonuses }
 import ./answer { Aim, Choice, best_settings }
 import ./helpers { Timer, coin_lines, counter_lines, machine_of }
 import ./parse { read_sheet }
 import ./regions { Found }
-import ./search { closest_settings }
 
 fn found_within(sheet: Str, max_looks: Int, aim: Aim) -> Found<Choice> {
   var timer = Timer { max_looks }

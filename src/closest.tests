@@ -9,19 +9,19 @@ test "finds what trying every setting on every sequence finds" (tiny: Tiny) {
   expect machine_of(settings) == tiny.sheet().closest()
 }
 
-test "finds the same under a limit so high that the amounts are gauged in groups" (tiny: Tiny) {
+test "finds the closest under a limit so high that amounts are gauged in groups" (tiny: Tiny) {
   sheet = ModelSheet { ..tiny.sheet(), limit: 70 * tiny.first.value }
   expect machine_of(closest_settings(read_sheet(sheet.text()), () => false).best) == sheet.closest()
 }
 
-fn search(prices: Str, bonus_count: Size) -> Settings {
+fn closest(prices: Str, bonus_count: Size) -> Settings {
   coins = coin_lines([10, 20, 50, 100], "1..99")
   counters = counter_lines(99, bonus_count, most_credits: 9)
   closest_settings(read_sheet("{coins}{counters}limit 1000\n{prices}"), () => false).best
 }
 
 test "a bonus that isn't needed is off" {
-  expect search("price 2 for 10", 1) == Settings {
+  expect closest("price 2 for 10", 1) == Settings {
     coin_units: [2, 4, 10, 20],
     units_per_credit: 1,
     bonuses: [Counter { threshold: 1, credits: 0 }],
@@ -29,7 +29,7 @@ test "a bonus that isn't needed is off" {
 }
 
 test "leftover units can make a price break by themselves" {
-  expect search("price 1 for 30\nprice 2 for 50\nprice 5 for 100", 1) == Settings {
+  expect closest("price 1 for 30\nprice 2 for 50\nprice 5 for 100", 1) == Settings {
     coin_units: [2, 4, 10, 20],
     units_per_credit: 5,
     bonuses: [Counter { threshold: 20, credits: 1 }],
@@ -37,7 +37,7 @@ test "leftover units can make a price break by themselves" {
 }
 
 test "two bonuses make two breaks" {
-  expect search("price 1 for 50\nprice 3 for 100\nprice 7 for 200", 2) == Settings {
+  expect closest("price 1 for 50\nprice 3 for 100\nprice 7 for 200", 2) == Settings {
     coin_units: [1, 2, 5, 10],
     units_per_credit: 5,
     bonuses: [Counter { threshold: 10, credits: 1 }, Counter { threshold: 20, credits: 1 }],
@@ -70,7 +70,7 @@ test "under a high limit, a search that's stopped at once judges settings by the
   expect found.best.coin_units == [1, 9] and found.best.units_per_credit == 2
 }
 
-test "it has settings even if no coin or price is among those amounts" {
+test "a search that's stopped at once has settings, even with no coin or price at a small amount" {
   sheet = read_sheet("coin a 15000 units 1..9\nprice 1 for 14999\ncredit every 1..9\nlimit 20000")
   expect sheet.ranges.allow(closest_settings(sheet, () => true).best)
 }
