@@ -129,7 +129,19 @@ fn with_count_off(sheet: Sheet, off_count: Int, should_stop: fn() -> Bool) -> Fo
 
   judged = sheet.judged_amounts()
   var ways = Ways(sheet, off_count), best: Choice? = none, least: Cost? = none
-  while ways.next() is some(off) {
+  loop {
+    invariant ways.sheet == sheet and ways.off_count == off_count
+    invariant (best is none) == (least is none)
+    invariant if best is some(choice) {
+      is_fair_choice(sheet, choice) and count_off(choice.off) == off_count
+    }
+
+    // No way to be fair is passed over until one has been found.
+    invariant best is not none or every way: List<Bool> {
+      if can_be_fair(sheet, way) and count_off(way) == off_count { ways.has_left(way) }
+    }
+
+    off = ways.next() else return Found { best, is_complete: true }
     if should_stop() { return Found { best, is_complete: false } }
     if not coins_off.keeps_each_price(sheet, off, judged) { continue }
 
@@ -144,8 +156,6 @@ fn with_count_off(sheet: Sheet, off_count: Int, should_stop: fn() -> Bool) -> Fo
 
     if not found.is_complete { return Found { best, is_complete: false } }
   }
-
-  Found { best, is_complete: true }
 }
 
 // The best fair settings for the coins that are left on.

@@ -6,7 +6,7 @@ import ./change { as_change }
 import ./distance { Ruler }
 import ./mixes { Count }
 import ./prices { credits_due }
-import ./ranges { Dial, Range, Ranges, is_inside }
+import ./ranges { Dial, Range, Ranges, inside_of_inside, is_inside }
 import ./ranks { Rank, Ranked, Ties, distance_to_beat, may_beat }
 import ./regions { Found, Region, Search, default_max_queued }
 import ./sheet { Sheet }
@@ -80,11 +80,16 @@ ClosestSearch is Search {
 
   fn parts(edit self, region: Region, dial: Dial, best: Ranked?) -> List<Region> {
     (lean, generous) = splits.halves(region.ranges, dial)
+    proof inside_of_inside(lean, region.ranges, @sheet.ranges)
+    proof inside_of_inside(generous, region.ranges, @sheet.ranges)
     var parts = regions.in_order(@region(lean, best), @region(generous, best))
+    prove every half in parts { is_inside(half.ranges, @sheet.ranges) }
 
     // This region is sure to have closer settings than the best, so one of those is tried first.
     if region.bound.distance < distance_to_beat(best) and @bounds.is_tight(region.ranges) {
-      if @region(as_change(@ruler.values, region.ranges), best) is some(one) { parts.push(one) }
+      likely = as_change(@ruler.values, region.ranges)
+      proof inside_of_inside(likely, region.ranges, @sheet.ranges)
+      if @region(likely, best) is some(one) { parts.push(one) }
     }
 
     parts

@@ -7,7 +7,7 @@ import ./change { coins_with_change }
 import ./distance { Distance, Ruler, Side, is_never }
 import ./fair { may_be_fair }
 import ./leftovers { Sieve }
-import ./ranges { Dial, Ranges, is_inside }
+import ./ranges { Dial, Ranges, inside_of_inside, is_inside }
 import ./ranks { Ranked, Ties, may_beat }
 import ./regions { Found, Region, Search, default_max_queued }
 import ./sheet { Sheet }
@@ -86,6 +86,8 @@ ExactSearch is Search {
 
   fn parts(edit self, region: Region, dial: Dial, best: Ranked?) -> List<Region> {
     (lean, generous) = splits.halves(region.ranges, dial)
+    proof inside_of_inside(lean, region.ranges, @sheet.ranges)
+    proof inside_of_inside(generous, region.ranges, @sheet.ranges)
     regions.in_order(@region(lean, :short, best), @region(generous, :extra, best))
   }
 

@@ -7,7 +7,7 @@ import ./cabinet { Settings, bought }
 import ./distance { Ruler, Side, is_never }
 import ./equality { most_generous_equal }
 import ./payouts { Payouts }
-import ./ranges { Dial, Ranges, is_inside }
+import ./ranges { Dial, Ranges, inside_of_inside, is_inside }
 import ./ranks { Ranked, Ties, distance_to_beat, may_beat }
 import ./regions { Found, Region, Search, default_max_queued }
 import ./sheet { Sheet }
@@ -67,6 +67,8 @@ FairSearch is Search {
 
   fn parts(edit self, region: Region, dial: Dial, best: Ranked?) -> List<Region> {
     (lean, generous) = splits.halves(region.ranges, dial)
+    proof inside_of_inside(lean, region.ranges, @sheet.ranges)
+    proof inside_of_inside(generous, region.ranges, @sheet.ranges)
     regions.in_order(@region(lean, :short, best), @region(generous, :extra, best))
   }
 

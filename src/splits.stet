@@ -1,7 +1,7 @@
 // What the searches share in choosing where to halve a region. This only affects their speed.
 import ./cabinet { Settings }
 import ./mixes { Count }
-import ./ranges { CounterRanges, Dial, Range, Ranges, is_inside, is_open }
+import ./ranges { CounterRanges, Dial, Range, Ranges, fixed_if_none_open, is_inside, is_open }
 import ./ranks { Ties }
 
 // Of the dials that aren't fixed, the one with the most effect, or the first of those in tie order.
@@ -14,12 +14,19 @@ pub fn most_effective<T: Ordered + Copy>(
   claim if result is some(dial) { is_open(ranges, dial) } else { ranges.is_fixed() }
 
   var chosen: (Dial, T)? = none
-  for dial in ties.dials {
+  for at, dial in ties.dials {
+    invariant if chosen is some((open, _)) {
+      is_open(ranges, open)
+    } else {
+      every done in ties.dials[..at] { not is_open(ranges, done) }
+    }
+
     if ranges.get(dial).is_fixed() { continue }
     effect = effect_of(dial)
     if chosen is not some((_, greatest)) or effect > greatest { chosen = (dial, effect) }
   }
 
+  proof fixed_if_none_open(ranges, ties.dials, ties.sheet.ranges)
   chosen?.0
 }
 
@@ -28,6 +35,7 @@ pub fn most_effective<T: Ordered + Copy>(
 pub fn halves(ranges: Ranges, dial: Dial) -> (Ranges, Ranges) {
   proved require is_open(ranges, dial)
   claim is_inside(result.0, ranges) and is_inside(result.1, ranges)
+
   claim every settings: Settings {
     if ranges.allow(settings) { result.0.allow(settings) or result.1.allow(settings) }
   }
