@@ -164,6 +164,9 @@ fn ClosestSearch.outlook(edit self, region: Region, best: Ranked?) -> Outlook {
   Outlook { is_short_tie, reach, samples, due: due + due_at_limit }
 }
 
+// Both were measured on the grid of sheets with bills past their range in test/run.sh. With a
+// weight of 1 for a bonus's credits, those take up to 3 times the regions. The coins' weight
+// matters little there: 1 is within a tenth of it.
 const coin_units_weight = 6.0
 const bonus_credits_weight = 4.0
 

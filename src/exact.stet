@@ -122,6 +122,8 @@ fn ExactSearch.region(edit self, take unsifted: Ranges, side: Side, best: Ranked
   Region { ranges, bound }
 }
 
+// Measured on the two sheets of "exact settings for three bonuses" in speed.tests, which take 6 and
+// 19 times the regions with a weight of 1.
 const sieve_coin_weight = 256.0
 
 // The sieve does nothing until its coin is fixed, so that coin comes before all else.

@@ -113,9 +113,12 @@ pub fn may_be_fair(sheet: Sheet, edit ruler: Ruler, ranges: Ranges) -> Bool {
   settings == ranges.most_generous() or ruler.confirms_never(:short, settings)
 }
 
+// Measured on the sheets of "five optional coins" in speed.tests, which take up to 74 times the
+// regions with a weight of 1.
 const hurried_coin_weight = 16.0
 
-// A limit is low if it holds fewer than this many of some coin.
+// A limit is low if it holds fewer than this many of some coin. This was chosen for the last of
+// those sheets, though now that exact settings are looked for first, it makes no difference there.
 const low_limit_coins = 4
 
 // The coins are narrowed in a hurry. But under a low limit, few mixes are equal, so that rules out

@@ -93,6 +93,8 @@ pub fn likely_credits(bonus: CounterRanges) -> F64 {
   min(F64(bonus.credits.high), F64(bonus.credits.low) + 1.0)
 }
 
+// The weight if just one coin lacks change. Measured on the sheets of "five optional coins" in
+// speed.tests, which take up to 48 times the regions with a weight of 1.
 const lone_coin_weight = 8.0
 
 // Whether equal money can buy equal credits only shows once the coins have narrow ranges, and
