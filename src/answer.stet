@@ -47,7 +47,6 @@ pub fn best_settings(sheet: Sheet, aim: Aim, should_stop: fn() -> Bool) -> Found
   claim is_answer(sheet, aim, result)
 
   all_on = List.filled(sheet.coins.size, false)
-  proof coins_off.all_can_be_on(sheet, all_on)
   exact = exact_settings(sheet, should_stop)
   if exact.best is some(first) {
     var found = Found { best: first.settings, is_complete: false }
@@ -130,11 +129,7 @@ fn with_count_off(sheet: Sheet, off_count: Int, should_stop: fn() -> Bool) -> Fo
   judged = sheet.judged_amounts()
   var ways = Ways(sheet, off_count), best: Choice? = none, least: Cost? = none
   loop {
-    invariant ways.sheet == sheet and ways.off_count == off_count
     invariant (best is none) == (least is none)
-    invariant if best is some(choice) {
-      is_fair_choice(sheet, choice) and count_off(choice.off) == off_count
-    }
 
     // No way to be fair is passed over until one has been found.
     invariant best is not none or every way: List<Bool> {

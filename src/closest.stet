@@ -80,6 +80,8 @@ ClosestSearch is Search {
 
   fn parts(edit self, region: Region, dial: Dial, best: Ranked?) -> List<Region> {
     (lean, generous) = splits.halves(region.ranges, dial)
+
+    // Both halves are still within the sheet's ranges.
     proof inside_of_inside(lean, region.ranges, @sheet.ranges)
     proof inside_of_inside(generous, region.ranges, @sheet.ranges)
     var parts = regions.in_order(@region(lean, best), @region(generous, best))
@@ -88,6 +90,8 @@ ClosestSearch is Search {
     // This region is sure to have closer settings than the best, so one of those is tried first.
     if region.bound.distance < distance_to_beat(best) and @bounds.is_tight(region.ranges) {
       likely = as_change(@ruler.values, region.ranges)
+
+      // These are within the region, and so within the sheet's ranges.
       proof inside_of_inside(likely, region.ranges, @sheet.ranges)
       if @region(likely, best) is some(one) { parts.push(one) }
     }

@@ -66,7 +66,6 @@ pub fn Ways.next(edit self) -> List<Bool>? {
   }
 
   loop {
-    invariant every start in @starts { is_start(@sheet, start) }
     invariant every way: List<Bool> {
       if (old self).has_left(way) {
         any start in @starts { begins(start, way) }

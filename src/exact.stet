@@ -34,8 +34,6 @@ pub fn exact_settings(
   smallest = sheet.coin_values().min() else panic("a sheet has a coin")
   var limit = min(first_coin_count * smallest, sheet.limit)
   loop {
-    invariant limit <= sheet.limit
-
     // So if nothing is exact under this limit, nothing is under the sheet's.
     proof terms.exact_holds_below(sheet, limit)
     lower = sheet.up_to(limit)
@@ -86,6 +84,8 @@ ExactSearch is Search {
 
   fn parts(edit self, region: Region, dial: Dial, best: Ranked?) -> List<Region> {
     (lean, generous) = splits.halves(region.ranges, dial)
+
+    // Both halves are still within the sheet's ranges.
     proof inside_of_inside(lean, region.ranges, @sheet.ranges)
     proof inside_of_inside(generous, region.ranges, @sheet.ranges)
     regions.in_order(@region(lean, :short, best), @region(generous, :extra, best))

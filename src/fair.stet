@@ -67,6 +67,8 @@ FairSearch is Search {
 
   fn parts(edit self, region: Region, dial: Dial, best: Ranked?) -> List<Region> {
     (lean, generous) = splits.halves(region.ranges, dial)
+
+    // Both halves are still within the sheet's ranges.
     proof inside_of_inside(lean, region.ranges, @sheet.ranges)
     proof inside_of_inside(generous, region.ranges, @sheet.ranges)
     regions.in_order(@region(lean, :short, best), @region(generous, :extra, best))

@@ -130,21 +130,6 @@ pub spec fn is_inside(inner: Ranges, outer: Ranges) -> Bool {
   outer.allow(inner.least_generous()) and outer.allow(inner.most_generous())
 }
 
-pub proof fn fixed_if_none_open(ranges: Ranges, dials: [Dial], whole: Ranges) {
-  require is_inside(ranges, whole) and names_every_setting(dials, whole)
-  claim if (every dial in dials { not is_open(ranges, dial) }) { ranges.is_fixed() }
-
-  if (every dial in dials { not is_open(ranges, dial) }) {
-    prove every at, units in ranges.coin_units { not is_open(ranges, :coin_units(at)) }
-    prove every at, bonus in ranges.bonuses {
-      not is_open(ranges, :bonus_threshold(at)) and not is_open(ranges, :bonus_credits(at))
-    }
-
-    prove ranges.least_generous().coin_units == ranges.most_generous().coin_units
-    prove ranges.least_generous().bonuses == ranges.most_generous().bonuses
-  }
-}
-
 pub proof fn inside_of_inside(inner: Ranges, middle: Ranges, outer: Ranges) {
   require is_inside(inner, middle) and is_inside(middle, outer)
   claim is_inside(inner, outer)

@@ -1,7 +1,7 @@
 // What the searches share in choosing where to halve a region. This only affects their speed.
 import ./cabinet { Settings }
 import ./mixes { Count }
-import ./ranges { CounterRanges, Dial, Range, Ranges, fixed_if_none_open, is_inside, is_open }
+import ./ranges { CounterRanges, Dial, Range, Ranges, is_inside, is_open }
 import ./ranks { Ties }
 
 // Of the dials that aren't fixed, the one with the most effect, or the first of those in tie order.
@@ -26,7 +26,6 @@ pub fn most_effective<T: Ordered + Copy>(
     if chosen is not some((_, greatest)) or effect > greatest { chosen = (dial, effect) }
   }
 
-  proof fixed_if_none_open(ranges, ties.dials, ties.sheet.ranges)
   chosen?.0
 }
 

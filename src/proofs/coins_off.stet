@@ -10,11 +10,6 @@ spec fn begins(start: [Bool], off: [Bool]) -> Bool {
   start.size <= off.size and off[..start.size] == start
 }
 
-pub proof fn all_can_be_on(sheet: Sheet, off: [Bool]) {
-  require off.size == sheet.coins.size and every is_off in off { not is_off }
-  claim sheet.without(off) == sheet and can_turn_off(sheet, off) and count_off(off) == 0
-}
-
 // A way that begins like this has room for its other coins, and goes on by a next step.
 proof fn where_a_start_leads(sheet: Sheet, start: [Bool]) {
   claim every way: List<Bool> {
