@@ -60,7 +60,7 @@ fn middle_by_ratio(low: Count, high: Count) -> Int {
 // that has change can then usually just count as its change does. And while a bonus may be past
 // `reach`, the most units that matter, no number of credits is too many for it, so splitting them
 // would only multiply the regions.
-pub fn rough_effect(ranges: Ranges, dial: Dial, has_change: [Bool], reach: F64) -> F64 {
+pub inline fn rough_effect(ranges: Ranges, dial: Dial, has_change: [Bool], reach: F64) -> F64 {
   can_wait = match dial {
     :coin_units(coin) => has_change[coin]
     :bonus_credits(at) => F64(ranges.bonuses[at].threshold.high) > reach
@@ -71,7 +71,7 @@ pub fn rough_effect(ranges: Ranges, dial: Dial, has_change: [Bool], reach: F64) 
 }
 
 // Roughly the share of the credits per coin that's lost from one end of this dial to the other.
-fn effect_on_rate(ranges: Ranges, dial: Dial) -> F64 {
+inline fn effect_on_rate(ranges: Ranges, dial: Dial) -> F64 {
   base_rate = 1.0 / F64(ranges.units_per_credit.low)
   var whole_rate = base_rate
   for bonus in ranges.bonuses { whole_rate += bonus_rate(bonus) }
