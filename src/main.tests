@@ -5,6 +5,7 @@ import server/scenarios { CommandResult, run_command, start_command }
 import ./everyday { everyday }
 
 const us: [u8] = embed "../examples/us.sheet"
+const readme: [u8] = embed "../README.md"
 pub const uk: [u8] = embed "../examples/uk.sheet"
 
 pub const no_match =
@@ -66,6 +67,11 @@ pub fn expect_report(options: Str, sheet: Str, exit_code: u8, report: Str) {
   with_tool(() => {
     expect run_command("- {options}", input: sheet) == CommandResult { exit_code, stdout: report }
   })
+}
+
+test "README.md shows the example's sheet and its report as they are" {
+  expect readme.contains("```text\n{us.utf8_lossy()}```")
+  expect readme.contains("```text\n{us_report}```")
 }
 
 test "input that can't be used" with scenarios {

@@ -158,7 +158,8 @@ fn read_card(sheet: ModelSheet, lines: [Text], off: [Bool]) -> List<(Int, Int)> 
   card
 }
 
-// Tries NOTES.md's rules for a card, by scanning every weaker form of each price.
+// Tries the rules for a card in NOTES.md and README.md, by scanning every weaker form of each
+// price.
 pub fn check_card(sheet: ModelSheet, outcomes: [List<Int>], card: [(Int, Int)]) {
   expect is_honored(card, outcomes)
   promised = dues(card, sheet.limit)
